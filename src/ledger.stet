@@ -1,0 +1,87 @@
+// A mirror's account of its allowance. Bytes are promised here before any of them is sent, so the
+// allowance holds however late the mirror learns what a transfer really used.
+import ./billing { ResetDay }
+import ./units { Amount }
+
+// Names one promise of one mirror. A number is never used twice.
+pub type Ticket = Int
+
+pub type Ledger {
+  pub readonly allowance: Amount,
+  pub readonly reset_day: ResetDay,
+  pub readonly resets: Moment,
+  pub readonly spent: Amount,
+  pub readonly promised: Amount = 0,
+  pub readonly promises: Map<Ticket, Amount> = Map(),
+  next_ticket: Ticket = 0,
+}
+  claim @spent + @promised <= @allowance
+  claim @promised == @promises.values().sum()
+  claim every ticket, _ in @promises { ticket < @next_ticket }
+
+// `spent` is what this billing month has already used.
+pub fn Ledger.new(allowance: Amount, reset_day: ResetDay, spent: Amount, now: Moment) -> Ledger {
+  require spent <= allowance
+
+  Ledger { allowance, reset_day, resets: billing.month_at(now, reset_day).ends, spent }
+}
+
+// The bytes that can still be promised this month.
+pub fn Ledger.room(self) -> Int { @allowance - @spent - @promised }
+
+// Begins a new month if one is due. Open promises carry over whole, since any of their bytes may
+// leave after the reset.
+pub fn Ledger.advance(edit self, now: Moment) {
+  claim @spent == if now < old @resets { old @spent } else { 0 }
+  claim identical(self, Ledger { ..old self, spent: @spent, resets: @resets })
+
+  if now < @resets { return }
+  @spent = 0
+  @resets = billing.month_at(now, @reset_day).ends
+}
+
+// Sets bytes aside for one transfer, if they fit.
+pub fn Ledger.promise(edit self, bytes: Amount) -> Ticket? {
+  claim (result is not none) == (bytes <= (old self).room())
+  claim @spent == old @spent and @allowance == old @allowance and @resets == old @resets
+  claim if result is some(ticket) {
+    not (old @promises).has(ticket)
+      and @promises.get(ticket) == bytes
+      and @promised == old @promised + bytes
+  } else {
+    identical(self, old self)
+  }
+
+  if bytes > @room() { return none }
+  ticket = @next_ticket
+  @next_ticket += 1
+  @promises[ticket] = bytes
+  @promised += bytes
+  ticket
+}
+
+// Charges what a transfer sent, and frees the rest of its promise. Settling twice changes nothing.
+pub fn Ledger.settle(edit self, ticket: Ticket, sent: Amount) {
+  require if @promises.get(ticket) is some(bytes) { sent <= bytes }
+  claim @spent == old @spent + if (old @promises).has(ticket) { sent } else { 0 }
+  claim not @promises.has(ticket)
+  claim every other: Ticket {
+    other == ticket or @promises.get(other) == (old @promises).get(other)
+  }
+
+  bytes = @promises.swap_remove(ticket) else return
+  @promised -= bytes
+  @spent += sent
+}
+
+// After a crash nobody knows how far the open transfers got, or on which side of a reset. So they
+// are charged in full, to the month that it is now.
+pub fn Ledger.recover(edit self, now: Moment) {
+  claim @spent == old @promised + if now < old @resets { old @spent } else { 0 }
+  claim @promised == 0
+
+  @advance(now)
+  @spent += @promised
+  @promised = 0
+  @promises.clear()
+}

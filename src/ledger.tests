@@ -1,0 +1,36 @@
+import ./helpers { at, new_year }
+
+fn ledger_of_100(spent: Amount) -> Ledger { Ledger.new(100, 15, spent, new_year) }
+
+test "promises count against the allowance, to the last byte" {
+  var ledger = ledger_of_100(30)
+  expect ledger.promise(60) is not none
+  expect ledger.promise(11) is none
+  expect ledger.promise(10) is not none
+  expect ledger.room() == 0
+}
+
+test "a broken transfer is charged once, for what it sent" {
+  var ledger = ledger_of_100(0)
+  ticket = ledger.promise(60) else panic("it fits")
+  ledger.settle(ticket, 25)
+  ledger.settle(ticket, 25)
+  expect ledger.spent == 25 and ledger.room() == 75
+}
+
+test "a reset clears what was spent and keeps what is promised" {
+  var ledger = ledger_of_100(30)
+  _ = ledger.promise(60)
+  ledger.advance(at("2027-01-14T23:59"))
+  expect ledger.room() == 10
+  ledger.advance(at("2027-01-15T00:00"))
+  expect ledger.room() == 40 and ledger.resets == at("2027-02-15T00:00")
+}
+
+test "a crash charges open promises in full, even across a reset" {
+  var ledger = ledger_of_100(30)
+  ticket = ledger.promise(60) else panic("it fits")
+  ledger.recover(at("2027-01-15T00:05"))
+  ledger.settle(ticket, 1)
+  expect ledger.spent == 60 and ledger.room() == 40
+}

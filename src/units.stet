@@ -1,0 +1,13 @@
+// The numbers that every other module counts in.
+import printf
+
+// A petabyte, far above any donated allowance. Sums of such amounts fit in an Int.
+pub const max_amount = 1_000_000_000_000_000
+
+// A number of bytes.
+pub type Amount = Int where 0 <= it <= max_amount
+
+// Shows bytes as hosts bill them, in powers of 1,000.
+pub fn size_text(bytes: Int) -> Text { printf.format_size(bytes, :decimal) }
+
+expect size_text(1_500_000_000) == "1.5 GB"
