@@ -1,7 +1,16 @@
 import time
+import ./demand { Demand }
 
 // Reads a time such as "2027-01-09T12:00", in UTC.
 pub fn at(text: Str) -> Moment { time.parse("{text}:00Z") else panic("a test has a bad time") }
 
 // The start of 2027, from which most tests count.
 pub const new_year: Moment = at("2027-01-01T00:00")
+
+// A file's demand at the new year, after a month of requests at an even pace.
+pub fn steady_demand(per_day: Int) -> Demand {
+  start = new_year - 24h * 30
+  var demand = Demand.new(start)
+  for request in 1..=30 * per_day { demand.count_request(start + 24h * request / per_day) }
+  demand
+}

@@ -1,0 +1,37 @@
+import ./helpers { new_year, steady_demand }
+
+fn next_days(demand: Demand, now: Moment, days: Int) -> Int {
+  demand.expected(now, now, now + 24h * days)
+}
+
+test "a steady pace is expected to go on" {
+  per_day = each(10, 100, 1000)
+  expected = next_days(steady_demand(per_day), new_year, 10)
+  expect (expected - 10 * per_day).abs() <= per_day / 4
+}
+
+test "a single download is no trend" {
+  var demand = Demand.new(new_year)
+  demand.count_request(new_year)
+  expect next_days(demand, new_year, 31) == 0
+}
+
+test "a surge shows within minutes, and isn't expected to last all month" {
+  var demand = Demand.new(new_year)
+  for second in 0..600 { demand.count_request(new_year + 1s * second) }
+  now = new_year + 10m
+  expect demand.expected(now, now, now + 2h) > 900
+  expect next_days(demand, now, 30) < 10_000  // At this pace it would be 2,592,000.
+}
+
+test "a file that nobody asks for any more is forgotten" {
+  expect next_days(steady_demand(100), new_year + 24h * 30, 30) == 0
+}
+
+test "a later start never expects more, and an empty period expects none" (from: u8, until: u8) {
+  demand = steady_demand(24)
+  end = new_year + 1h * Int(until)
+  expected = demand.expected(new_year, new_year + 1h * Int(from), end)
+  expect expected <= demand.expected(new_year, new_year, end)
+  if until <= from { expect expected == 0 }
+}
