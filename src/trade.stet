@@ -1,0 +1,87 @@
+// Decides whether moving a file from one mirror to another is worth its copy.
+import ./demand { Demand }
+import ./units { Amount }
+
+// A mirror that has to pass a file along starts this long before the file would exhaust it.
+const lead_time = 2h
+
+// Bytes in a forecast, which may be far more than any allowance.
+pub type Estimate = i128
+
+// How a mirror expects its billing month to end.
+pub data Outlook {
+  room: Amount,        // neither spent nor promised
+  reserve: Estimate,   // kept for sending busy files away
+  forecast: Estimate,  // downloads expected until the reset
+  resets: Moment,
+}
+
+// Negative if the mirror expects to run out.
+pub fn Outlook.spare(self) -> Estimate { i128(@room) - @reserve - @forecast }
+
+// The downloads that won't fit in the allowance. The reserve is left out, since keeping it is no
+// reason to spend it.
+fn Outlook.shortfall(self) -> Estimate { @forecast - @room }
+
+// A file, as the work that it brings to whoever is responsible for it.
+pub data Load { size: Amount, demand: Demand }
+
+pub fn Load.expected_bytes(self, now: Moment, from: Moment, until: Moment) -> Estimate {
+  i128(@size) * @demand.expected(now, from, until)
+}
+
+// A move that pays for itself. Only this module can make one.
+pub type Deal { pub readonly relief: Amount, pub readonly cost: Amount }
+  claim @relief > @cost
+
+// The bytes of downloads that a move is about.
+data Stakes {
+  size: Amount,
+  here: Estimate,   // from when the copy would be done, until the sender's reset
+  there: Estimate,  // the same, until the receiver's reset
+  soon: Estimate,   // from now, until the lead time after the copy would be done
+}
+
+// `from` counts the file in its forecast, and `to` doesn't. An outlook on a month that has ended
+// says nothing about this one.
+pub fn appraise(load: Load, copy_time: Duration, from: Outlook, to: Outlook, now: Moment) -> Deal? {
+  claim if result is some(deal) {
+    deal.cost == load.size
+      and deal.relief <= load.expected_bytes(now, now + copy_time, from.resets)
+      and deal.relief <= from.forecast - from.room
+      and deal.relief + load.size <= to.room - to.reserve - to.forecast
+  }
+
+  if to.resets <= now { return none }
+  arrives = now + copy_time
+  stakes = Stakes {
+    size: load.size,
+    here: load.expected_bytes(now, arrives, from.resets),
+    there: load.expected_bytes(now, arrives, to.resets),
+    soon: load.expected_bytes(now, now, arrives + lead_time),
+  }
+
+  weigh(stakes, from, to)
+}
+
+fn weigh(stakes: Stakes, from: Outlook, to: Outlook) -> Deal? {
+  // The receiver has to keep enough to send the file on in its turn.
+  capacity = to.spare() - stakes.size
+
+  // Relief is the downloads that the sender would turn away, and the receiver can afford.
+  relief = min(min(stakes.here, from.shortfall()), capacity)
+  if relief <= stakes.size { return none }
+  if capacity < stakes.there and not must_pass_along(stakes, from, capacity) { return none }
+  Deal {
+    relief: Amount.of(relief) else panic("relief is within the peer's room"),
+    cost: stakes.size,
+  }
+}
+
+// A file that the peer can't carry to its reset either will have to move again. So it waits until
+// the sender's own share is nearly gone, and goes only to a peer with over twice as much. Otherwise
+// two mirrors would spend their allowances copying it back and forth.
+fn must_pass_along(stakes: Stakes, from: Outlook, capacity: Estimate) -> Bool {
+  own_share = from.spare() + stakes.here
+  own_share < stakes.soon and capacity > 2 * own_share
+}
