@@ -11,3 +11,7 @@ pub type Amount = Int where 0 <= it <= max_amount
 pub fn size_text(bytes: Int) -> Text { printf.format_size(bytes, :decimal) }
 
 expect size_text(1_500_000_000) == "1.5 GB"
+
+// Mirrors and files are numbered from 0, in the scenario's order.
+pub type MirrorId = distinct Int
+pub type FileId = distinct Int

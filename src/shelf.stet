@@ -1,0 +1,94 @@
+// The complete files on a mirror's disk, and the one way that a file may leave it.
+import ./demand { Demand }
+import ./trade { Estimate, Load }
+import ./units { Amount, FileId, MirrorId }
+
+// A file is busy if this many downloads are expected before the reset. A reserve is one copy of
+// each busy file, so this keeps it to a small part of a mirror's forecast.
+const busy_downloads = 5
+
+// A release has no history to forecast from, so it counts as busy for this long.
+const release_watch = 24h
+
+// A mirror's right to serve a file. Each handover makes a title of the next generation, and a
+// mirror yields only to a title that outranks its own. So the highest title is never given up, and
+// a confirmation that arrives after the file has come back does no harm.
+pub data Title { generation: Int, holder: MirrorId }
+
+// If a sender gives up on a silent peer and tries another, both may get the same generation.
+pub fn Title.outranks(self, other: Title) -> Bool {
+  @generation > other.generation
+    or (@generation == other.generation and Int(@holder) > Int(other.holder))
+}
+
+pub data Holding { title: Title, load: Load, watched_until: Moment, is_busy: Bool = false }
+
+fn Holding.review(edit self, now: Moment, resets: Moment) {
+  @is_busy = now < @watched_until or @load.demand.expected(now, now, resets) >= busy_downloads
+}
+
+pub type Shelf { pub readonly files: Map<FileId, Holding> = Map() }
+  claim every method except [yield_to] { keeps_all(old self, self) }
+
+// Whether the shelf has the file, under this title or a higher one.
+pub spec fn backs(shelf: Shelf, file: FileId, title: Title) -> Bool {
+  shelf.files.get(file) is some(held) and not title.outranks(held.title)
+}
+
+pub spec fn keeps_all(before: Shelf, after: Shelf) -> Bool {
+  every file, held in before.files { backs(after, file, held.title) }
+}
+
+// The bytes that it takes to send every busy file away once. A file that is already too large for
+// the mirror's room is left out, since turning downloads away wouldn't help to send it.
+pub fn Shelf.reserve(self, room: Int) -> Estimate {
+  claim result == @files.values().sum(held => reserved_for(held, room))
+
+  var total: Estimate = 0
+  for _, held in @files {
+    if held.is_busy and held.load.size <= room { total += held.load.size }
+  }
+
+  total
+}
+
+pub spec fn reserved_for(held: Holding, room: Int) -> Int {
+  if held.is_busy and held.load.size <= room { held.load.size } else { 0 }
+}
+
+// Stores a complete file. If it's here already, it keeps the higher title.
+pub fn Shelf.store(edit self, file: FileId, title: Title, load: Load, now: Moment) {
+  claim backs(self, file, title)
+
+  edit held = @files.get_or_insert(file, Holding { title, load, watched_until: now })
+  if title.outranks(held.title) { held.title = title }
+}
+
+pub fn Shelf.watch_release(edit self, file: FileId, now: Moment) {
+  @files[file].watched_until = now + release_watch
+  @files[file].is_busy = true
+}
+
+pub fn Shelf.count_request(edit self, file: FileId, now: Moment, resets: Moment) {
+  edit held = @files[file]
+  held.load.demand.count_request(now)
+  held.review(now, resets)
+}
+
+pub fn Shelf.review(edit self, now: Moment, resets: Moment) {
+  for _, edit held in @files { held.review(now, resets) }
+}
+
+// Deletes the file if another mirror's title to it outranks this one's. Returns whether it did.
+pub fn Shelf.yield_to(edit self, file: FileId, confirmed: Title) -> Bool {
+  claim result == ((old @files).get(file) is some(held) and confirmed.outranks(held.title))
+  claim if result { not @files.has(file) } else { identical(self, old self) }
+  claim every other: FileId {
+    other == file or identical(@files.get(other), (old @files).get(other))
+  }
+
+  held = @files.get(file) else return false
+  if not confirmed.outranks(held.title) { return false }
+  @files.swap_remove(file)
+  true
+}

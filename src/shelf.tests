@@ -1,0 +1,53 @@
+import ./helpers { new_year, steady_demand }
+
+const iso = FileId(0)
+const month_end = new_year + 24h * 20
+
+fn title(generation: Int, holder: Int) -> Title { Title { generation, holder: MirrorId(holder) } }
+
+fn shelf_with(title: Title, demand: Demand = Demand.new(new_year)) -> Shelf {
+  var shelf = Shelf {}
+  shelf.store(iso, title, Load { size: 10, demand }, new_year)
+  shelf
+}
+
+test "a file is given up only to a higher title" {
+  var shelf = shelf_with(title(2, 1))
+  expect not shelf.yield_to(iso, title(1, 5)) and not shelf.yield_to(iso, title(2, 1))
+  expect shelf.files.has(iso)
+  expect shelf.yield_to(iso, title(3, 0)) and not shelf.files.has(iso)
+}
+
+test "of two mirrors with the same generation, just one yields" {
+  var first = shelf_with(title(2, 1)), second = shelf_with(title(2, 2))
+  expect first.yield_to(iso, title(2, 2)) != second.yield_to(iso, title(2, 1))
+}
+
+test "a file that has come back ignores the confirmation from when it left" {
+  var shelf = shelf_with(title(0, 0))
+  shelf.store(iso, title(2, 0), Load { size: 10, demand: Demand.new(new_year) }, new_year)
+  expect not shelf.yield_to(iso, title(1, 1))
+}
+
+test "a busy file is reserved for until its month is nearly over" {
+  var shelf = shelf_with(title(0, 0), steady_demand(5))
+  shelf.review(new_year, month_end)
+  expect shelf.reserve(100) == 10
+  shelf.review(new_year, new_year + 1h)
+  expect shelf.reserve(100) == 0
+}
+
+test "nothing is reserved for a file that is too large to send anyway" {
+  var shelf = shelf_with(title(0, 0), steady_demand(5))
+  shelf.review(new_year, month_end)
+  expect shelf.reserve(10) == 10 and shelf.reserve(9) == 0
+}
+
+test "a release is reserved for on its first day, even if nobody has asked for it" {
+  var shelf = shelf_with(title(0, 0))
+  shelf.watch_release(iso, new_year)
+  shelf.review(new_year + 23h, month_end)
+  expect shelf.reserve(100) == 10
+  shelf.review(new_year + 24h, month_end)
+  expect shelf.reserve(100) == 0
+}
