@@ -30,6 +30,8 @@ fn Holding.review(edit self, now: Moment, resets: Moment) {
 pub type Shelf { pub readonly files: Map<FileId, Holding> = Map() }
   claim every method except [yield_to] { keeps_all(old self, self) }
 
+pub fn Shelf.new() -> Shelf { Shelf {} }
+
 // Whether the shelf has the file, under this title or a higher one.
 pub spec fn backs(shelf: Shelf, file: FileId, title: Title) -> Bool {
   shelf.files.get(file) is some(held) and not title.outranks(held.title)
