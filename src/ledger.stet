@@ -27,7 +27,7 @@ pub fn Ledger.new(allowance: Amount, reset_day: ResetDay, spent: Amount, now: Mo
 }
 
 // The bytes that can still be promised this month.
-pub fn Ledger.room(self) -> Int { @allowance - @spent - @promised }
+pub fn Ledger.room(self) -> Amount { @allowance - @spent - @promised }
 
 // Begins a new month if one is due. Open promises carry over whole, since any of their bytes may
 // leave after the reset.

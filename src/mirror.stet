@@ -1,10 +1,20 @@
 // The rules that each mirror follows. A mirror uses no ports: it's told what has happened and when,
 // and it answers with what to do. All that it knows of its peers comes from their messages.
+part mirror/receiving
+
 import ./demand { Demand }
 import ./ledger { Ledger, Ticket }
+import ./messages { Message, Offer, Parcel, Report, Usage }
 import ./shelf { Shelf, Title }
-import ./trade { Estimate, Load }
+import ./trade { Estimate, Load, Outlook }
 import ./units { Amount, FileId, MirrorId }
+
+// How often `tick` should be called.
+pub const tick_period = 5m
+const report_period = 1h
+
+// How long a mirror waits for a peer's next step in a handover.
+const patience = 15m
 
 pub data Settings {
   id: MirrorId,
@@ -16,7 +26,19 @@ pub type Mirror {
   pub readonly settings: Settings,
   pub readonly ledger: Ledger,
   pub readonly shelf: Shelf = Shelf.new(),
+  memory: Memory = Memory {},
 }
+
+// What a crash wipes out.
+type Memory {
+  last_report: Moment? = none,
+  usage: Map<MirrorId, Usage> = Map(),
+  incoming: Map<FileId, Incoming> = Map(),
+}
+
+pub type Action =
+  | send(to: MirrorId, Message)
+  | let_go(FileId)  // the mirror has deleted its copy
 
 pub type Answer =
   | promised(Ticket)
@@ -62,4 +84,71 @@ pub fn Mirror.end_transfer(edit self, ticket: Ticket, sent: Amount, now: Moment)
 }
 
 // Starts again after a crash, from what's on disk.
-pub fn Mirror.restart(edit self, now: Moment) { @ledger.recover(now) }
+pub fn Mirror.restart(edit self, now: Moment) {
+  @ledger.recover(now)
+  @memory = Memory {}
+}
+
+// Does what is due by the clock.
+pub fn Mirror.tick(edit self, now: Moment) -> List<Action> {
+  @ledger.advance(now)
+  @shelf.review(now, @ledger.resets)
+  @memory.incoming.retain((_, incoming) => now < incoming.until)
+  @report_if_due(now)
+}
+
+pub fn Mirror.receive(edit self, from: MirrorId, message: Message, now: Moment) -> List<Action> {
+  @ledger.advance(now)
+  match message {
+    :report(report) => @read_report(from, report)
+    :offer(offer) => @answer_offer(from, offer, now)
+    :accept(_, usage) | :decline(_, usage) => {
+      @memory.note_usage(from, usage)
+      []
+    }
+    :delivery(parcel, received) => @take_delivery(from, parcel, received, now)
+    :ask(file) => @confirm(from, file)
+    :stored(file, title) => if @let_go(file, title) { [:let_go(file)] } else { [] }
+  }
+}
+
+// The outlook with the files that are here, apart from those that `is_leaving` picks.
+fn Mirror.outlook(self, now: Moment, is_leaving: fn(FileId) -> Bool) -> Outlook {
+  var forecast: Estimate = 0
+  for file, held in @shelf.files {
+    if not is_leaving(file) {
+      forecast += held.load.expected_bytes(now, now, @ledger.resets)
+    }
+  }
+
+  Outlook { room: @ledger.room(), reserve: @reserve(), forecast, resets: @ledger.resets }
+}
+
+fn Mirror.report_if_due(edit self, now: Moment) -> List<Action> {
+  if @memory.last_report is some(last) and now < last + report_period { return [] }
+  @memory.last_report = now
+  var titles = Map<FileId, Title>()
+  for file, held in @shelf.files { titles[file] = held.title }
+  report = Report { usage: @usage(now), titles }
+  @settings.peers.map(peer => Action.send(peer, :report(report)))
+}
+
+fn Mirror.read_report(edit self, from: MirrorId, report: Report) -> List<Action> {
+  @memory.note_usage(from, report.usage)
+  var actions = List<Action>()
+  for file, title in report.titles {
+    if @let_go(file, title) { actions.push(:let_go(file)) }
+  }
+
+  actions
+}
+
+// A late report never replaces a newer one.
+fn Memory.note_usage(edit self, peer: MirrorId, usage: Usage) {
+  if @usage.get(peer) is some(known) and known.made > usage.made { return }
+  @usage[peer] = usage
+}
+
+fn Mirror.let_go(edit self, file: FileId, confirmed: Title) -> Bool {
+  @shelf.yield_to(file, confirmed)
+}

@@ -1,4 +1,4 @@
-import ./helpers { at, new_year }
+import ./helpers { at, new_year, steady_demand }
 
 const iso = FileId(0)
 const ann = MirrorId(0)
@@ -59,4 +59,52 @@ test "a download that ends after the reset is charged to the new month" {
   :promised(ticket) = mirror.request(iso, at("2027-01-20T23:59")) else panic("it fits")
   mirror.end_transfer(ticket, 10, at("2027-01-21T00:01"))
   expect mirror.crowd(50, at("2027-01-21T00:02")) == 9
+}
+
+// A file of 10 bytes, with about 2,000 bytes of downloads to come before January 21.
+fn popular() -> Load { Load { size: 10, demand: steady_demand(10) } }
+
+fn offer_of(file: FileId) -> Message {
+  outlook = Outlook { room: 1000, reserve: 10, forecast: 2000, resets: at("2027-01-21T00:00") }
+  :offer(Offer { file, load: popular(), copy_time: 1m, outlook })
+}
+
+test "a mirror reports to each peer once an hour" {
+  var mirror = publisher(100, [bob])
+  [:send(to, :report(report))] = mirror.tick(new_year) else panic("no report")
+  expect to == bob and report.usage.outlook.spare() == 90 and report.titles.keys() == [iso]
+  expect mirror.tick(new_year + 55m).is_empty()
+  expect mirror.tick(new_year + 1h).size == 1
+}
+
+test "two senders aren't given the same spare bytes, until the first goes quiet" {
+  var mirror = new_mirror(bob, 3000, [ann])
+  expect mirror.receive(ann, offer_of(iso), new_year) is [:send(_, :accept(_, _))]
+  expect mirror.receive(ann, offer_of(iso), new_year) is [:send(_, :accept(_, _))]
+  other = offer_of(FileId(1))
+  expect mirror.receive(MirrorId(2), other, new_year) is [:send(_, :decline(_, _))]
+  _ = mirror.tick(new_year + 20m)
+  expect mirror.receive(MirrorId(2), other, new_year + 20m) is [:send(_, :accept(_, _))]
+}
+
+test "only a complete copy is stored and confirmed" {
+  var mirror = new_mirror(bob, 3000, [ann])
+  parcel = Parcel { file: iso, load: popular(), generation: 1 }
+  expect mirror.receive(ann, :delivery(parcel, 9), new_year).is_empty()
+  expect mirror.receive(ann, :ask(iso), new_year).is_empty()
+  expect mirror.request(iso, new_year) == :not_here
+
+  expect mirror.receive(ann, :delivery(parcel, 10), new_year) is [:send(_, :stored(_, _))]
+  mirror.restart(new_year)
+  expect mirror.receive(ann, :ask(iso), new_year) is [:send(_, :stored(_, _))]
+  expect mirror.reserve() == 10
+}
+
+test "a report makes up for a lost confirmation" {
+  var sender = publisher(100, [bob]), receiver = new_mirror(bob, 3000, [ann])
+  parcel = Parcel { file: iso, load: popular(), generation: 1 }
+  _ = receiver.receive(ann, :delivery(parcel, 10), new_year)
+  [:send(_, report)] = receiver.tick(new_year) else panic("no report")
+  expect sender.receive(bob, report, new_year + 6h) is [:let_go(_)]
+  expect sender.request(iso, new_year + 6h) == :not_here
 }

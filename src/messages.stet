@@ -1,0 +1,34 @@
+// What mirrors say to each other. Any message may be lost, repeated, late or out of order.
+//
+// A handover is an offer, an acceptance, a copy, and last a confirmation that the copy is stored.
+import ./shelf { Title }
+import ./trade { Load, Outlook }
+import ./units { Amount, FileId }
+
+pub type Message =
+  | report(Report)
+  | offer(Offer)
+  | accept(FileId, Usage)
+  | decline(FileId, Usage)
+  | delivery(Parcel, received: Amount)  // a copy has ended, whole or not
+  | ask(FileId)                         // for a confirmation that hasn't come
+  | stored(FileId, Title)
+
+pub data Usage { outlook: Outlook, made: Moment }
+
+// The titles confirm every file that the mirror holds, so a lost `stored` is made up for in time.
+pub data Report { usage: Usage, titles: Map<FileId, Title> }
+
+pub data Offer { file: FileId, load: Load, copy_time: Duration, outlook: Outlook }
+
+// A file on its way, with the generation of the title that it will give its receiver.
+pub data Parcel { file: FileId, load: Load, generation: Int }
+
+// Whether the message says that a mirror has a complete copy of the file, under this title.
+pub spec fn confirms(message: Message, file: FileId, title: Title) -> Bool {
+  match message {
+    :stored(about, held) => about == file and held == title
+    :report(report) => report.titles.get(file) == title
+    else => false
+  }
+}

@@ -1,0 +1,53 @@
+// The receiver's side of a handover.
+part of mirror
+
+// A file that this mirror has agreed to take, and stops expecting at `until`.
+type Incoming { load: Load, until: Moment }
+
+// What the mirror tells its peers. It counts the files that it has agreed to take, so that several
+// senders can't all be given the same spare bytes.
+fn Mirror.usage(self, now: Moment) -> Usage {
+  var outlook = @outlook(now, _ => false)
+  for _, incoming in @memory.incoming {
+    outlook.reserve += incoming.load.size
+    outlook.forecast += incoming.load.expected_bytes(now, now, outlook.resets)
+  }
+
+  Usage { outlook, made: now }
+}
+
+// The sender chose this mirror by a report that may be hours old, so the offer is weighed again.
+fn Mirror.answer_offer(edit self, from: MirrorId, offer: Offer, now: Moment) -> List<Action> {
+  // If the offer is a repeat, its file mustn't be counted twice.
+  @memory.incoming.swap_remove(offer.file)
+  usage = @usage(now)
+  deal = trade.appraise(offer.load, offer.copy_time, offer.outlook, usage.outlook, now)
+  if deal is none or @shelf.files.has(offer.file) {
+    return @confirm(from, offer.file) + [Action.send(from, :decline(offer.file, usage))]
+  }
+
+  until = now + offer.copy_time + patience
+  @memory.incoming[offer.file] = Incoming { load: offer.load, until }
+  [:send(from, :accept(offer.file, usage))]
+}
+
+// A whole copy is kept even if a crash made the mirror forget the offer, since it's been paid for.
+fn Mirror.take_delivery(
+  edit self,
+  from: MirrorId,
+  parcel: Parcel,
+  received: Amount,
+  now: Moment,
+) -> List<Action> {
+  @memory.incoming.swap_remove(parcel.file)
+  if received != parcel.load.size { return [] }
+  title = Title { generation: parcel.generation, holder: @settings.id }
+  @shelf.store(parcel.file, title, parcel.load, now)
+  @shelf.review(now, @ledger.resets)
+  @confirm(from, parcel.file)
+}
+
+fn Mirror.confirm(self, to: MirrorId, file: FileId) -> List<Action> {
+  held = @shelf.files.get(file) else return []
+  [:send(to, :stored(file, held.title))]
+}
