@@ -1,13 +1,13 @@
 // The rules that each mirror follows. A mirror uses no ports: it's told what has happened and when,
 // and it answers with what to do. All that it knows of its peers comes from their messages.
-part mirror/receiving
+part mirror/receiving, mirror/sending
 
 import ./demand { Demand }
 import ./ledger { Ledger, Ticket }
 import ./messages { Message, Offer, Parcel, Report, Usage }
 import ./shelf { Shelf, Title }
-import ./trade { Estimate, Load, Outlook }
-import ./units { Amount, FileId, MirrorId }
+import ./trade { Deal, Estimate, Load, Outlook }
+import ./units { Amount, FileId, MirrorId, Speed }
 
 // How often `tick` should be called.
 pub const tick_period = 5m
@@ -19,6 +19,7 @@ const patience = 15m
 pub data Settings {
   id: MirrorId,
   peers: List<MirrorId>,  // empty if this mirror doesn't trade
+  copy_speed: Speed,
 }
 
 // The ledger and the shelf are on disk. A change to them is saved before the mirror acts on it.
@@ -34,11 +35,16 @@ type Memory {
   last_report: Moment? = none,
   usage: Map<MirrorId, Usage> = Map(),
   incoming: Map<FileId, Incoming> = Map(),
+  handovers: Map<FileId, Handover> = Map(),  // only of files that are on the shelf
+  resting_until: Map<MirrorId, Moment> = Map(),
 }
 
 pub type Action =
   | send(to: MirrorId, Message)
+  | start_copy(Shipment)
   | let_go(FileId)  // the mirror has deleted its copy
+
+pub data Shipment { to: MirrorId, parcel: Parcel, ticket: Ticket, deal: Deal }
 
 pub type Answer =
   | promised(Ticket)
@@ -77,9 +83,10 @@ pub fn Mirror.request(edit self, file: FileId, now: Moment) -> Answer {
   :promised(@ledger.promise(size) else panic("the download fits"))
 }
 
-// A download is over, after sending this many of its promised bytes.
+// A download or a copy is over, after sending this many of its promised bytes.
 pub fn Mirror.end_transfer(edit self, ticket: Ticket, sent: Amount, now: Moment) {
   @ledger.advance(now)
+  @memory.end_copy(ticket, @ledger.promises.get(ticket) == sent, now)
   @ledger.settle(ticket, sent)
 }
 
@@ -94,7 +101,10 @@ pub fn Mirror.tick(edit self, now: Moment) -> List<Action> {
   @ledger.advance(now)
   @shelf.review(now, @ledger.resets)
   @memory.incoming.retain((_, incoming) => now < incoming.until)
-  @report_if_due(now)
+  var actions = @report_if_due(now)
+  actions.append(@chase_handovers(now))
+  actions.append(@propose_handover(now))
+  actions
 }
 
 pub fn Mirror.receive(edit self, from: MirrorId, message: Message, now: Moment) -> List<Action> {
@@ -102,8 +112,9 @@ pub fn Mirror.receive(edit self, from: MirrorId, message: Message, now: Moment) 
   match message {
     :report(report) => @read_report(from, report)
     :offer(offer) => @answer_offer(from, offer, now)
-    :accept(_, usage) | :decline(_, usage) => {
-      @memory.note_usage(from, usage)
+    :accept(file, usage) => @read_acceptance(from, file, usage, now)
+    :decline(file, usage) => {
+      @memory.read_refusal(from, file, usage, now)
       []
     }
     :delivery(parcel, received) => @take_delivery(from, parcel, received, now)
@@ -150,5 +161,7 @@ fn Memory.note_usage(edit self, peer: MirrorId, usage: Usage) {
 }
 
 fn Mirror.let_go(edit self, file: FileId, confirmed: Title) -> Bool {
-  @shelf.yield_to(file, confirmed)
+  if not @shelf.yield_to(file, confirmed) { return false }
+  @memory.handovers.swap_remove(file)
+  true
 }

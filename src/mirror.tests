@@ -6,7 +6,10 @@ const bob = MirrorId(1)
 
 // A mirror whose allowance resets on January 21.
 fn new_mirror(id: MirrorId, allowance: Amount, peers: [MirrorId]) -> Mirror {
-  Mirror.new(Settings { id, peers: copy peers }, Ledger.new(allowance, 21, 0, new_year))
+  Mirror.new(
+    Settings { id, peers: copy peers, copy_speed: 1 },
+    Ledger.new(allowance, 21, 0, new_year),
+  )
 }
 
 // Ann, with a release of 10 bytes.
@@ -107,4 +110,83 @@ test "a report makes up for a lost confirmation" {
   [:send(_, report)] = receiver.tick(new_year) else panic("no report")
   expect sender.receive(bob, report, new_year + 6h) is [:let_go(_)]
   expect sender.request(iso, new_year + 6h) == :not_here
+}
+
+// Ann, whose release has drawn a crowd that left her 10 bytes, and Bob, who has plenty. She has
+// just offered him the file.
+type Pair { ann: Mirror, bob: Mirror, offer: Message }
+
+fn pair_with_offer() -> Pair {
+  var sender = publisher(100, [bob]), receiver = new_mirror(bob, 100_000, [ann])
+  _ = sender.crowd(50, new_year)
+  _ = sender.receive(bob, last_message(receiver.tick(new_year)), new_year)
+  offer = last_message(sender.tick(new_year))
+  Pair { ann: sender, bob: receiver, offer }
+}
+
+fn last_message(actions: [Action]) -> Message {
+  some(:send(_, message)) = actions.last() else panic("nothing was sent")
+  message
+}
+
+fn Pair.start_copy(edit self, now: Moment) -> Shipment {
+  answer = last_message(@bob.receive(ann, @offer, now))
+  [:start_copy(shipment)] = @ann.receive(bob, answer, now) else panic("no copy started")
+  shipment
+}
+
+test "the reserve pays for the copy, and the file stays until it's confirmed" {
+  var pair = pair_with_offer()
+  shipment = pair.start_copy(new_year)
+  expect shipment.deal.cost == 10 and shipment.deal.relief > 10 and pair.ann.ledger.room() == 0
+
+  pair.ann.end_transfer(shipment.ticket, 10, new_year + 10s)
+  _ = pair.bob.receive(ann, :delivery(shipment.parcel, 10), new_year + 10s)  // His answer is lost.
+  expect pair.ann.shelf.files.has(iso)
+
+  question = last_message(pair.ann.tick(new_year + 5m))
+  confirmation = last_message(pair.bob.receive(ann, question, new_year + 5m))
+  expect pair.ann.receive(bob, confirmation, new_year + 5m) is [:let_go(_)]
+  expect pair.bob.request(iso, new_year + 5m) is :promised(_)
+}
+
+test "a repeated acceptance doesn't start a second copy" {
+  var pair = pair_with_offer()
+  answer = last_message(pair.bob.receive(ann, pair.offer, new_year))
+  expect pair.ann.receive(bob, answer, new_year).size == 1
+  expect pair.ann.receive(bob, answer, new_year).is_empty()
+}
+
+test "a peer that has filled up since its report declines, and no copy is paid for" {
+  var pair = pair_with_offer()
+  pair.bob.publish(FileId(1), 99_990, new_year)
+  answer = last_message(pair.bob.receive(ann, pair.offer, new_year))
+  expect answer is :decline(_, _)
+  expect pair.ann.receive(bob, answer, new_year).is_empty() and pair.ann.ledger.room() == 10
+}
+
+test "an offer is repeated, given up, and made again after a rest" {
+  var pair = pair_with_offer()
+  offered = [5, 10, 15, 20, 40, 45].map(minutes => pair.ann.tick(new_year + 1m * minutes).size)
+  expect offered == [1, 1, 0, 0, 0, 1]
+}
+
+test "a copy that broke before its first byte is tried again" {
+  var pair = pair_with_offer()
+  pair.ann.end_transfer(pair.start_copy(new_year).ticket, 0, new_year)
+  pair.offer = last_message(pair.ann.tick(new_year + 5m))
+  expect pair.start_copy(new_year + 5m).parcel.file == iso
+}
+
+test "a sender keeps the file if its peer never confirms, or if it crashes" {
+  var pair = pair_with_offer()
+  shipment = pair.start_copy(new_year)
+  if each(true, false) {
+    pair.ann.restart(new_year + 5s)
+  } else {
+    pair.ann.end_transfer(shipment.ticket, 10, new_year + 10s)
+  }
+
+  for hours in 1..48 { _ = pair.ann.tick(new_year + 1h * hours) }
+  expect pair.ann.shelf.files.has(iso) and pair.ann.ledger.room() == 0
 }

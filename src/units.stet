@@ -15,3 +15,13 @@ expect size_text(1_500_000_000) == "1.5 GB"
 // Mirrors and files are numbered from 0, in the scenario's order.
 pub type MirrorId = distinct Int
 pub type FileId = distinct Int
+
+// Bytes a second.
+pub type Speed = Int where 1 <= it <= max_amount
+
+// Rounds up to a whole second.
+pub fn transfer_time(bytes: Amount, speed: Speed) -> Duration {
+  Duration.from_seconds(bytes.ceil_div(speed))
+}
+
+expect transfer_time(101, 10) == 11s

@@ -1,0 +1,113 @@
+// The sender's side of a handover.
+part of mirror
+
+// How long a peer gets no offers after it has declined one or gone silent.
+const peer_rest = 30m
+
+// `since` is when this stage began.
+type Handover { to: MirrorId, stage: Stage, since: Moment }
+type Stage = offered | copying(Ticket) | confirming
+
+// Repeats whatever a peer hasn't answered, and gives up on one that stays silent. Giving up is
+// always safe, because the file is still here.
+fn Mirror.chase_handovers(edit self, now: Moment) -> List<Action> {
+  var actions = List<Action>()
+  for file, handover in copy @memory.handovers {
+    if handover.stage is :copying(_) { continue }
+    if now >= handover.since + patience {
+      @memory.abandon(file, handover.to, now)
+    } else if handover.stage is :confirming {
+      actions.push(:send(handover.to, :ask(file)))
+    } else {
+      actions.push(:send(handover.to, :offer(@offer(file, now))))
+    }
+  }
+
+  actions
+}
+
+fn Memory.abandon(edit self, file: FileId, peer: MirrorId, now: Moment) {
+  @handovers.swap_remove(file)
+  @resting_until[peer] = now + peer_rest
+}
+
+type Proposal { file: FileId, to: MirrorId, gain: Int, peer_spare: Estimate }
+
+// Offers the busy file whose move would gain most after its copy. On a tie, the peer with more to
+// spare gets it. There's one new offer for each tick, so that the next one allows for it.
+fn Mirror.propose_handover(edit self, now: Moment) -> List<Action> {
+  outlook = @outlook(now, file => @memory.handovers.has(file))
+  if outlook.spare() >= 0 { return [] }
+  var proposals = List<Proposal>()
+  for file, held in @shelf.files {
+    if not held.is_busy or held.load.size > outlook.room { continue }
+    if @memory.handovers.has(file) { continue }
+    for peer, usage in @memory.usage {
+      if @memory.resting_until.get(peer) is some(until) and now < until { continue }
+      deal =
+        trade.appraise(held.load, @copy_time(held.load), outlook, usage.outlook, now) else continue
+      gain = deal.relief - deal.cost
+      proposals.push(Proposal { file, to: peer, gain, peer_spare: usage.outlook.spare() })
+    }
+  }
+
+  best = proposals.max_by(proposal => (proposal.gain, proposal.peer_spare)) else return []
+  @memory.handovers[best.file] = Handover { to: best.to, stage: :offered, since: now }
+  [:send(best.to, :offer(@offer(best.file, now)))]
+}
+
+// The outlook leaves out the other files that are on their way, so that one shortfall doesn't
+// justify several moves.
+fn Mirror.offer(self, file: FileId, now: Moment) -> Offer {
+  load = @shelf.files[file].load
+  outlook = @outlook(now, other => other != file and @memory.handovers.has(other))
+  Offer { file, load, copy_time: @copy_time(load), outlook }
+}
+
+fn Mirror.copy_time(self, load: Load) -> Duration {
+  units.transfer_time(load.size, @settings.copy_speed)
+}
+
+// Whether a peer's answer is to the offer that is open now, and not an earlier one.
+fn Memory.awaits_answer(self, file: FileId, from: MirrorId, usage: Usage) -> Bool {
+  @handovers.get(file) is some(handover)
+    and handover.stage is :offered
+    and handover.to == from
+    and usage.made >= handover.since
+}
+
+// Starts the copy if the move is still worth it. This is the only place where a copy starts.
+fn Mirror.read_acceptance(
+  edit self,
+  from: MirrorId,
+  file: FileId,
+  usage: Usage,
+  now: Moment,
+) -> List<Action> {
+  @memory.note_usage(from, usage)
+  if not @memory.awaits_answer(file, from, usage) { return [] }
+  @memory.handovers.swap_remove(file)
+  offer = @offer(file, now)
+  deal =
+    trade.appraise(offer.load, offer.copy_time, offer.outlook, usage.outlook, now) else return []
+  ticket = @ledger.promise(offer.load.size) else return []
+  @memory.handovers[file] = Handover { to: from, stage: :copying(ticket), since: now }
+  parcel = Parcel { file, load: offer.load, generation: @shelf.files[file].title.generation + 1 }
+  [:start_copy(Shipment { to: from, parcel, ticket, deal })]
+}
+
+fn Memory.read_refusal(edit self, from: MirrorId, file: FileId, usage: Usage, now: Moment) {
+  @note_usage(from, usage)
+  if @awaits_answer(file, from, usage) { @abandon(file, from, now) }
+}
+
+// Having sent every byte proves nothing about what the peer has stored, so the file stays.
+fn Memory.end_copy(edit self, ticket: Ticket, is_whole: Bool, now: Moment) {
+  @handovers.retain((_, handover) => is_whole or handover.stage != :copying(ticket))
+  for _, edit handover in @handovers {
+    if handover.stage == :copying(ticket) {
+      handover.stage = :confirming
+      handover.since = now
+    }
+  }
+}
