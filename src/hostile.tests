@@ -1,0 +1,159 @@
+// Three mirrors act at once on a network far worse than the command's: any message ever sent may
+// arrive again, weeks later. The bills are kept here, and share nothing with the ledger.
+import random
+import time
+import ./helpers { new_year }
+import ./ledger { Ledger, Ticket }
+import ./messages { Message, Parcel }
+import ./mirror { Action, Mirror, Settings }
+import ./units { Amount, FileId, MirrorId }
+
+const allowances: [Amount; 3] = [300, 2000, 5000]
+const reset_days: [Int; 3] = [3, 12, 28]
+const sizes: [Amount; 2] = [10, 25]
+
+data Letter { from: Int, to: Int, message: Message }
+
+data Flow {
+  from: Int,
+  ticket: Ticket,
+  size: Amount,
+  sent: Amount = 0,
+  copy_to: (Int, Parcel)? = none,
+}
+
+type Fleet {
+  rng: random.Rng,
+  mirrors: List<Mirror>,
+  now: Moment = new_year,
+  fresh: List<Letter> = [],
+  stale: List<Letter> = [],
+  flows: List<Flow> = [],
+  bills: Map<(Int, Int), Int> = Map(),
+  moves: Int = 0,
+}
+
+fn new_fleet(seed: Int) -> Fleet {
+  var mirrors = List<Mirror>()
+  for id in 0..3 {
+    peers = [MirrorId((id + 1) % 3), MirrorId((id + 2) % 3)]
+    settings = Settings { id: MirrorId(id), peers: copy peers, copy_speed: 1 }
+    mirrors.push(Mirror.new(settings, Ledger.new(allowances[id], reset_days[id], 0, new_year)))
+  }
+
+  for file, size in sizes { mirrors[0].publish(FileId(file), size, new_year) }
+  Fleet { rng: random.new(seed), mirrors }
+}
+
+// Names the mirror's bill for the present billing month.
+fn Fleet.bill(self, id: Int) -> (Int, Int) {
+  today = time.date(@now)
+  (id, today.year * 12 + today.month - if today.day < reset_days[id] { 1 } else { 0 })
+}
+
+fn Fleet.act(edit self, from: Int, actions: [Action]) {
+  for action in actions {
+    match action {
+      :send(to, message) => @fresh.push(Letter { from, to: Int(to), message })
+      :start_copy(shipment) => {
+        size = sizes[Int(shipment.parcel.file)]
+        expect shipment.deal.relief > size
+        copy_to = (Int(shipment.to), shipment.parcel)
+        @flows.push(Flow { from, ticket: shipment.ticket, size, copy_to })
+      }
+      :let_go(_) => @moves += 1
+    }
+  }
+}
+
+fn Fleet.deliver(edit self, letter: Letter) {
+  actions = @mirrors[letter.to].receive(MirrorId(letter.from), letter.message, @now)
+  @act(letter.to, actions)
+}
+
+fn Fleet.send_bytes(edit self, at: Int, bytes: Int) {
+  @flows[at].sent += bytes
+  bill = @bill(@flows[at].from)
+  @bills.get_or_insert(bill, 0) += bytes
+}
+
+// Takes a flow off the wire, and gives a copy's receiver whatever got through.
+fn Fleet.close(edit self, at: Int) -> Flow {
+  flow = @flows.remove(at)
+  if flow.copy_to is some((to, parcel)) {
+    @fresh.push(Letter { from: flow.from, to, message: :delivery(parcel, flow.sent) })
+  }
+
+  flow
+}
+
+fn Fleet.crowd(edit self, id: Int) {
+  file = @rng.below(sizes.size)
+  for _ in 0..@rng.below(12) {
+    if @mirrors[id].request(FileId(file), @now) is :promised(ticket) {
+      @flows.push(Flow { from: id, ticket, size: sizes[file] })
+    }
+  }
+}
+
+fn Fleet.move_a_flow(edit self) {
+  at = @rng.below(@flows.size)
+  left = @flows[at].size - @flows[at].sent
+  @send_bytes(at, if @rng.chance(0.8) { left } else { @rng.between(0, left) })
+  if @rng.chance(0.2) { return }
+  flow = @close(at)
+  @mirrors[flow.from].end_transfer(flow.ticket, flow.sent, @now)
+}
+
+fn Fleet.crash(edit self, id: Int) {
+  while @flows.find_where(flow => flow.from == id) is some(at) { _ = @close(at) }
+  @mirrors[id].restart(@now)
+}
+
+fn Fleet.step(edit self) {
+  id = @rng.below(3)
+  match @rng.below(200) {
+    0..=19 => @crowd(id)
+    20..=39 => @act(id, @mirrors[id].tick(@now))
+    40..=109 => if not @fresh.is_empty() {
+      letter = @fresh.remove(@rng.below(@fresh.size))
+      if @rng.chance(0.9) { @deliver(letter) }
+      @stale.push(letter)
+    }
+    110..=129 => if @rng.choice(@stale) is some(letter) { @deliver(letter) }
+    130..=184 => if not @flows.is_empty() { @move_a_flow() }
+    185..=186 => @crash(id)
+    187..=197 => @now += 1m * @rng.below(10)
+    else => @now += 1h * @rng.below(150)
+  }
+}
+
+fn Fleet.run(edit self) {
+  for _ in 0..2000 {
+    @step()
+    for file, _ in sizes {
+      expect @mirrors.any(mirror => mirror.shelf.files.has(FileId(file)))
+    }
+
+    for id, allowance in allowances {
+      unsent = @flows.sum(flow => if flow.from == id { flow.size - flow.sent } else { 0 })
+      expect (@bills.get(@bill(id)) else 0) + unsent <= allowance
+    }
+  }
+}
+
+test "no file is lost and no bill passes its allowance, whatever the network does" (seed: u32) {
+  var fleet = new_fleet(seed)
+  fleet.run()
+}
+
+test "files do move in those runs, and more than once" {
+  var moves = 0
+  for seed in 0..20 {
+    var fleet = new_fleet(seed)
+    fleet.run()
+    moves += fleet.moves
+  }
+
+  expect moves > 20 * sizes.size
+}
