@@ -1,0 +1,143 @@
+// What to simulate, as it's read from a JSON file. README.md describes the fields.
+import json { Json }
+import settings
+import time
+import ./billing { ResetDay }
+import ./units { Amount, MirrorId }
+
+// A size such as "1.5GB", or a plain number of bytes.
+pub data Quantity { bytes: Amount }
+
+pub Quantity is Shown {
+  fn text(self) -> Text { "{@bytes}" }
+}
+
+pub Quantity is FromText {
+  is_number = true
+  misfit = "must be a size such as 1.5GB, of at most 1PB"
+
+  fn read(text: Str) -> Quantity? {
+    Quantity { bytes: try Amount.of(try settings.SizeBase.decimal.parse_size(text)) }
+  }
+}
+
+// A length of time such as "90m".
+pub data Span { length: Duration } where length >= 0s
+
+pub Span is Shown {
+  fn text(self) -> Text { time.format_duration(@length) }
+}
+
+pub Span is FromText {
+  misfit = "must be a length of time such as 90m, 6h or 2d"
+
+  fn read(text: Str) -> Span? {
+    length = try time.parse_duration(text)
+    if length >= 0s { Span { length } } else { none }
+  }
+}
+
+type Positive = Quantity where it.bytes > 0, "must be at least one byte"
+type Name = Text where is_name(it), "must be printable and not blank"
+pub type Percent = Int where 0 <= it <= 100
+
+// Each download is simulated, so a billion is more than a run could get through anyway.
+type Downloads = Int where 0 <= it <= 1_000_000_000
+type DailyDownloads = F64 where 0.0 <= it <= 1e9, "must be 0 to 1000000000"
+
+fn is_name(text: Str) -> Bool {
+  not text.is_blank() and not text.char_list().any(char => char.is_unsafe_to_print())
+}
+
+pub data Scenario {
+  start: time.Date,
+  days: Int,
+  network: Network = Network {},
+  mirrors: List<Donor>,
+  files: List<File>,
+  crashes: List<Crash> = [],
+}
+
+pub data Network {
+  latency: Span = Span { length: 2s },
+  report_delay: Span = Span { length: 1h },
+  loss_percent: Percent = 0,
+  download_speed: Positive = Quantity { bytes: 5_000_000 },
+  copy_speed: Positive = Quantity { bytes: 20_000_000 },
+}
+
+pub data Donor {
+  name: Name,
+  allowance: Quantity,
+  reset_day: ResetDay,
+  used: Quantity = Quantity { bytes: 0 },
+} where used.bytes <= allowance.bytes, "has used more than its allowance"
+
+pub data File {
+  name: Name,
+  size: Positive,
+  mirror: Name,
+  per_day: DailyDownloads = 0.0,
+  release: Release? = none,
+}
+
+pub data Release { at: Moment, downloads: Downloads, half_life: Span }
+pub data Crash { mirror: Name, at: Moment, down_for: Span }
+
+Scenario is Json
+
+pub data Invalid { reason: Text }
+
+pub const example: [u8] = embed "../examples/release-day.json"
+
+pub fn parse(source: [u8]) -> Scenario {
+  scenario = json.decode_strict<Scenario>(source) catch e { fail Invalid { reason: "{e}" } }
+  scenario.check_dates()
+  scenario.check_names()
+  scenario
+}
+
+pub fn Scenario.begins(self) -> Moment { @start.start_of_day() }
+pub fn Scenario.ends(self) -> Moment { @begins() + 24h * @days }
+
+pub fn Scenario.mirror_named(self, name: Str) -> MirrorId {
+  MirrorId(@mirrors.find_where(donor => donor.name == name) else panic("parse checks the names"))
+}
+
+fn Scenario.check_dates(self) {
+  if @days < 1 { fail Invalid { reason: "days must be at least 1" } }
+
+  // The first and last billing months have to fit in the calendar.
+  if @start.year < 1 or time.date(@ends()).year >= 9999 {
+    fail Invalid { reason: "the run must be within the years 1 to 9998" }
+  }
+
+  for file in @files {
+    if file.release is some(release) { @check_moment(release.at, "the release of {file.name}") }
+  }
+
+  for crash in @crashes { @check_moment(crash.at, "a crash of {crash.mirror}") }
+}
+
+fn Scenario.check_moment(self, at: Moment, what: Str) {
+  if not (@begins() <= at < @ends()) { fail Invalid { reason: "{what} is outside the run" } }
+}
+
+fn Scenario.check_names(self) {
+  if @mirrors.is_empty() { fail Invalid { reason: "there are no mirrors" } }
+  mirrors = distinct_names(@mirrors.map(donor => donor.name), "mirrors")
+  _ = distinct_names(@files.map(file => file.name), "files")
+  for name in @files.map(file => file.mirror) + @crashes.map(crash => crash.mirror) {
+    if not mirrors.has(name) { fail Invalid { reason: "no mirror is named {name}" } }
+  }
+}
+
+fn distinct_names(names: [Name], kind: Str) -> Set<Text> {
+  var seen = Set<Text>()
+  for name in names {
+    if seen.has(name) { fail Invalid { reason: "two {kind} are named {name}" } }
+    seen.add(name)
+  }
+
+  seen
+}

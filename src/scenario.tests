@@ -1,0 +1,53 @@
+import ./helpers { at }
+
+// Why the example is refused after one edit.
+fn refusal(before: Str, after: Str) -> Text {
+  _ = parse(example.replace(before, after)) catch e { return e.reason }
+  "accepted"
+}
+
+test "the example is read, with defaults for what it leaves out" {
+  scenario = parse(example)
+  expect scenario.ends() == at("2027-02-15T00:00")
+  expect scenario.mirrors[2].used.bytes == 1_200_000_000_000
+  expect scenario.mirror_named("elm") == MirrorId(3)
+  expect scenario.network.report_delay.length == 3h and scenario.network.latency.length == 2s
+  expect refusal(`"2TB"`, "2000") == "accepted"
+}
+
+test "a value out of range is refused, with its place" {
+  expect refusal(`"2TB"`, `"2PB"`)
+    == `"mirrors[0].allowance": must be a size such as 1.5GB, of at most 1PB`
+  expect refusal(`"3GB"`, `"0"`) == `"files[0].size": must be at least one byte`
+  expect refusal(`"600GB"`, `"1001GB"`) == `"mirrors[1]": has used more than its allowance`
+  expect refusal(`"3h"`, `"-3h"`)
+    == `"network.report_delay": must be a length of time such as 90m, 6h or 2d`
+  expect refusal(`"reset_day": 31`, `"reset_day": 32`) == `"mirrors[4].reset_day": must be 1 to 31`
+  expect refusal("0.05", "-1") == `"files[4].per_day": must be 0 to 1000000000`
+  expect refusal(`"netinst.iso"`, `"a\nb"`) == `"files[2].name": must be printable and not blank`
+  expect refusal("loss_percent", "los_percent")
+    == `"network": line 4: los_percent isn't allowed here. Did you mean loss_percent?`
+}
+
+test "names have to be distinct and known" {
+  expect refusal(`"name": "fir"`, `"name": "elm"`) == "two mirrors are named elm"
+  expect refusal("server-9", "desktop-9") == "two files are named desktop-9.iso"
+  expect refusal(`"mirror": "fir"`, `"mirror": "oak"`) == "no mirror is named oak"
+  expect parse(`{"start": "2027-01-01", "days": 1, "mirrors": [], "files": []}`) fails Invalid {
+    reason: "there are no mirrors",
+  }
+}
+
+test "everything has to happen within the run" {
+  expect refusal(`"days": 45`, `"days": 0`) == "days must be at least 1"
+  expect refusal(`"days": 45`, `"days": 11`) == "the release of desktop-10.iso is outside the run"
+  expect refusal("2027-01-26", "2026-01-26") == "a crash of cedar is outside the run"
+  expect refusal(`"days": 45`, `"days": 9223372036854775807`)
+    == "the run must be within the years 1 to 9998"
+}
+
+test "a damaged scenario is read or refused, and never panics" (position: u16, byte: u8) {
+  var source = copy example
+  source[Int(position) % example.size] = byte
+  _ = parse(source) catch _ { return }
+}
