@@ -1,0 +1,72 @@
+// What a mirror's host would bill: the bytes that really left, on the day that they left. The
+// mirror never sees this, so it's an independent check on the ledger.
+import ./billing { Month, ResetDay }
+import ./units { Amount, Speed }
+
+pub type Purpose = download | copy_to_peer
+
+// Bytes leaving at an even speed.
+pub data Flow { purpose: Purpose, size: Amount, began: Moment, speed: Speed }
+
+pub fn Flow.ends(self) -> Moment { @began + units.transfer_time(@size, @speed) }
+
+// Bytes leave a whole second's worth at a time, at the end of that second.
+pub fn Flow.sent_by(self, now: Moment) -> Amount {
+  if now >= @ends() { @size } else { (now - @began).seconds() * @speed }
+}
+
+// The bytes that left on one day.
+data Day { downloads: Int = 0, copies: Int = 0 }
+
+// `earlier` is what the first billing month had used before the run began.
+pub type Meter { begins: Moment, reset_day: ResetDay, earlier: Amount, days: List<Day> }
+
+pub fn Meter.new(begins: Moment, days: Size, reset_day: ResetDay, earlier: Amount) -> Meter {
+  Meter { begins, reset_day, earlier, days: List.filled(days, Day {}) }
+}
+
+// Records a flow that has stopped, finished or not. Its bytes may span days, and so months.
+pub fn Meter.record(edit self, flow: Flow, stopped: Moment) {
+  var from = flow.began
+  while from < stopped {
+    until = min(from.round_down(24h) + 24h, stopped)
+    bytes = flow.sent_by(until) - flow.sent_by(from)
+    edit day = @days[(from - @begins) / 24h]
+    match flow.purpose {
+      :download => day.downloads += bytes
+      :copy_to_peer => day.copies += bytes
+    }
+
+    from = until
+  }
+}
+
+pub data Bill {
+  month: Month,
+  earlier: Int,
+  downloads: Int = 0,
+  copies: Int = 0,
+  daily_totals: List<Int> = [],  // the total at the end of each of its days within the run
+}
+
+pub fn Bill.total(self) -> Int { @earlier + @downloads + @copies }
+
+// One bill for each billing month that the run touches.
+pub fn Meter.bills(self) -> List<Bill> {
+  var bills = List<Bill>()
+  var bill = Bill { month: billing.month_at(@begins, @reset_day), earlier: @earlier }
+  for index, day in @days {
+    morning = @begins + 24h * index
+    if morning >= bill.month.ends {
+      bills.push(bill)
+      bill = Bill { month: billing.month_at(morning, @reset_day), earlier: 0 }
+    }
+
+    bill.downloads += day.downloads
+    bill.copies += day.copies
+    bill.daily_totals.push(bill.total())
+  }
+
+  bills.push(bill)
+  bills
+}
