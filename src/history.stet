@@ -1,0 +1,79 @@
+// What happened in a run, as seen from outside the mirrors.
+import ./meter { Meter }
+import ./trade { Deal }
+import ./units { Amount, FileId, MirrorId }
+
+pub data History {
+  meters: List<Meter>,   // by mirror
+  tallies: List<Tally>,  // by file
+  moves: List<Move> = [],
+  spells: List<Spell> = [],
+  open_spells: Map<FileId, Int> = Map(),  // the place in `spells` of each that may go on
+}
+
+// What became of the requests for one file, and where it was at the end.
+pub data Tally {
+  requested: Int = 0,
+  served: Int = 0,
+  under_way: Int = 0,
+  cut_off: Int = 0,
+  turned_away: Int = 0,
+  holders: List<MirrorId> = [],
+}
+
+// One copy that was started.
+pub data Move {
+  file: FileId,
+  from: MirrorId,
+  to: MirrorId,
+  began: Moment,
+  deal: Deal,
+  outcome: Outcome = :copying,
+}
+
+pub type Outcome =
+  | copying
+  | broken(sent: Amount, Fault)
+  | unconfirmed    // the receiver has the whole file, and the sender still keeps it
+  | moved(Moment)  // when the sender let go
+
+pub type Fault = link_lost | sender_down | receiver_down
+
+pub type Reason = exhausted | reserved | down
+
+// A run of requests for one file that were all turned away, by one mirror and for one reason.
+pub data Spell {
+  file: FileId,
+  mirror: MirrorId,
+  reason: Reason,
+  first: Moment,
+  last: Moment,
+  downloads: Int = 1,
+}
+
+pub fn History.admit(edit self, file: FileId) { @open_spells.swap_remove(file) }
+
+pub fn History.turn_away(edit self, file: FileId, mirror: MirrorId, reason: Reason, now: Moment) {
+  @tallies[Int(file)].turned_away += 1
+  if @open_spells.get(file) is some(index) {
+    edit spell = @spells[index]
+    if spell.mirror == mirror and spell.reason == reason {
+      spell.last = now
+      spell.downloads += 1
+      return
+    }
+  }
+
+  @open_spells[file] = @spells.size
+  @spells.push(Spell { file, mirror, reason, first: now, last: now })
+}
+
+pub fn History.let_go(edit self, file: FileId, mirror: MirrorId, now: Moment) {
+  for edit move in @moves {
+    if move.file == file and move.from == mirror and move.outcome is :unconfirmed {
+      move.outcome = :moved(now)
+    }
+  }
+}
+
+pub fn History.turned_away(self) -> Int { @tallies.sum(tally => tally.turned_away) }

@@ -1,0 +1,238 @@
+// Runs a scenario: it brings requests, messages and crashes to the mirrors, and carries out what
+// they decide. It makes no decision for them.
+import random
+import ./agenda { Agenda }
+import ./history { Fault, History, Move, Reason, Tally }
+import ./ledger { Ledger, Ticket }
+import ./messages { Message, Parcel }
+import ./meter { Flow, Meter }
+import ./mirror { Action, Mirror, Settings, Shipment }
+import ./network { Links }
+import ./scenario { Scenario }
+import ./traffic { Stream }
+import ./units { FileId, MirrorId }
+
+type Event =
+  | release(FileId)
+  | request(FileId, Stream)
+  | tick(MirrorId)
+  | arrival(from: MirrorId, to: MirrorId, Message)
+  | transfer_stops(MirrorId, Ticket)
+  | crash(MirrorId, down_for: Duration)
+  | restart(MirrorId)
+
+// `outages` counts the crashes that are keeping it down, since they may overlap.
+type Server { mirror: Mirror, outages: Int = 0 }
+
+type Transfer { flow: Flow, cargo: Cargo }
+type Cargo = download(FileId) | parcel(Parcel, move: Int)
+
+type World {
+  scenario: read Scenario,
+  now: Moment,
+  agenda: Agenda<Event> = Agenda.new(),
+  links: Links,
+  servers: List<Server>,
+  transfers: Map<(MirrorId, Ticket), Transfer> = Map(),
+  history: History,
+}
+
+// The same seed gives the same requests, with or without handovers.
+pub fn run(scenario: Scenario, seed: Int, with_handovers: Bool) -> History {
+  var world = World.new(scenario, seed, with_handovers)
+  while world.agenda.next_before(scenario.ends()) is some((at, event)) {
+    world.now = at
+    world.handle(event)
+  }
+
+  world.finish()
+}
+
+fn World.new(scenario: Scenario, seed: Int, with_handovers: Bool) -> World {
+  now = scenario.begins()
+  ids = List.filled_by(scenario.mirrors.size, index => MirrorId(index))
+  var servers = List<Server>(), meters = List<Meter>()
+  for index, donor in scenario.mirrors {
+    peers = ids.filter(id => with_handovers and id != ids[index])
+    settings = Settings { id: ids[index], peers, copy_speed: scenario.network.copy_speed.bytes }
+    account = Ledger.new(donor.allowance.bytes, donor.reset_day, donor.used.bytes, now)
+    servers.push(Server { mirror: Mirror.new(settings, account) })
+    meters.push(Meter.new(now, scenario.days, donor.reset_day, donor.used.bytes))
+  }
+
+  links = Links.new(scenario.network, random.stream(seed, 0))
+  record = History { meters, tallies: List.filled(scenario.files.size, Tally {}) }
+  var world = World { scenario, now, links, servers, history: record }
+  for index, _ in scenario.files { world.plan_file(FileId(index), seed) }
+  for crash in scenario.crashes {
+    world.agenda.add(crash.at, :crash(scenario.mirror_named(crash.mirror), crash.down_for.length))
+  }
+
+  // The mirrors' timers are out of step.
+  for id in ids {
+    world.agenda.add(now + mirror.tick_period * Int(id) / ids.size, :tick(id))
+  }
+
+  world
+}
+
+fn World.plan_file(edit self, id: FileId, seed: Int) {
+  file = @scenario.files[Int(id)]
+  var appears = @now
+  if file.release is some(release) {
+    appears = release.at
+    @agenda.add(appears, :release(id))
+    rng = random.stream(seed, 2 * Int(id) + 2)
+    @plan_request(id, traffic.rush(rng, appears, release.downloads, release.half_life.length))
+  } else {
+    @servers[Int(@scenario.mirror_named(file.mirror))].mirror.adopt(id, file.size.bytes, @now)
+  }
+
+  @plan_request(id, traffic.steady(random.stream(seed, 2 * Int(id) + 1), appears, file.per_day))
+}
+
+fn World.plan_request(edit self, file: FileId, take stream: Stream) {
+  if stream.next() is some(at) { @agenda.add(at, :request(file, stream)) }
+}
+
+fn World.is_up(self, id: MirrorId) -> Bool { @servers[Int(id)].outages == 0 }
+
+fn World.handle(edit self, event: Event) {
+  match event {
+    :release(id) => {
+      file = @scenario.files[Int(id)]
+      @servers[Int(@scenario.mirror_named(file.mirror))].mirror.publish(id, file.size.bytes, @now)
+    }
+    :request(file, stream) => {
+      @request(file)
+      @plan_request(file, stream)
+    }
+    :tick(id) => {
+      if @is_up(id) { @carry_out(id, @servers[Int(id)].mirror.tick(@now)) }
+      @agenda.add(@now + mirror.tick_period, :tick(id))
+    }
+    :arrival(from, to, message) => @deliver(from, to, message)
+    :transfer_stops(id, ticket) => @stop_transfer(id, ticket, :link_lost)
+    :crash(id, down_for) => @crash(id, down_for)
+    :restart(id) => {
+      @servers[Int(id)].outages -= 1
+      if @is_up(id) { @servers[Int(id)].mirror.restart(@now) }
+    }
+  }
+}
+
+// A downloader tries each mirror in turn, as a package manager does with its list.
+fn World.request(edit self, file: FileId) {
+  @history.tallies[Int(file)].requested += 1
+  var refusal: (MirrorId, Reason)? = none
+  for index in 0..@servers.size {
+    id = MirrorId(index)
+    if not @is_up(id) {
+      if @servers[index].mirror.shelf.files.has(file) { refusal = (id, :down) }
+      continue
+    }
+
+    match @servers[index].mirror.request(file, @now) {
+      :promised(ticket) => return @start_download(id, ticket, file)
+      :exhausted => refusal = (id, :exhausted)
+      :reserved => refusal = (id, :reserved)
+      :not_here => {}
+    }
+  }
+
+  (id, reason) = refusal else panic("no mirror has the file")
+  @history.turn_away(file, id, reason, @now)
+}
+
+fn World.start_download(edit self, id: MirrorId, ticket: Ticket, file: FileId) {
+  @history.admit(file)
+  size = @scenario.files[Int(file)].size.bytes
+  speed = @scenario.network.download_speed.bytes
+  flow = Flow { purpose: :download, size, began: @now, speed }
+  @transfers[(id, ticket)] = Transfer { flow, cargo: :download(file) }
+  @agenda.add(flow.ends(), :transfer_stops(id, ticket))
+}
+
+fn World.start_copy(edit self, from: MirrorId, shipment: Shipment) {
+  file = shipment.parcel.file
+  size = @scenario.files[Int(file)].size.bytes
+  speed = @scenario.network.copy_speed.bytes
+  flow = Flow { purpose: :copy_to_peer, size, began: @now, speed }
+  cargo = Cargo.parcel(shipment.parcel, @history.moves.size)
+  @history.moves.push(Move { file, from, to: shipment.to, began: @now, deal: shipment.deal })
+  @transfers[(from, shipment.ticket)] = Transfer { flow, cargo }
+  if not @is_up(shipment.to) { return @stop_transfer(from, shipment.ticket, :receiver_down) }
+  stops = @now + @links.copy_lasts(flow.ends() - @now)
+  @agenda.add(stops, :transfer_stops(from, shipment.ticket))
+}
+
+fn World.carry_out(edit self, id: MirrorId, take actions: List<Action>) {
+  for action in take actions {
+    match take action {
+      :send(to, message) => if @links.delay(message) is some(delay) {
+        @agenda.add(@now + delay, :arrival(id, to, message))
+      }
+      :start_copy(shipment) => @start_copy(id, shipment)
+      :let_go(file) => @history.let_go(file, id, @now)
+    }
+  }
+}
+
+fn World.deliver(edit self, from: MirrorId, to: MirrorId, message: Message) {
+  if @is_up(to) {
+    @carry_out(to, @servers[Int(to)].mirror.receive(from, message, @now))
+  }
+}
+
+// `fault` is the cause, if the transfer isn't complete. One that a crash has stopped is long gone.
+fn World.stop_transfer(edit self, from: MirrorId, ticket: Ticket, fault: Fault) {
+  transfer = @transfers.swap_remove((from, ticket)) else return
+  sent = transfer.flow.sent_by(@now)
+  is_whole = sent == transfer.flow.size
+  @history.meters[Int(from)].record(transfer.flow, @now)
+  if @is_up(from) { @servers[Int(from)].mirror.end_transfer(ticket, sent, @now) }
+  match transfer.cargo {
+    :download(file) => {
+      edit tally = @history.tallies[Int(file)]
+      if is_whole { tally.served += 1 } else { tally.cut_off += 1 }
+    }
+    :parcel(parcel, move) => {
+      to = @history.moves[move].to
+      @history.moves[move].outcome = if is_whole and @is_up(to) {
+        :unconfirmed
+      } else {
+        :broken(sent, fault)
+      }
+
+      @deliver(from, to, :delivery(parcel, sent))
+    }
+  }
+}
+
+fn World.crash(edit self, id: MirrorId, down_for: Duration) {
+  @servers[Int(id)].outages += 1
+  @agenda.add(@now + down_for, :restart(id))
+  for (from, ticket), transfer in copy @transfers {
+    if from == id {
+      @stop_transfer(from, ticket, :sender_down)
+    } else if transfer.cargo is :parcel(_, move) and @history.moves[move].to == id {
+      @stop_transfer(from, ticket, :receiver_down)
+    }
+  }
+}
+
+// Bills the transfers that are still going, and notes where each file has ended up.
+fn World.finish(take self) -> History {
+  for (from, _), transfer in @transfers {
+    @history.meters[Int(from)].record(transfer.flow, @scenario.ends())
+    if transfer.cargo is :download(file) { @history.tallies[Int(file)].under_way += 1 }
+  }
+
+  for index, server in @servers {
+    for file, _ in server.mirror.shelf.files {
+      @history.tallies[Int(file)].holders.push(MirrorId(index))
+    }
+  }
+
+  take @history
+}

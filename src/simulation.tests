@@ -1,0 +1,87 @@
+import time
+import ./helpers { at }
+import ./scenario { Crash, Donor, File, Network, Quantity, Release, Span }
+
+// The rules of NOTES.md that can be seen in a run's history.
+fn expect_rules(scenario: Scenario, history: History) {
+  for index, meter in history.meters {
+    expect meter.bills().all(bill => bill.total() <= scenario.mirrors[index].allowance.bytes)
+  }
+
+  for move in history.moves {
+    expect move.deal.relief > scenario.files[Int(move.file)].size.bytes
+  }
+
+  for tally in history.tallies {
+    expect not tally.holders.is_empty()
+    expect tally.requested == tally.served + tally.under_way + tally.cut_off + tally.turned_away
+  }
+
+  expect history.spells.sum(spell => spell.downloads) == history.turned_away()
+}
+
+// A release of 1 GB on a small mirror, with a large one beside it. 100 people come for it.
+fn small_and_large(take crashes: List<Crash> = []) -> Scenario {
+  release = Release { at: at("2027-01-01T12:00"), downloads: 100, half_life: Span { length: 6h } }
+  Scenario {
+    start: time.date(release.at),
+    days: 5,
+    mirrors: [
+      Donor { name: "small", allowance: Quantity { bytes: 30_000_000_000 }, reset_day: 1 },
+      Donor { name: "large", allowance: Quantity { bytes: 5_000_000_000_000 }, reset_day: 20 },
+    ],
+    files: [
+      File { name: "iso", size: Quantity { bytes: 1_000_000_000 }, mirror: "small", release },
+    ],
+    crashes,
+  }
+}
+
+test "a release that would exhaust its mirror is handed over in time" {
+  alone = run(small_and_large(), 1, false)
+  expect alone.tallies[0].served == 30 and alone.turned_away() == 70 and alone.moves.is_empty()
+
+  traded = run(small_and_large(), 1, true)
+  expect traded.tallies[0] == Tally { requested: 100, served: 100, holders: [MirrorId(1)] }
+  expect traded.moves.size == 1 and traded.moves[0].outcome is :moved(_)
+  bills = traded.meters.flat_map(meter => meter.bills())
+  expect bills.sum(bill => bill.downloads) == 100_000_000_000
+  expect bills.map(bill => bill.copies) == [1_000_000_000, 0]
+}
+
+test "a crash in the middle of a copy breaks it, and the file moves later" {
+  (victim, fault) = each(("small", Fault.sender_down), ("large", Fault.receiver_down))
+  began = run(small_and_large(), 1, true).moves[0].began
+  crashed =
+    small_and_large([Crash { mirror: victim, at: began + 10s, down_for: Span { length: 1h } }])
+  history = run(crashed, 1, true)
+  expect history.moves.size == 2 and history.moves[0].outcome == :broken(200_000_000, fault)
+  expect history.moves[1].outcome is :moved(_)
+  expect_rules(crashed, history)
+}
+
+test "a mirror that runs out while its peer is down still has enough to send the file" {
+  outage = Crash { mirror: "large", at: at("2027-01-01T11:00"), down_for: Span { length: 10h } }
+  history = run(small_and_large([outage]), 1, true)
+  expect history.spells.map(spell => spell.reason) == [Reason.reserved]
+  expect history.meters[0].bills()[0].total() == 30_000_000_000
+  expect history.tallies[0].holders == [MirrorId(1)]
+}
+
+test "overlapping crashes keep a mirror down until the last is over" {
+  long = Crash { mirror: "small", at: at("2027-01-01T10:00"), down_for: Span { length: 999h } }
+  short = Crash { ..long, at: at("2027-01-01T11:00"), down_for: Span { length: 1m } }
+  history = run(small_and_large([long, short]), 1, true)
+  expect history.turned_away() == 100 and history.spells.map(spell => spell.reason) == [Reason.down]
+}
+
+test "in the example, trading turns far fewer of the same requests away" {
+  example = scenario.parse(scenario.example)
+  seed = each(1..=5)
+  traded = run(example, seed, true)
+  alone = run(example, seed, false)
+  expect_rules(example, traded)
+  expect_rules(example, alone)
+  expect traded.tallies.map(tally => tally.requested) == alone.tallies.map(tally => tally.requested)
+  expect traded.turned_away() * 10 < alone.turned_away()
+}
