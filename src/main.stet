@@ -3,21 +3,28 @@ import cli
 import io
 import system
 import ./report
-import ./scenario { Invalid, Scenario }
+import ./scenario { Invalid, Percent, Scenario, Span }
 import ./simulation
 
 // Simulates download mirrors that trade busy files to make their monthly allowances last.
 data Options {
-  file: cli.File?,     // a scenario in JSON, in place of the built-in example
-  seed: Int = 1,       // chooses the requests and the faults
-  no_handovers: Bool,  // leave every file where it starts
+  file: cli.File?,      // a scenario in JSON, in place of the built-in example
+  seed: Int = 1,        // chooses the requests and the faults
+  report_delay: Span?,  // how late usage reports are, such as 6h
+  loss: Percent?,       // the percentage of messages lost and copies broken
+  crashes: u16 = 0,     // how many crashes to add, at random
+  no_handovers: Bool,   // leave every file where it starts
 }
 
 Options is cli.Cli { file as "SCENARIO" }
 
 fn load(options: Options) -> Scenario {
-  file = options.file else return scenario.parse(scenario.example)
-  scenario.parse(io.read(file.path()))
+  source = if options.file is some(file) { io.read(file.path()) } else { copy scenario.example }
+  var plan = scenario.parse(source)
+  if options.report_delay is some(delay) { plan.network.report_delay = delay }
+  if options.loss is some(percent) { plan.network.loss_percent = percent }
+  plan.add_crashes(options.crashes, options.seed)
+  plan
 }
 
 fn simulate_and_report(plan: Scenario, options: Options) -> Text {

@@ -33,6 +33,16 @@ test "without handovers the small mirror serves 30 downloads and stops" with sce
   })
 }
 
+test "options change the network and add crashes" with scenarios {
+  with_tool(() => {
+    output = run_command("two.json --report-delay 2d --loss 100 --crashes 3").stdout
+    expect output.contains("Usage reports are 48h late, and 100% of messages and copies are lost.")
+    expect output.count("is down for") == 4 and output.contains("Handovers\n  none\n")
+    expect run_command("two.json --loss 101").exit_code == 2
+    expect run_command("two.json --report-delay soon").exit_code == 2
+  })
+}
+
 test "a missing or invalid scenario exits with 2" with scenarios {
   with_tool(() => {
     expect run_command("x")

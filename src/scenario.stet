@@ -1,5 +1,6 @@
 // What to simulate, as it's read from a JSON file. README.md describes the fields.
 import json { Json }
+import random
 import settings
 import time
 import ./billing { ResetDay }
@@ -102,6 +103,16 @@ pub fn Scenario.ends(self) -> Moment { @begins() + 24h * @days }
 
 pub fn Scenario.mirror_named(self, name: Str) -> MirrorId {
   MirrorId(@mirrors.find_where(donor => donor.name == name) else panic("parse checks the names"))
+}
+
+// Adds crashes at random, each of which keeps a mirror down for between a minute and 12 hours.
+pub fn Scenario.add_crashes(edit self, count: Size, seed: Int) {
+  var rng = random.stream(seed, -1)  // The simulation's own streams count up from 0.
+  for _ in 0..count {
+    mirror = @mirrors[rng.below(@mirrors.size)].name
+    at = @begins() + 1s * rng.below((@ends() - @begins()).seconds())
+    @crashes.push(Crash { mirror, at, down_for: Span { length: 1m * rng.between(1, 12 * 60) } })
+  }
 }
 
 fn Scenario.check_dates(self) {
