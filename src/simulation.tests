@@ -1,5 +1,6 @@
 import time
 import ./helpers { at }
+import ./report
 import ./scenario { Crash, Donor, File, Network, Quantity, Release, Span }
 
 // The rules of NOTES.md that can be seen in a run's history.
@@ -84,4 +85,68 @@ test "in the example, trading turns far fewer of the same requests away" {
   expect_rules(example, alone)
   expect traded.tallies.map(tally => tally.requested) == alone.tallies.map(tally => tally.requested)
   expect traded.turned_away() * 10 < alone.turned_away()
+}
+
+// Scenarios whose sizes, speeds and delays range from nothing to the largest allowed. Slow links
+// make transfers that last for weeks, and so cross resets and crashes.
+fn odd_scenario(seed: Int) -> Scenario {
+  var rng = random.new(seed)
+  unit = pick(edit rng, [1, 1000, 1_000_000_000_000])
+  var plan = Scenario {
+    start: time.date(at("2028-01-25T00:00")),
+    days: rng.between(1, 40),
+    network: Network {
+      latency: Span { length: pick(edit rng, [0s, 2s, 2s, 20m]) },
+      report_delay: Span { length: pick(edit rng, [0s, 3h, 72h]) },
+      loss_percent: pick(edit rng, [0, 10, 60]),
+      download_speed: Quantity { bytes: pick(edit rng, [1, max(unit / 100_000, 1), unit]) },
+      copy_speed: Quantity { bytes: pick(edit rng, [1, max(unit / 1000, 1), unit]) },
+    },
+    mirrors: [],
+    files: [],
+  }
+
+  for index in 0..rng.between(1, 4) {
+    allowance = unit * pick(edit rng, [0, 10, 100, 1000, 1000])
+    plan.mirrors.push(Donor {
+      name: "mirror {index}",
+      allowance: Quantity { bytes: allowance },
+      reset_day: rng.between(1, 31),
+      used: Quantity { bytes: pick(edit rng, [0, 0, allowance / 2, allowance]) },
+    })
+  }
+
+  for index in 0..rng.between(0, 5) {
+    release = Release {
+      at: plan.begins() + 1h * rng.below(24 * plan.days),
+      downloads: rng.below(300),
+      half_life: Span { length: pick(edit rng, [0s, 1h, 24h]) },
+    }
+
+    plan.files.push(File {
+      name: "file {index}",
+      size: Quantity { bytes: unit * pick(edit rng, [1, 1, 3, 10, 1000]) },
+      mirror: plan.mirrors[rng.below(plan.mirrors.size)].name,
+      per_day: pick(edit rng, [0.0, 1.0, 10.0]),
+      release: if rng.chance(0.5) { release } else { none },
+    })
+  }
+
+  plan.add_crashes(pick(edit rng, [0, 3, 60]), seed)
+  plan
+}
+
+fn pick<T: Copy>(edit rng: random.Rng, choices: [T]) -> T { choices[rng.below(choices.size)] }
+
+test "the rules hold in odd scenarios, and the report has a row for everything" (seed: u32) {
+  plan = odd_scenario(seed)
+  history = run(plan, seed, true)
+  expect_rules(plan, history)
+
+  // A file is named in its own row, and for its release, each copy and each spell of refusals.
+  releases = plan.files.count(file => file.release is not none)
+  rows = report.write(plan, history, none)
+    .lines()
+    .count(line => { plan.files.any(file => line.contains(file.name)) })
+  expect rows == plan.files.size + releases + history.moves.size + history.spells.size
 }
