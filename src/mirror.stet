@@ -29,6 +29,7 @@ pub type Mirror {
   pub readonly shelf: Shelf = Shelf.new(),
   memory: Memory = Memory {},
 }
+  claim every method { @ledger.allowance == old @ledger.allowance }
 
 // What a crash wipes out.
 type Memory {
@@ -73,8 +74,39 @@ pub fn Mirror.reserve(self) -> Estimate {
   if @settings.peers.is_empty() { 0 } else { @shelf.reserve(@ledger.room()) }
 }
 
+spec fn reserve_at(mirror: Mirror, room: Int) -> Int {
+  if mirror.settings.peers.is_empty() { return 0 }
+  mirror.shelf.files.values().sum(held => shelf.reserved_for(held, room))
+}
+
 // Someone asks to download a file.
 pub fn Mirror.request(edit self, file: FileId, now: Moment) -> Answer {
+  claim (result == :not_here) == not (old @shelf.files).has(file)
+
+  // A download is promised in full, and leaves the reserve alone.
+  claim if result is :promised(ticket) {
+    @shelf.files.get(file) is some(held)
+      and not (old @ledger.promises).has(ticket)
+      and @ledger.promises.get(ticket) == held.load.size
+      and @ledger.room() >= reserve_at(self, @ledger.room() + held.load.size)
+  }
+
+  // No download strands a busy file that could have been sent away before it.
+  claim if result is :promised(ticket) and not @settings.peers.is_empty() {
+    every _, held in @shelf.files {
+      if held.is_busy and held.load.size <= @ledger.room() + @ledger.promises[ticket] {
+        held.load.size <= @ledger.room()
+      }
+    }
+  }
+
+  // Nobody is turned away who could have been served.
+  claim if result is :exhausted | :reserved {
+    @ledger.promised == old @ledger.promised
+      and @shelf.files.get(file) is some(held)
+      and @ledger.room() - held.load.size < reserve_at(self, @ledger.room())
+  }
+
   size = (@shelf.files.get(file) else return :not_here).load.size
   @ledger.advance(now)
   @shelf.count_request(file, now, @ledger.resets)
