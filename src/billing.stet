@@ -9,6 +9,8 @@ pub data Month { begins: Moment, ends: Moment }
 // Returns the billing month that `now` is in. If a calendar month is too short for the reset day,
 // the allowance resets on its last day.
 pub fn month_at(now: Moment, reset_day: ResetDay) -> Month {
+  claim result.begins <= now < result.ends
+
   today = time.date(now)
   back = if now < reset_in(today, 0, reset_day) { 1 } else { 0 }
   Month { begins: reset_in(today, -back, reset_day), ends: reset_in(today, 1 - back, reset_day) }

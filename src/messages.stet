@@ -24,11 +24,11 @@ pub data Offer { file: FileId, load: Load, copy_time: Duration, outlook: Outlook
 // A file on its way, with the generation of the title that it will give its receiver.
 pub data Parcel { file: FileId, load: Load, generation: Int }
 
-// Whether the message says that a mirror has a complete copy of the file, under this title.
-pub spec fn confirms(message: Message, file: FileId, title: Title) -> Bool {
+// The title under which the message says that a mirror has a complete copy of the file.
+pub spec fn confirmed(message: Message, file: FileId) -> Title? {
   match message {
-    :stored(about, held) => about == file and held == title
-    :report(report) => report.titles.get(file) == title
-    else => false
+    :stored(about, title) if about == file => title
+    :report(report) => report.titles.get(file)
+    else => none
   }
 }

@@ -31,6 +31,14 @@ pub type Mirror {
 }
   claim every method { @ledger.allowance == old @ledger.allowance }
 
+  // What has been spent is forgotten only when a later month begins.
+  claim every method {
+    @ledger.resets > old @ledger.resets or @ledger.spent >= old @ledger.spent
+  }
+
+  // Only a message can take a file off the shelf, and `receive` says which.
+  claim every method except [receive, read_report, let_go] { shelf.keeps_all(old @shelf, @shelf) }
+
 // What a crash wipes out.
 type Memory {
   last_report: Moment? = none,
@@ -46,6 +54,31 @@ pub type Action =
   | let_go(FileId)  // the mirror has deleted its copy
 
 pub data Shipment { to: MirrorId, parcel: Parcel, ticket: Ticket, deal: Deal }
+
+// Whether the mirror can stand behind what it does. It confirms only files that it has. It starts a
+// copy only of a file that it has, with every byte promised, for a relief above the file's size.
+spec fn is_backed(action: Action, mirror: Mirror) -> Bool {
+  match action {
+    :send(_, :stored(file, title)) => shelf.backs(mirror.shelf, file, title)
+    :send(_, :report(report)) => every file, title in report.titles {
+      shelf.backs(mirror.shelf, file, title)
+    }
+    :send(_, :delivery(_, _)) => false  // Only a paid copy may end in one.
+    :send(_, _) | :let_go(_) => true
+    :start_copy(shipment) => mirror.shelf.files.get(shipment.parcel.file) is some(held)
+      and shipment.parcel.load.size == held.load.size
+      and mirror.ledger.promises.get(shipment.ticket) == held.load.size
+      and shipment.deal.relief > held.load.size
+  }
+}
+
+// Whether every file is still on the shelf, unless the message confirms it under a higher title.
+pub spec fn keeps_until_confirmed(before: Shelf, after: Shelf, message: Message) -> Bool {
+  every file, held in before.files {
+    shelf.backs(after, file, held.title)
+      or (messages.confirmed(message, file) is some(title) and title.outranks(held.title))
+  }
+}
 
 pub type Answer =
   | promised(Ticket)
@@ -130,6 +163,8 @@ pub fn Mirror.restart(edit self, now: Moment) {
 
 // Does what is due by the clock.
 pub fn Mirror.tick(edit self, now: Moment) -> List<Action> {
+  claim every action in result { is_backed(action, self) }
+
   @ledger.advance(now)
   @shelf.review(now, @ledger.resets)
   @memory.incoming.retain((_, incoming) => now < incoming.until)
@@ -140,6 +175,17 @@ pub fn Mirror.tick(edit self, now: Moment) -> List<Action> {
 }
 
 pub fn Mirror.receive(edit self, from: MirrorId, message: Message, now: Moment) -> List<Action> {
+  claim keeps_until_confirmed(old @shelf, @shelf, message)
+  claim every action in result { is_backed(action, self) }
+
+  // A mirror gains a file, or a higher title to it, only from a complete copy.
+  claim every file, held in @shelf.files {
+    ((old @shelf.files).get(file) is some(before) and before.title == held.title)
+      or (message is :delivery(parcel, received)
+        and parcel.file == file
+        and received == parcel.load.size)
+  }
+
   @ledger.advance(now)
   match message {
     :report(report) => @read_report(from, report)
@@ -168,6 +214,8 @@ fn Mirror.outlook(self, now: Moment, is_leaving: fn(FileId) -> Bool) -> Outlook 
 }
 
 fn Mirror.report_if_due(edit self, now: Moment) -> List<Action> {
+  claim every action in result { is_backed(action, self) }
+
   if @memory.last_report is some(last) and now < last + report_period { return [] }
   @memory.last_report = now
   var titles = Map<FileId, Title>()
@@ -177,6 +225,8 @@ fn Mirror.report_if_due(edit self, now: Moment) -> List<Action> {
 }
 
 fn Mirror.read_report(edit self, from: MirrorId, report: Report) -> List<Action> {
+  claim every action in result { action is :let_go(_) }
+
   @memory.note_usage(from, report.usage)
   var actions = List<Action>()
   for file, title in report.titles {

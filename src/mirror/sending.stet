@@ -11,6 +11,8 @@ type Stage = offered | copying(Ticket) | confirming
 // Repeats whatever a peer hasn't answered, and gives up on one that stays silent. Giving up is
 // always safe, because the file is still here.
 fn Mirror.chase_handovers(edit self, now: Moment) -> List<Action> {
+  claim every action in result { action is :send(_, :ask(_) | :offer(_)) }
+
   var actions = List<Action>()
   for file, handover in copy @memory.handovers {
     if handover.stage is :copying(_) { continue }
@@ -36,6 +38,8 @@ type Proposal { file: FileId, to: MirrorId, gain: Int, peer_spare: Estimate }
 // Offers the busy file whose move would gain most after its copy. On a tie, the peer with more to
 // spare gets it. There's one new offer for each tick, so that the next one allows for it.
 fn Mirror.propose_handover(edit self, now: Moment) -> List<Action> {
+  claim every action in result { action is :send(_, :offer(_)) }
+
   outlook = @outlook(now, file => @memory.handovers.has(file))
   if outlook.spare() >= 0 { return [] }
   var proposals = List<Proposal>()
@@ -84,6 +88,8 @@ fn Mirror.read_acceptance(
   usage: Usage,
   now: Moment,
 ) -> List<Action> {
+  claim every action in result { is_backed(action, self) }
+
   @memory.note_usage(from, usage)
   if not @memory.awaits_answer(file, from, usage) { return [] }
   @memory.handovers.swap_remove(file)
