@@ -42,6 +42,7 @@ pub fn Ledger.advance(edit self, now: Moment) {
 
 // Sets bytes aside for one transfer, if they fit.
 pub fn Ledger.promise(edit self, bytes: Amount) -> Ticket? {
+  claim every ticket, other in old @promises { @promises.get(ticket) == other }
   claim (result is not none) == (bytes <= (old self).room())
   claim @spent == old @spent and @allowance == old @allowance and @resets == old @resets
   claim if result is some(ticket) {

@@ -36,6 +36,11 @@ pub type Mirror {
     @ledger.resets > old @ledger.resets or @ledger.spent >= old @ledger.spent
   }
 
+  // A promise stands until its transfer is over.
+  claim every method except [end_transfer, restart] {
+    every ticket, bytes in old @ledger.promises { @ledger.promises.get(ticket) == bytes }
+  }
+
   // Only a message can take a file off the shelf, and `receive` says which.
   claim every method except [receive, read_report, let_go] { shelf.keeps_all(old @shelf, @shelf) }
 
@@ -148,8 +153,18 @@ pub fn Mirror.request(edit self, file: FileId, now: Moment) -> Answer {
   :promised(@ledger.promise(size) else panic("the download fits"))
 }
 
+// What the ledger has spent in the month that `now` is in.
+spec fn spent_by(account: Ledger, now: Moment) -> Int {
+  if now < account.resets { account.spent } else { 0 }
+}
+
 // A download or a copy is over, after sending this many of its promised bytes.
 pub fn Mirror.end_transfer(edit self, ticket: Ticket, sent: Amount, now: Moment) {
+  claim if (old @ledger.promises).has(ticket) { @ledger.spent == sent + spent_by(old @ledger, now) }
+  claim every other, bytes in old @ledger.promises {
+    other == ticket or @ledger.promises.get(other) == bytes
+  }
+
   @ledger.advance(now)
   @memory.end_copy(ticket, @ledger.promises.get(ticket) == sent, now)
   @ledger.settle(ticket, sent)
@@ -157,6 +172,8 @@ pub fn Mirror.end_transfer(edit self, ticket: Ticket, sent: Amount, now: Moment)
 
 // Starts again after a crash, from what's on disk.
 pub fn Mirror.restart(edit self, now: Moment) {
+  claim @ledger.spent == old @ledger.promised + spent_by(old @ledger, now)
+
   @ledger.recover(now)
   @memory = Memory {}
 }
@@ -177,6 +194,11 @@ pub fn Mirror.tick(edit self, now: Moment) -> List<Action> {
 pub fn Mirror.receive(edit self, from: MirrorId, message: Message, now: Moment) -> List<Action> {
   claim keeps_until_confirmed(old @shelf, @shelf, message)
   claim every action in result { is_backed(action, self) }
+
+  // A copy has a promise of its own.
+  claim every action in result {
+    if action is :start_copy(shipment) { not (old @ledger.promises).has(shipment.ticket) }
+  }
 
   // A mirror gains a file, or a higher title to it, only from a complete copy.
   claim every file, held in @shelf.files {
