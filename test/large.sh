@@ -1,0 +1,29 @@
+#!/bin/sh
+# Runs a large fleet for a quarter of a year, with late reports, loss and many crashes.
+set -e
+
+awk 'BEGIN {
+  printf "{\"start\": \"2027-01-01\", \"days\": 90, \"mirrors\": ["
+  for (m = 0; m < 20; m++)
+    printf "%s{\"name\": \"m%d\", \"allowance\": \"%dTB\", \"reset_day\": %d}",
+      m ? "," : "", m, 1 + m % 7, 1 + m * 3 % 31
+  printf "], \"files\": ["
+  for (f = 0; f < 200; f++) {
+    printf "%s{\"name\": \"f%d\", \"size\": \"%dMB\", \"mirror\": \"m%d\", \"per_day\": %d",
+      f ? "," : "", f, 20 + f * 37 % 900, f % 20, f * 13 % 50
+    if (f % 25 == 24)
+      printf ", \"release\": {\"at\": \"2027-02-%02dT12:00:00Z\", \"downloads\": 8000, \"half_life\": \"6h\"}",
+        1 + f % 28
+    printf "}"
+  }
+  print "]}"
+}' > large.json
+
+"$PROGRAM" large.json --report-delay 6h --loss 20 --crashes 100 > out
+
+# An overdrawn allowance would show as a negative size.
+if grep -E ' -[0-9.]+ [kMGTP]?B' out; then exit 1; fi
+
+# Handovers should save most of the downloads that would be turned away without them.
+grep '^Downloads turned away: ' out | tr -d ',.' |
+  awk '{ print; saved_most = $4 * 2 < $NF } END { exit !saved_most }'
