@@ -17,3 +17,25 @@ The spec is a brief, so these were decided without the owner.
 4. Downloads never use up the bytes that a mirror has reserved for sending its busy files away.
 5. A mirror turns away a download of a file that it holds only if rule 1 or rule 4 makes it.
 6. The report hides nothing: every download asked for and every copy started is in it.
+
+## Other rules that a user would notice
+- A reset is at midnight UTC. A month too short for the reset day resets on its last day.
+- A transfer that's open at a reset counts against both months in the ledger, and one that's open at
+  a crash is charged in full. So a mirror may refuse downloads while the meter shows some bytes left.
+- A file is busy if at least 5 more downloads are expected before the reset, or if it was released
+  on this mirror in the last day. Only busy files move. A single request doesn't count as a trend.
+- Nothing is reserved by a mirror with no peers, or for a file larger than all that it has left. Such
+  a file can't move until the reset.
+- A file goes at once to a peer that can carry it until that peer's reset. Otherwise it waits until
+  it's about 2 hours from using up its share, and goes only to a peer with over twice as much.
+- A mirror looks for a move every 5 minutes. It gives up on a silent peer after 15 minutes, and makes
+  no offer for 30 minutes to one that was silent or declined.
+- A report on a billing month that has ended is ignored.
+- A broken copy costs the bytes that it sent, and a retry starts from the beginning.
+- If confirmations are lost, two mirrors may hold a file until a report settles which keeps it.
+- A crash keeps a mirror's ledger, files and request counts. It loses transfers, handovers and what
+  it knew of its peers. A release on a mirror that's down is there when it restarts.
+- A downloader tries each mirror in the scenario's order, and doesn't come back if it's turned away.
+- Each transfer has the full speed to itself, and loss doesn't affect downloads.
+- `--crashes` adds up to 65,535 crashes, each lasting from a minute to 12 hours. A file may have up
+  to a billion downloads a day, or in its rush.
