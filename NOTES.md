@@ -28,8 +28,8 @@ The spec is a brief, so these were decided without the owner.
   a file can't move until the reset.
 - A file goes at once to a peer that can carry it until that peer's reset. Otherwise it waits until
   it's about 2 hours from using up its share, and goes only to a peer with over twice as much.
-- A mirror looks for a move every 5 minutes. It gives up on a silent peer after 15 minutes, and makes
-  no offer for 30 minutes to one that was silent or declined.
+- A mirror looks for a move every 5 minutes. It waits 15 minutes for an answer to an offer, and an
+  hour for a confirmation. A peer that was silent or declined gets no offer for 30 minutes.
 - A report on a billing month that has ended is ignored.
 - A broken copy costs the bytes that it sent, and a retry starts from the beginning.
 - If confirmations are lost, two mirrors may hold a file until a report settles which keeps it.

@@ -150,6 +150,13 @@ test "the reserve pays for the copy, and the file stays until it's confirmed" {
   expect pair.bob.request(iso, new_year + 5m) is :promised(_)
 }
 
+test "a sender asks for its confirmation for an hour" {
+  var pair = pair_with_offer()
+  pair.ann.end_transfer(pair.start_copy(new_year).ticket, 10, new_year + 10s)
+  expect last_message(pair.ann.tick(new_year + 1h)) is :ask(_)
+  expect pair.ann.tick(new_year + 65m).is_empty()
+}
+
 test "a repeated acceptance doesn't start a second copy" {
   var pair = pair_with_offer()
   answer = last_message(pair.bob.receive(ann, pair.offer, new_year))

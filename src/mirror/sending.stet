@@ -4,6 +4,10 @@ part of mirror
 // How long a peer gets no offers after it has declined one or gone silent.
 const peer_rest = 30m
 
+// A peer that was sent every byte almost surely has the file, and asking again is free. So its
+// confirmation gets longer than other answers, before a second copy is paid for.
+const confirmation_patience = 1h
+
 // `since` is when this stage began.
 type Handover { to: MirrorId, stage: Stage, since: Moment }
 type Stage = offered | copying(Ticket) | confirming
@@ -16,7 +20,8 @@ fn Mirror.chase_handovers(edit self, now: Moment) -> List<Action> {
   var actions = List<Action>()
   for file, handover in copy @memory.handovers {
     if handover.stage is :copying(_) { continue }
-    if now >= handover.since + patience {
+    limit = if handover.stage is :confirming { confirmation_patience } else { patience }
+    if now >= handover.since + limit {
       @memory.abandon(file, handover.to, now)
     } else if handover.stage is :confirming {
       actions.push(:send(handover.to, :ask(file)))
