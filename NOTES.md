@@ -32,6 +32,7 @@ The spec is a brief, so these were decided without the owner.
   hour for a confirmation. A peer that was silent or declined gets no offer for 30 minutes.
 - A report on a billing month that has ended is ignored.
 - A broken copy costs the bytes that it sent, and a retry starts from the beginning.
+- Transfers that have started still finish after their mirror deletes the file.
 - If confirmations are lost, two mirrors may hold a file until a report settles which keeps it.
 - A crash keeps a mirror's ledger, files and request counts. It loses transfers, handovers and what
   it knew of its peers. A release on a mirror that's down is there when it restarts.

@@ -85,7 +85,7 @@ They're in src/mirror.stet and src/mirror/, which know nothing of the simulation
 Proved of one mirror, for any requests, messages and restarts:
 - What its ledger has spent and promised never exceeds its allowance. Every download and copy has
   its own promise, for the whole file. A promise stands until it's settled or a restart charges it in
-  full, and spending is forgotten only when a later month begins.
+  full, and spending is forgotten only when the ledger moves on to a later month.
 - A copy starts only with an expected relief above the file's size.
 - It deletes a file only on a message that confirms a higher title. It confirms only files that it
   has, and a message gives it a file only by delivering a complete copy.
@@ -100,7 +100,7 @@ Only tested:
   Three mirrors are tested together while any message may be lost, or replayed weeks later, and
   whole runs are tested on generated scenarios. A run also checks that a file is still somewhere
   before it turns a download of it away.
-- The reset dates, the forecasts, which files count as busy, that a move is weighed on the right
+- When resets happen, the forecasts, which files count as busy, that a move is weighed on the right
   figures, and that worthwhile moves do happen. Forecasts are estimates: they start low, and run high
   for a few days after a rush, so a move can turn out not to have been needed.
 - Reading scenarios, the simulated network, the meter and the report.

@@ -36,6 +36,7 @@ pub type Outcome =
   | broken(sent: Amount, Fault)
   | unconfirmed    // the receiver has the whole file, and the sender still keeps it
   | moved(Moment)  // when the sender let go
+  | surplus        // another mirror got the file too, and the receiver gave way to it
 
 pub type Fault = link_lost | sender_down | receiver_down
 
@@ -68,12 +69,21 @@ pub fn History.turn_away(edit self, file: FileId, mirror: MirrorId, reason: Reas
   @spells.push(Spell { file, mirror, reason, first: now, last: now })
 }
 
+// A mirror has deleted a file. Unless it was handing the file on, its copy was one too many.
 pub fn History.let_go(edit self, file: FileId, mirror: MirrorId, now: Moment) {
+  var was_handed_on = false
   for edit move in @moves {
-    if move.file == file and move.from == mirror and move.outcome is :unconfirmed {
-      move.outcome = :moved(now)
-    }
+    if move.file != file or move.from != mirror { continue }
+    if move.outcome is :copying | :unconfirmed { was_handed_on = true }
+    if move.outcome is :unconfirmed { move.outcome = :moved(now) }
   }
+
+  if was_handed_on { return }
+  arrival = @moves.find_last_where(move => {
+    move.file == file and move.to == mirror and move.outcome is :unconfirmed | :moved(_)
+  }) else panic("a mirror let go of a file that it had neither sent nor received")
+
+  @moves[arrival].outcome = :surplus
 }
 
 pub fn History.turned_away(self) -> Int { @tallies.sum(tally => tally.turned_away) }

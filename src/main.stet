@@ -16,7 +16,7 @@ data Options {
   no_handovers: Bool,   // leave every file where it starts
 }
 
-Options is cli.Cli { file as "SCENARIO" }
+Options is cli.Cli { file as "SCENARIO", report_delay as "--report-delay TIME" }
 
 fn load(options: Options) -> Scenario {
   source = if options.file is some(file) { io.read(file.path()) } else { copy scenario.example }

@@ -110,6 +110,7 @@ fn outcome_text(outcome: Outcome, began: Moment) -> Text {
     :copying => "still copying"
     :broken(sent, fault) => "failed after {size_text(sent)}: {fault_text(fault)}"
     :unconfirmed => "copied, but the sender still has it"
+    :surplus => "copied, then deleted as a second copy"
     :moved(at) => "moved in {span_text((at - began).round_up(1s))}"
   }
 }

@@ -198,10 +198,12 @@ fn World.stop_transfer(edit self, from: MirrorId, ticket: Ticket, fault: Fault) 
     }
     :parcel(parcel, move) => {
       to = @history.moves[move].to
-      @history.moves[move].outcome = if is_whole and @is_up(to) {
+      @history.moves[move].outcome = if not is_whole or not @is_up(to) {
+        :broken(sent, fault)
+      } else if @servers[Int(from)].mirror.shelf.files.has(parcel.file) {
         :unconfirmed
       } else {
-        :broken(sent, fault)
+        :moved(@now)  // The sender gave way to another mirror while this copy was on its way.
       }
 
       @deliver(from, to, :delivery(parcel, sent))

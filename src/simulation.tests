@@ -69,6 +69,21 @@ test "a mirror that runs out while its peer is down still has enough to send the
   expect history.tallies[0].holders == [MirrorId(1)]
 }
 
+test "when confirmations are lost and two peers get a file, one copy is shown as surplus" {
+  var plan = small_and_large()
+  plan.mirrors.push(Donor { ..plan.mirrors[1], name: "spare" })
+  plan.network.loss_percent = 80
+  var doubled = 0
+  for seed in 0..200 {
+    history = run(plan, seed, true)
+    if history.tallies[0].holders.size > 1 { continue }
+    expect history.moves.count(move => move.outcome is :moved(_)) <= 1
+    if history.moves.any(move => move.outcome is :surplus) { doubled += 1 }
+  }
+
+  expect doubled > 0
+}
+
 test "overlapping crashes keep a mirror down until the last is over" {
   long = Crash { mirror: "small", at: at("2027-01-01T10:00"), down_for: Span { length: 999h } }
   short = Crash { ..long, at: at("2027-01-01T11:00"), down_for: Span { length: 1m } }
