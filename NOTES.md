@@ -31,7 +31,9 @@ The spec is a brief, so these were decided without the owner.
 - A mirror looks for a move every 5 minutes. It waits 15 minutes for an answer to an offer, and an
   hour for a confirmation. A peer that was silent or declined gets no offer for 30 minutes.
 - A report on a billing month that has ended is ignored.
-- A broken copy costs the bytes that it sent, and a retry starts from the beginning.
+- A broken copy costs the bytes that it sent, and a retry starts from the beginning. The reserve pays
+  for one attempt, so if a mirror is down to its reserve and that copy breaks, the file waits for the
+  reset.
 - Transfers that have started still finish after their mirror deletes the file.
 - If confirmations are lost, two mirrors may hold a file until a report settles which keeps it.
 - A crash keeps a mirror's ledger, files and request counts. It loses transfers, handovers and what
