@@ -32,3 +32,12 @@ pub spec fn confirmed(message: Message, file: FileId) -> Title? {
     else => none
   }
 }
+
+// What the message says about its sender's allowance.
+pub spec fn usage_in(message: Message) -> Usage? {
+  match message {
+    :report(report) => report.usage
+    :accept(_, usage) | :decline(_, usage) => usage
+    else => none
+  }
+}

@@ -44,6 +44,11 @@ pub type Mirror {
   // Only a message can take a file off the shelf, and `receive` says which.
   claim every method except [receive, read_report, let_go] { shelf.keeps_all(old @shelf, @shelf) }
 
+  // Until a crash, what it knows of a peer's usage only gets newer.
+  claim every method except [restart] {
+    every peer, usage in old @memory.usage { @memory.knows_since(peer, usage.made) }
+  }
+
 // What a crash wipes out.
 type Memory {
   last_report: Moment? = none,
@@ -51,6 +56,10 @@ type Memory {
   incoming: Map<FileId, Incoming> = Map(),
   handovers: Map<FileId, Handover> = Map(),  // only of files that are on the shelf
   resting_until: Map<MirrorId, Moment> = Map(),
+}
+
+spec fn Memory.knows_since(self, peer: MirrorId, made: Moment) -> Bool {
+  @usage.get(peer) is some(known) and known.made >= made
 }
 
 pub type Action =
@@ -194,6 +203,9 @@ pub fn Mirror.tick(edit self, now: Moment) -> List<Action> {
 pub fn Mirror.receive(edit self, from: MirrorId, message: Message, now: Moment) -> List<Action> {
   claim keeps_until_confirmed(old @shelf, @shelf, message)
   claim every action in result { is_backed(action, self) }
+
+  // A peer's figures are noted, whichever message brings them, unless newer ones are known.
+  claim if messages.usage_in(message) is some(usage) { @memory.knows_since(from, usage.made) }
 
   // A copy has a promise of its own.
   claim every action in result {

@@ -197,3 +197,25 @@ test "a sender keeps the file if its peer never confirms, or if it crashes" {
   for hours in 1..48 { _ = pair.ann.tick(new_year + 1h * hours) }
   expect pair.ann.shelf.files.has(iso) and pair.ann.ledger.room() == 0
 }
+
+// A peer with this much left, and nothing to spend it on before January 21.
+fn idle_usage(room: Amount, made: Moment) -> Usage {
+  Usage { outlook: Outlook { room, reserve: 0, forecast: 0, resets: at("2027-01-21T00:00") }, made }
+}
+
+fn report_of(usage: Usage) -> Message { :report(Report { usage, titles: Map() }) }
+
+test "an offer goes by a peer's newest figures, in whichever order they arrive" {
+  (earlier_room, later_room) = each((100_000, 0), (0, 100_000))
+  earlier = report_of(idle_usage(earlier_room, new_year - 2h))
+  usage = idle_usage(later_room, new_year - 1h)
+  later = each(report_of(usage), Message.decline(iso, usage), Message.accept(iso, usage))
+
+  var mirror = publisher(100, [bob])
+  _ = mirror.crowd(50, new_year)
+  for message in each([earlier, later], [later, earlier]) {
+    _ = mirror.receive(bob, message, new_year)
+  }
+
+  expect (last_message(mirror.tick(new_year)) is :offer(_)) == (later_room > 0)
+}
