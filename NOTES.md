@@ -24,6 +24,8 @@ The spec is a brief, so these were decided without the owner.
   a crash is charged in full. So a mirror may refuse downloads while the meter shows some bytes left.
 - A file is busy if at least 5 more downloads are expected before the reset, or if it was released
   on this mirror in the last day. Only busy files move. A single request doesn't count as a trend.
+- A mirror works out which files are busy every 5 minutes, at a reset and at a restart, and for one
+  file whenever it's asked for or arrives. In between, the last answer stands.
 - Nothing is reserved by a mirror with no peers, or for a file larger than all that it has left. Such
   a file can't move until the reset.
 - A file goes at once to a peer that can carry it until that peer's reset. Otherwise it waits until

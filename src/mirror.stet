@@ -126,6 +126,14 @@ spec fn reserve_at(mirror: Mirror, room: Int) -> Int {
   mirror.shelf.files.values().sum(held => shelf.reserved_for(held, room))
 }
 
+// Begins a new month if one is due. Hardly any file is busy in a month's last hours, so the reserve
+// has to be worked out again before any of the new allowance is promised.
+fn Mirror.advance(edit self, now: Moment) {
+  if now < @ledger.resets { return }
+  @ledger.advance(now)
+  @shelf.review(now, @ledger.resets)
+}
+
 // Someone asks to download a file.
 pub fn Mirror.request(edit self, file: FileId, now: Moment) -> Answer {
   claim (result == :not_here) == not (old @shelf.files).has(file)
@@ -155,7 +163,7 @@ pub fn Mirror.request(edit self, file: FileId, now: Moment) -> Answer {
   }
 
   size = (@shelf.files.get(file) else return :not_here).load.size
-  @ledger.advance(now)
+  @advance(now)
   @shelf.count_request(file, now, @ledger.resets)
   if size > @ledger.room() { return :exhausted }
   if @ledger.room() - size < @reserve() { return :reserved }
@@ -174,7 +182,7 @@ pub fn Mirror.end_transfer(edit self, ticket: Ticket, sent: Amount, now: Moment)
     other == ticket or @ledger.promises.get(other) == bytes
   }
 
-  @ledger.advance(now)
+  @advance(now)
   @memory.end_copy(ticket, @ledger.promises.get(ticket) == sent, now)
   @ledger.settle(ticket, sent)
 }
@@ -184,6 +192,7 @@ pub fn Mirror.restart(edit self, now: Moment) {
   claim @ledger.spent == old @ledger.promised + spent_by(old @ledger, now)
 
   @ledger.recover(now)
+  @shelf.review(now, @ledger.resets)
   @memory = Memory {}
 }
 
@@ -220,7 +229,7 @@ pub fn Mirror.receive(edit self, from: MirrorId, message: Message, now: Moment) 
         and received == parcel.load.size)
   }
 
-  @ledger.advance(now)
+  @advance(now)
   match message {
     :report(report) => @read_report(from, report)
     :offer(offer) => @answer_offer(from, offer, now)

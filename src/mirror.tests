@@ -219,3 +219,40 @@ test "an offer goes by a peer's newest figures, in whichever order they arrive" 
 
   expect (last_message(mirror.tick(new_year)) is :offer(_)) == (later_room > 0)
 }
+
+const archive = FileId(1)
+const reset = at("2027-01-21T00:00")
+
+// Ann, a minute before her reset. Her archive of 30 bytes has had 10 requests a day, so it isn't
+// busy for what's left of this month, and is for the next.
+fn ann_on_the_eve() -> Mirror {
+  var mirror = new_mirror(ann, 100, [bob])
+  mirror.adopt(iso, 10, new_year)
+  mirror.adopt(archive, 30, new_year)
+  for request in 0..200 { _ = mirror.request(archive, new_year + 144m * request) }
+  mirror.restart(reset - 1m)  // This closes her transfers.
+  _ = mirror.tick(reset - 1m)
+  mirror
+}
+
+test "a crowd just after a reset can't take the bytes that would send another file away" {
+  var mirror = ann_on_the_eve()
+  expect not mirror.shelf.files[archive].is_busy
+  match each(0..5) {
+    0 => {}
+    1 => mirror.restart(reset)
+    2 => mirror.end_transfer(0, 0, reset)
+    3 => _ = mirror.receive(bob, :ask(iso), reset)
+    else => _ = mirror.tick(reset)
+  }
+
+  expect mirror.crowd(50, reset) == 6 and mirror.ledger.room() == 40
+}
+
+test "a release that stayed quiet stops holding bytes back, with no request for it" {
+  var mirror = publisher(100, [bob])
+  _ = mirror.tick(new_year + 24h - 1s)
+  expect mirror.reserve() == 10
+  if each(true, false) { _ = mirror.tick(new_year + 24h) } else { mirror.restart(new_year + 24h) }
+  expect mirror.reserve() == 0
+}
