@@ -29,6 +29,9 @@ pub type Mirror {
   pub readonly shelf: Shelf = Shelf.new(),
   memory: Memory = Memory {},
 }
+  // The files that count as busy are those of the ledger's present month.
+  claim every _, held in @shelf.files { shelf.is_marked_rightly(held, @ledger.resets) }
+
   claim every method { @ledger.allowance == old @ledger.allowance }
 
   // What has been spent is forgotten only when a later month begins.
@@ -107,13 +110,17 @@ pub fn Mirror.new(take settings: Settings, take ledger: Ledger) -> Mirror {
 // Makes this the first mirror of a file.
 pub fn Mirror.adopt(edit self, file: FileId, size: Amount, now: Moment) {
   title = Title { generation: 0, holder: @settings.id }
-  @shelf.store(file, title, Load { size, demand: Demand.new(now) }, now)
+  @shelf.store(file, title, Load { size, demand: Demand.new(now) }, now, @ledger.resets)
 }
 
 // The same, for a release that may be about to draw a crowd.
 pub fn Mirror.publish(edit self, file: FileId, size: Amount, now: Moment) {
+  claim @shelf.files.get(file) is some(held)
+    and held.watched_until == now + 24h
+    and held.reviewed == now
+
   @adopt(file, size, now)
-  @shelf.watch_release(file, now)
+  @shelf.watch_release(file, now, @ledger.resets)
 }
 
 // A mirror with no peers has nobody to send a file to.
@@ -137,6 +144,9 @@ fn Mirror.advance(edit self, now: Moment) {
 // Someone asks to download a file.
 pub fn Mirror.request(edit self, file: FileId, now: Moment) -> Answer {
   claim (result == :not_here) == not (old @shelf.files).has(file)
+
+  // Whether the file is busy is worked out afresh for each request.
+  claim if @shelf.files.get(file) is some(held) { held.reviewed == now }
 
   // A download is promised in full, and leaves the reserve alone.
   claim if result is :promised(ticket) {
@@ -190,6 +200,7 @@ pub fn Mirror.end_transfer(edit self, ticket: Ticket, sent: Amount, now: Moment)
 // Starts again after a crash, from what's on disk.
 pub fn Mirror.restart(edit self, now: Moment) {
   claim @ledger.spent == old @ledger.promised + spent_by(old @ledger, now)
+  claim shelf.all_reviewed_at(@shelf, now)
 
   @ledger.recover(now)
   @shelf.review(now, @ledger.resets)
@@ -199,6 +210,7 @@ pub fn Mirror.restart(edit self, now: Moment) {
 // Does what is due by the clock.
 pub fn Mirror.tick(edit self, now: Moment) -> List<Action> {
   claim every action in result { is_backed(action, self) }
+  claim shelf.all_reviewed_at(@shelf, now)
 
   @ledger.advance(now)
   @shelf.review(now, @ledger.resets)

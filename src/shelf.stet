@@ -21,10 +21,30 @@ pub fn Title.outranks(self, other: Title) -> Bool {
     or (@generation == other.generation and Int(@holder) > Int(other.holder))
 }
 
-pub data Holding { title: Title, load: Load, watched_until: Moment, is_busy: Bool = false }
+// `is_busy` is as of `reviewed`.
+pub data Holding {
+  title: Title,
+  load: Load,
+  watched_until: Moment,
+  is_busy: Bool = false,
+  reviewed: ProofOnly<Moment>,
+}
 
 fn Holding.review(edit self, now: Moment, resets: Moment) {
   @is_busy = now < @watched_until or @load.demand.expected(now, now, resets) >= busy_downloads
+  @reviewed = proof_only(now)
+}
+
+// Whether the file is marked as NOTES.md says, for a month that ends at `resets`.
+pub spec fn is_marked_rightly(held: Holding, resets: Moment) -> Bool {
+  if held.reviewed < held.watched_until { return held.is_busy }
+  if held.load.demand.expected(held.reviewed, held.reviewed, resets) returns downloads {
+    held.is_busy == (downloads >= 5)
+  }
+}
+
+pub spec fn all_reviewed_at(shelf: Shelf, now: Moment) -> Bool {
+  every _, held in shelf.files { held.reviewed == now }
 }
 
 pub type Shelf { pub readonly files: Map<FileId, Holding> = Map() }
@@ -59,16 +79,19 @@ pub spec fn reserved_for(held: Holding, room: Int) -> Int {
 }
 
 // Stores a complete file. If it's here already, it keeps the higher title.
-pub fn Shelf.store(edit self, file: FileId, title: Title, load: Load, now: Moment) {
+pub fn Shelf.store(edit self, file: FileId, title: Title, load: Load, now: Moment, resets: Moment) {
   claim backs(self, file, title)
 
-  edit held = @files.get_or_insert(file, Holding { title, load, watched_until: now })
+  arrival = Holding { title, load, watched_until: now, reviewed: proof_only(now) }
+  edit held = @files.get_or_insert(file, arrival)
   if title.outranks(held.title) { held.title = title }
+  held.review(now, resets)
 }
 
-pub fn Shelf.watch_release(edit self, file: FileId, now: Moment) {
-  @files[file].watched_until = now + release_watch
-  @files[file].is_busy = true
+pub fn Shelf.watch_release(edit self, file: FileId, now: Moment, resets: Moment) {
+  edit held = @files[file]
+  held.watched_until = now + release_watch
+  held.review(now, resets)
 }
 
 pub fn Shelf.count_request(edit self, file: FileId, now: Moment, resets: Moment) {
@@ -78,6 +101,8 @@ pub fn Shelf.count_request(edit self, file: FileId, now: Moment, resets: Moment)
 }
 
 pub fn Shelf.review(edit self, now: Moment, resets: Moment) {
+  claim every _, held in @files { held.reviewed == now and is_marked_rightly(held, resets) }
+
   for _, edit held in @files { held.review(now, resets) }
 }
 

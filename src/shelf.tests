@@ -7,7 +7,7 @@ fn title(generation: Int, holder: Int) -> Title { Title { generation, holder: Mi
 
 fn shelf_with(title: Title, demand: Demand = Demand.new(new_year)) -> Shelf {
   var shelf = Shelf {}
-  shelf.store(iso, title, Load { size: 10, demand }, new_year)
+  shelf.store(iso, title, Load { size: 10, demand }, new_year, month_end)
   shelf
 }
 
@@ -25,7 +25,13 @@ test "of two mirrors with the same generation, just one yields" {
 
 test "a file that has come back ignores the confirmation from when it left" {
   var shelf = shelf_with(title(0, 0))
-  shelf.store(iso, title(2, 0), Load { size: 10, demand: Demand.new(new_year) }, new_year)
+  shelf.store(
+    iso,
+    title(2, 0),
+    Load { size: 10, demand: Demand.new(new_year) },
+    new_year,
+    month_end,
+  )
   expect not shelf.yield_to(iso, title(1, 1))
 }
 
@@ -45,7 +51,7 @@ test "nothing is reserved for a file that is too large to send anyway" {
 
 test "a release is reserved for on its first day, even if nobody has asked for it" {
   var shelf = shelf_with(title(0, 0))
-  shelf.watch_release(iso, new_year)
+  shelf.watch_release(iso, new_year, month_end)
   shelf.review(new_year + 23h, month_end)
   expect shelf.reserve(100) == 10
   shelf.review(new_year + 24h, month_end)

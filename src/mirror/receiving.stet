@@ -42,8 +42,7 @@ fn Mirror.take_delivery(
   @memory.incoming.swap_remove(parcel.file)
   if received != parcel.load.size { return [] }
   title = Title { generation: parcel.generation, holder: @settings.id }
-  @shelf.store(parcel.file, title, parcel.load, now)
-  @shelf.review(now, @ledger.resets)
+  @shelf.store(parcel.file, title, parcel.load, now, @ledger.resets)
   @confirm(from, parcel.file)
 }
 
