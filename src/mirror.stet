@@ -73,7 +73,7 @@ pub type Action =
 pub data Shipment { to: MirrorId, parcel: Parcel, ticket: Ticket, deal: Deal }
 
 // Whether the mirror can stand behind what it does. It confirms only files that it has. It starts a
-// copy only of a file that it has, with every byte promised, for a relief above the file's size.
+// copy only of a busy file that it has, with every byte promised, for a relief above its size.
 spec fn is_backed(action: Action, mirror: Mirror) -> Bool {
   match action {
     :send(_, :stored(file, title)) => shelf.backs(mirror.shelf, file, title)
@@ -83,6 +83,7 @@ spec fn is_backed(action: Action, mirror: Mirror) -> Bool {
     :send(_, :delivery(_, _)) => false  // Only a paid copy may end in one.
     :send(_, _) | :let_go(_) => true
     :start_copy(shipment) => mirror.shelf.files.get(shipment.parcel.file) is some(held)
+      and held.is_busy
       and shipment.parcel.load.size == held.load.size
       and mirror.ledger.promises.get(shipment.ticket) == held.load.size
       and shipment.deal.relief > held.load.size

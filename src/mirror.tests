@@ -256,3 +256,17 @@ test "a release that stayed quiet stops holding bytes back, with no request for 
   if each(true, false) { _ = mirror.tick(new_year + 24h) } else { mirror.restart(new_year + 24h) }
   expect mirror.reserve() == 0
 }
+
+test "a file that has stopped being busy since it was offered stays" {
+  // Two requests leave a pace that's worth a move, but only the release watch makes it busy.
+  var mirror = publisher(30, [bob])
+  eve = new_year + 24h - 1m
+  _ = mirror.request(iso, new_year)
+  _ = mirror.request(iso, new_year + 12h)
+  _ = mirror.receive(bob, report_of(idle_usage(100_000, eve)), eve)
+  expect last_message(mirror.tick(eve)) is :offer(_)
+
+  (answered, copies) = each((eve, 1), (eve + 5m, 0))
+  _ = mirror.tick(answered)
+  expect mirror.receive(bob, :accept(iso, idle_usage(100_000, answered)), answered).size == copies
+}

@@ -98,6 +98,7 @@ fn Mirror.read_acceptance(
   @memory.note_usage(from, usage)
   if not @memory.awaits_answer(file, from, usage) { return [] }
   @memory.handovers.swap_remove(file)
+  if not @shelf.files[file].is_busy { return [] }
   offer = @offer(file, now)
   deal =
     trade.appraise(offer.load, offer.copy_time, offer.outlook, usage.outlook, now) else return []
