@@ -234,6 +234,14 @@ pub fn Mirror.receive(edit self, from: MirrorId, message: Message, now: Moment) 
     if action is :start_copy(shipment) { not (old @ledger.promises).has(shipment.ticket) }
   }
 
+  // It goes to the peer that has just accepted it, and is weighed on that peer's own figures.
+  claim every action in result {
+    if action is :start_copy(shipment) {
+      message is :accept(file, usage)
+        and is_weighed_truly(shipment, self, from, file, usage.outlook, now)
+    }
+  }
+
   // A mirror gains a file, or a higher title to it, only from a complete copy.
   claim every file, held in @shelf.files {
     ((old @shelf.files).get(file) is some(before) and before.title == held.title)

@@ -270,3 +270,59 @@ test "a file that has stopped being busy since it was offered stays" {
   _ = mirror.tick(answered)
   expect mirror.receive(bob, :accept(iso, idle_usage(100_000, answered)), answered).size == copies
 }
+
+// Ann, who has just been sent this many popular files. Each has 1,960 bytes of downloads to come.
+fn holder_of(files: Int, allowance: Amount) -> Mirror {
+  var mirror = new_mirror(ann, allowance, [bob])
+  for file in 0..files {
+    parcel = Parcel { file: FileId(file), load: popular(), generation: 1 }
+    _ = mirror.receive(bob, :delivery(parcel, 10), new_year)
+  }
+
+  _ = mirror.receive(bob, report_of(idle_usage(100_000, new_year)), new_year)
+  mirror
+}
+
+// The files that a tick offers.
+fn Mirror.offers(edit self, now: Moment) -> List<FileId> {
+  @tick(now).filter_map(action => if action is :send(_, :offer(offer)) { offer.file } else { none })
+}
+
+// The relief of the copy that starts when Bob accepts with these figures, if one does.
+fn Mirror.relief_on(edit self, file: FileId, usage: Usage) -> Int? {
+  [:start_copy(shipment)] = @receive(bob, :accept(file, usage), usage.made) else return none
+  shipment.deal.relief
+}
+
+test "a copy is weighed on the figures in the acceptance, and not those in the report" {
+  var mirror = holder_of(1, 10)
+  expect mirror.offers(new_year) == [iso]
+  (forecast, reserve, relief) = each((0, 0, 1950), (99_980, 0, 0), (0, 99_980, 0))
+  outlook = Outlook { ..idle_usage(100_000, new_year).outlook, forecast, reserve }
+  expect (mirror.relief_on(iso, Usage { outlook, made: new_year }) else 0) == relief
+}
+
+test "one shortfall justifies one move" {
+  var mirror = holder_of(2, 3000)
+  [first] = mirror.offers(new_year) else panic("no offer")
+  expect mirror.offers(new_year + 5m) == [first]  // This only repeats it.
+  expect mirror.relief_on(first, idle_usage(100_000, new_year + 5m)) is not none
+  expect mirror.offers(new_year + 10m).is_empty()
+}
+
+test "a second move is credited only with the shortfall that the first leaves" {
+  var mirror = holder_of(2, 1000)
+  [first] = mirror.offers(new_year) else panic("no offer")
+  expect mirror.relief_on(first, idle_usage(100_000, new_year)) == 1960
+  [second] = mirror.offers(new_year) else panic("no second offer")
+  expect second != first and mirror.relief_on(second, idle_usage(100_000, new_year)) == 1960 - 990
+}
+
+test "a file isn't offered if its copy would take until the reset" {
+  (size, offers) = each((86_400, 1), (20 * 86_400, 0))  // Ann sends a byte a second.
+  var mirror = new_mirror(ann, 2 * size, [bob])
+  parcel = Parcel { file: iso, load: Load { ..popular(), size }, generation: 1 }
+  _ = mirror.receive(bob, :delivery(parcel, size), new_year)
+  _ = mirror.receive(bob, report_of(idle_usage(1000 * size, new_year)), new_year)
+  expect mirror.offers(new_year).size == offers
+}

@@ -27,6 +27,8 @@ fn Outlook.shortfall(self) -> Estimate { @forecast - @room }
 pub data Load { size: Amount, demand: Demand }
 
 pub fn Load.expected_bytes(self, now: Moment, from: Moment, until: Moment) -> Estimate {
+  claim result == @size * @demand.expected(now, from, until)
+
   i128(@size) * @demand.expected(now, from, until)
 }
 
@@ -46,10 +48,11 @@ data Stakes {
 // says nothing about this one.
 pub fn appraise(load: Load, copy_time: Duration, from: Outlook, to: Outlook, now: Moment) -> Deal? {
   claim if result is some(deal) {
+    downloads = load.expected_bytes(now, now + copy_time, from.resets)
+    spare = to.room - to.reserve - to.forecast - load.size
     deal.cost == load.size
-      and deal.relief <= load.expected_bytes(now, now + copy_time, from.resets)
-      and deal.relief <= from.forecast - from.room
-      and deal.relief + load.size <= to.room - to.reserve - to.forecast
+      and now < to.resets
+      and deal.relief == min(downloads, min(from.forecast - from.room, spare))
   }
 
   if to.resets <= now { return none }

@@ -21,6 +21,8 @@ pub type Speed = Int where 1 <= it <= max_amount
 
 // Rounds up to a whole second.
 pub fn transfer_time(bytes: Amount, speed: Speed) -> Duration {
+  claim result == Duration.from_seconds((bytes + speed - 1) / speed)
+
   Duration.from_seconds(bytes.ceil_div(speed))
 }
 

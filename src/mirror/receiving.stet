@@ -18,6 +18,8 @@ fn Mirror.usage(self, now: Moment) -> Usage {
 
 // The sender chose this mirror by a report that may be hours old, so the offer is weighed again.
 fn Mirror.answer_offer(edit self, from: MirrorId, offer: Offer, now: Moment) -> List<Action> {
+  claim every action in result { action is :send(_, _) }
+
   // If the offer is a repeat, its file mustn't be counted twice.
   @memory.incoming.swap_remove(offer.file)
   usage = @usage(now)
@@ -39,6 +41,8 @@ fn Mirror.take_delivery(
   received: Amount,
   now: Moment,
 ) -> List<Action> {
+  claim every action in result { action is :send(_, :stored(_, _)) }
+
   @memory.incoming.swap_remove(parcel.file)
   if received != parcel.load.size { return [] }
   title = Title { generation: parcel.generation, holder: @settings.id }

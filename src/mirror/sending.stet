@@ -68,9 +68,26 @@ fn Mirror.propose_handover(edit self, now: Moment) -> List<Action> {
 // The outlook leaves out the other files that are on their way, so that one shortfall doesn't
 // justify several moves.
 fn Mirror.offer(self, file: FileId, now: Moment) -> Offer {
+  claim @shelf.files.get(file) is some(held) and identical(result.load, held.load)
+  claim result.copy_time == units.transfer_time(result.load.size, @settings.copy_speed)
+  claim result.outlook.room == @ledger.room() and result.outlook.resets == @ledger.resets
+  claim result.outlook.forecast == forecast_keeping(file, self, now)
+
   load = @shelf.files[file].load
   outlook = @outlook(now, other => other != file and @memory.handovers.has(other))
   Offer { file, load, copy_time: @copy_time(load), outlook }
+}
+
+// The downloads that the mirror expects if it keeps this file, and the others on their way out go.
+spec fn forecast_keeping(file: FileId, mirror: Mirror, now: Moment) -> Int {
+  mirror.shelf.files.entry_list().sum(entry => {
+    is_leaving = entry.key != file and mirror.memory.handovers.has(entry.key)
+    if is_leaving {
+      0
+    } else {
+      entry.value.load.expected_bytes(now, now, mirror.ledger.resets)
+    }
+  })
 }
 
 fn Mirror.copy_time(self, load: Load) -> Duration {
@@ -85,6 +102,31 @@ fn Memory.awaits_answer(self, file: FileId, from: MirrorId, usage: Usage) -> Boo
     and usage.made >= handover.since
 }
 
+// Whether the copy that `sender` has just started is the one that `peer` accepted, and its relief
+// is the least of these: the file's downloads after the copy is done, what the sender would be
+// short by if it kept the file, and what the peer has to spare beside one copy of its own.
+spec fn is_weighed_truly(
+  shipment: Shipment,
+  sender: Mirror,
+  peer: MirrorId,
+  file: FileId,
+  figures: Outlook,
+  now: Moment,
+) -> Bool {
+  held = sender.shelf.files.get(file) else return false
+  size = held.load.size
+  arrives = now + units.transfer_time(size, sender.settings.copy_speed)
+  downloads = held.load.expected_bytes(now, arrives, sender.ledger.resets)
+  shortfall = forecast_keeping(file, sender, now) - (sender.ledger.room() + size)
+  spare = figures.room - figures.reserve - figures.forecast - size
+
+  shipment.to == peer
+    and shipment.parcel.file == file
+    and sender.memory.handovers.has(file)
+    and now < figures.resets
+    and shipment.deal.relief == min(downloads, min(shortfall, spare))
+}
+
 // Starts the copy if the move is still worth it. This is the only place where a copy starts.
 fn Mirror.read_acceptance(
   edit self,
@@ -94,6 +136,14 @@ fn Mirror.read_acceptance(
   now: Moment,
 ) -> List<Action> {
   claim every action in result { is_backed(action, self) }
+  claim every action in result {
+    action is :start_copy(shipment)
+      and is_weighed_truly(shipment, self, from, file, usage.outlook, now)
+  }
+
+  claim every other: FileId {
+    other == file or @memory.handovers.get(other) == (old @memory.handovers).get(other)
+  }
 
   @memory.note_usage(from, usage)
   if not @memory.awaits_answer(file, from, usage) { return [] }
