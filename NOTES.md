@@ -29,7 +29,8 @@ The spec is a brief, so these were decided without the owner.
 - Nothing is reserved by a mirror with no peers, or for a file larger than all that it has left. Such
   a file can't move until the reset.
 - A file goes at once to a peer that can carry it until that peer's reset. Otherwise it waits until
-  it's about 2 hours from using up its share, and goes only to a peer with over twice as much.
+  it's about 2 hours from using up its share, or that share can't pay for one more download, and
+  goes only to a peer with over twice as much.
 - A mirror looks for a move every 5 minutes. It waits 15 minutes for an answer to an offer, and an
   hour for a confirmation. A peer that was silent or declined gets no offer for 30 minutes.
 - A report on a billing month that has ended is ignored.

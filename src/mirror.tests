@@ -326,3 +326,10 @@ test "a file isn't offered if its copy would take until the reset" {
   _ = mirror.receive(bob, report_of(idle_usage(1000 * size, new_year)), new_year)
   expect mirror.offers(new_year).size == offers
 }
+
+test "a file that's asked for less than every 2 hours is passed along once its share is gone" {
+  (allowance, relief) = each((10, 990), (19, 990), (20, 0))  // 10 bytes are her reserve.
+  var mirror = holder_of(1, allowance)
+  expect mirror.offers(new_year) == [iso]
+  expect (mirror.relief_on(iso, idle_usage(1000, new_year)) else 0) == relief
+}

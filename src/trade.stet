@@ -86,5 +86,8 @@ fn weigh(stakes: Stakes, from: Outlook, to: Outlook) -> Deal? {
 // two mirrors would spend their allowances copying it back and forth.
 fn must_pass_along(stakes: Stakes, from: Outlook, capacity: Estimate) -> Bool {
   own_share = from.spare() + stakes.here
-  own_share < stakes.soon and capacity > 2 * own_share
+
+  // Forecasts count whole downloads, so `soon` is 0 for a file that is asked for less often than
+  // the lead time. A share that can't pay for one download is gone all the same.
+  own_share < max(stakes.soon, stakes.size) and capacity > 2 * own_share
 }
