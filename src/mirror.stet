@@ -242,6 +242,13 @@ pub fn Mirror.receive(edit self, from: MirrorId, message: Message, now: Moment) 
     }
   }
 
+  // Those figures are true, since this is the only way that an offer is accepted.
+  claim every action in result {
+    if action is :send(_, :accept(_, _)) {
+      message is :offer(offer) and accepts_truly(action, self, offer, now)
+    }
+  }
+
   // A mirror gains a file, or a higher title to it, only from a complete copy.
   claim every file, held in @shelf.files {
     ((old @shelf.files).get(file) is some(before) and before.title == held.title)
@@ -267,6 +274,17 @@ pub fn Mirror.receive(edit self, from: MirrorId, message: Message, now: Moment) 
 
 // The outlook with the files that are here, apart from those that `is_leaving` picks.
 fn Mirror.outlook(self, now: Moment, is_leaving: fn(FileId) -> Bool) -> Outlook {
+  claim result.forecast == @shelf.files.entry_list().sum(entry => {
+    if is_leaving(entry.key) {
+      0
+    } else {
+      entry.value.load.expected_bytes(now, now, @ledger.resets)
+    }
+  })
+
+  claim result.room == @ledger.room() and result.resets == @ledger.resets
+  claim result.reserve == reserve_at(self, @ledger.room())
+
   var forecast: Estimate = 0
   for file, held in @shelf.files {
     if not is_leaving(file) {
@@ -279,6 +297,9 @@ fn Mirror.outlook(self, now: Moment, is_leaving: fn(FileId) -> Bool) -> Outlook 
 
 fn Mirror.report_if_due(edit self, now: Moment) -> List<Action> {
   claim every action in result { is_backed(action, self) }
+  claim every action in result {
+    action is :send(_, :report(report)) and is_true_usage(report.usage, self, 0, 0, now)
+  }
 
   if @memory.last_report is some(last) and now < last + report_period { return [] }
   @memory.last_report = now

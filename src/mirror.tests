@@ -333,3 +333,13 @@ test "a file that's asked for less than every 2 hours is passed along once its s
   expect mirror.offers(new_year) == [iso]
   expect (mirror.relief_on(iso, idle_usage(1000, new_year)) else 0) == relief
 }
+
+test "a report counts the files that are here and those that are coming" {
+  var mirror = holder_of(1, 10_000)
+  _ = mirror.receive(bob, offer_of(archive), new_year)
+  expect mirror.request(iso, new_year) is :promised(_)
+  downloads = mirror.shelf.files[iso].load.expected_bytes(new_year, new_year, reset)
+  :report(report) = last_message(mirror.tick(new_year)) else panic("no report")
+  outlook = Outlook { room: 9990, reserve: 20, forecast: downloads + 1960, resets: reset }
+  expect report.usage == Usage { outlook, made: new_year }
+}

@@ -7,6 +7,8 @@ type Incoming { load: Load, until: Moment }
 // What the mirror tells its peers. It counts the files that it has agreed to take, so that several
 // senders can't all be given the same spare bytes.
 fn Mirror.usage(self, now: Moment) -> Usage {
+  claim is_true_usage(result, self, 0, 0, now)
+
   var outlook = @outlook(now, _ => false)
   for _, incoming in @memory.incoming {
     outlook.reserve += incoming.load.size
@@ -16,9 +18,46 @@ fn Mirror.usage(self, now: Moment) -> Usage {
   Usage { outlook, made: now }
 }
 
+// Whether these are the mirror's figures at this moment, with all that it has agreed to take. An
+// acceptance leaves out its own file, whose copy and downloads the sender weighs against them.
+spec fn is_true_usage(
+  usage: Usage,
+  mirror: Mirror,
+  copy_left_out: Int,
+  downloads_left_out: Int,
+  now: Moment,
+) -> Bool {
+  room = mirror.ledger.room()
+  resets = mirror.ledger.resets
+  here = mirror.shelf.files.entry_list()
+    .sum(entry => { entry.value.load.expected_bytes(now, now, resets) })
+
+  agreed = mirror.memory.incoming.values()
+  copies = agreed.sum(file => file.load.size)
+  coming = agreed.sum(file => file.load.expected_bytes(now, now, resets))
+
+  usage.made == now
+    and usage.outlook.room == room
+    and usage.outlook.resets == resets
+    and usage.outlook.reserve + copy_left_out == reserve_at(mirror, room) + copies
+    and usage.outlook.forecast + downloads_left_out == here + coming
+}
+
+// Whether an acceptance has the mirror's true figures, and its file will count in later ones.
+spec fn accepts_truly(action: Action, mirror: Mirror, offer: Offer, now: Moment) -> Bool {
+  if action is :send(_, :accept(file, usage)) {
+    downloads = offer.load.expected_bytes(now, now, mirror.ledger.resets)
+    file == offer.file
+      and mirror.memory.incoming.has(file)
+      and is_true_usage(usage, mirror, offer.load.size, downloads, now)
+  }
+}
+
 // The sender chose this mirror by a report that may be hours old, so the offer is weighed again.
 fn Mirror.answer_offer(edit self, from: MirrorId, offer: Offer, now: Moment) -> List<Action> {
-  claim every action in result { action is :send(_, _) }
+  claim every action in result {
+    action is :send(_, _) and accepts_truly(action, self, offer, now)
+  }
 
   // If the offer is a repeat, its file mustn't be counted twice.
   @memory.incoming.swap_remove(offer.file)
