@@ -29,10 +29,16 @@ pub fn Ledger.new(allowance: Amount, reset_day: ResetDay, spent: Amount, now: Mo
 // The bytes that can still be promised this month.
 pub fn Ledger.room(self) -> Amount { @allowance - @spent - @promised }
 
+// When the billing month that `now` is in ends.
+pub spec fn resets_at(ledger: Ledger, now: Moment) -> Moment {
+  if now < ledger.resets { ledger.resets } else { billing.month_at(now, ledger.reset_day).ends }
+}
+
 // Begins a new month if one is due. Open promises carry over whole, since any of their bytes may
 // leave after the reset.
 pub fn Ledger.advance(edit self, now: Moment) {
   claim @spent == if now < old @resets { old @spent } else { 0 }
+  claim @resets == resets_at(old self, now)
   claim identical(self, Ledger { ..old self, spent: @spent, resets: @resets })
 
   if now < @resets { return }
@@ -80,6 +86,7 @@ pub fn Ledger.settle(edit self, ticket: Ticket, sent: Amount) {
 pub fn Ledger.recover(edit self, now: Moment) {
   claim @spent == old @promised + if now < old @resets { old @spent } else { 0 }
   claim @promised == 0
+  claim @resets == resets_at(old self, now)
 
   @advance(now)
   @spent += @promised

@@ -33,6 +33,7 @@ pub type Mirror {
   claim every _, held in @shelf.files { shelf.is_marked_rightly(held, @ledger.resets) }
 
   claim every method { @ledger.allowance == old @ledger.allowance }
+  claim every method { @ledger.reset_day == old @ledger.reset_day }
 
   // What has been spent is forgotten only when a later month begins.
   claim every method {
@@ -90,6 +91,10 @@ spec fn is_backed(action: Action, mirror: Mirror) -> Bool {
   }
 }
 
+spec fn bytes_to_copy(actions: [Action]) -> Int {
+  actions.sum(action => if action is :start_copy(shipment) { shipment.parcel.load.size } else { 0 })
+}
+
 // Whether every file is still on the shelf, unless the message confirms it under a higher title.
 pub spec fn keeps_until_confirmed(before: Shelf, after: Shelf, message: Message) -> Bool {
   every file, held in before.files {
@@ -134,9 +139,22 @@ spec fn reserve_at(mirror: Mirror, room: Int) -> Int {
   mirror.shelf.files.values().sum(held => shelf.reserved_for(held, room))
 }
 
+// What the ledger has spent in the month that `now` is in.
+spec fn spent_by(account: Ledger, now: Moment) -> Int {
+  if now < account.resets { account.spent } else { 0 }
+}
+
+// Whether a new month has begun if and only if one was due, and nothing else has been spent.
+spec fn is_up_to_date(before: Ledger, after: Ledger, now: Moment) -> Bool {
+  after.spent == spent_by(before, now) and after.resets == ledger.resets_at(before, now)
+}
+
 // Begins a new month if one is due. Hardly any file is busy in a month's last hours, so the reserve
 // has to be worked out again before any of the new allowance is promised.
 fn Mirror.advance(edit self, now: Moment) {
+  claim is_up_to_date(old @ledger, @ledger, now)
+  claim @ledger.promised == old @ledger.promised
+
   if now < @ledger.resets { return }
   @ledger.advance(now)
   @shelf.review(now, @ledger.resets)
@@ -145,6 +163,11 @@ fn Mirror.advance(edit self, now: Moment) {
 // Someone asks to download a file.
 pub fn Mirror.request(edit self, file: FileId, now: Moment) -> Answer {
   claim (result == :not_here) == not (old @shelf.files).has(file)
+  claim if result == :not_here {
+    identical(self, old self)
+  } else {
+    is_up_to_date(old @ledger, @ledger, now)
+  }
 
   // Whether the file is busy is worked out afresh for each request.
   claim if @shelf.files.get(file) is some(held) { held.reviewed == now }
@@ -154,6 +177,7 @@ pub fn Mirror.request(edit self, file: FileId, now: Moment) -> Answer {
     @shelf.files.get(file) is some(held)
       and not (old @ledger.promises).has(ticket)
       and @ledger.promises.get(ticket) == held.load.size
+      and @ledger.promised == old @ledger.promised + held.load.size
       and @ledger.room() >= reserve_at(self, @ledger.room() + held.load.size)
   }
 
@@ -181,14 +205,10 @@ pub fn Mirror.request(edit self, file: FileId, now: Moment) -> Answer {
   :promised(@ledger.promise(size) else panic("the download fits"))
 }
 
-// What the ledger has spent in the month that `now` is in.
-spec fn spent_by(account: Ledger, now: Moment) -> Int {
-  if now < account.resets { account.spent } else { 0 }
-}
-
 // A download or a copy is over, after sending this many of its promised bytes.
 pub fn Mirror.end_transfer(edit self, ticket: Ticket, sent: Amount, now: Moment) {
   claim if (old @ledger.promises).has(ticket) { @ledger.spent == sent + spent_by(old @ledger, now) }
+  claim @ledger.resets == ledger.resets_at(old @ledger, now) and not @ledger.promises.has(ticket)
   claim every other, bytes in old @ledger.promises {
     other == ticket or @ledger.promises.get(other) == bytes
   }
@@ -201,6 +221,7 @@ pub fn Mirror.end_transfer(edit self, ticket: Ticket, sent: Amount, now: Moment)
 // Starts again after a crash, from what's on disk.
 pub fn Mirror.restart(edit self, now: Moment) {
   claim @ledger.spent == old @ledger.promised + spent_by(old @ledger, now)
+  claim @ledger.resets == ledger.resets_at(old @ledger, now) and @ledger.promised == 0
   claim shelf.all_reviewed_at(@shelf, now)
 
   @ledger.recover(now)
@@ -211,6 +232,7 @@ pub fn Mirror.restart(edit self, now: Moment) {
 // Does what is due by the clock.
 pub fn Mirror.tick(edit self, now: Moment) -> List<Action> {
   claim every action in result { is_backed(action, self) }
+  claim is_up_to_date(old @ledger, @ledger, now) and @ledger.promised == old @ledger.promised
   claim shelf.all_reviewed_at(@shelf, now)
 
   @ledger.advance(now)
@@ -225,6 +247,7 @@ pub fn Mirror.tick(edit self, now: Moment) -> List<Action> {
 pub fn Mirror.receive(edit self, from: MirrorId, message: Message, now: Moment) -> List<Action> {
   claim keeps_until_confirmed(old @shelf, @shelf, message)
   claim every action in result { is_backed(action, self) }
+  claim is_up_to_date(old @ledger, @ledger, now)
 
   // A peer's figures are noted, whichever message brings them, unless newer ones are known.
   claim if messages.usage_in(message) is some(usage) { @memory.knows_since(from, usage.made) }
@@ -233,6 +256,9 @@ pub fn Mirror.receive(edit self, from: MirrorId, message: Message, now: Moment) 
   claim every action in result {
     if action is :start_copy(shipment) { not (old @ledger.promises).has(shipment.ticket) }
   }
+
+  // Nothing else is promised, which would turn downloads away for no reason.
+  claim @ledger.promised == old @ledger.promised + bytes_to_copy(result)
 
   // It goes to the peer that has just accepted it, and is weighed on that peer's own figures.
   claim every action in result {
