@@ -12,7 +12,14 @@ pub fn Flow.ends(self) -> Moment { @began + units.transfer_time(@size, @speed) }
 
 // Bytes leave a whole second's worth at a time, at the end of that second.
 pub fn Flow.sent_by(self, now: Moment) -> Amount {
-  if now >= @ends() { @size } else { (now - @began).seconds() * @speed }
+  claim if now >= @began { result == sent_by(self, now) }
+
+  seconds = (now - @began).seconds()
+  if seconds >= @size.ceil_div(@speed) { @size } else { seconds * @speed }
+}
+
+pub spec fn sent_by(flow: Flow, now: Moment) -> Int {
+  if now <= flow.began { 0 } else { min(flow.size, (now - flow.began).seconds() * flow.speed) }
 }
 
 // The bytes that left on one day.
@@ -25,10 +32,30 @@ pub fn Meter.new(begins: Moment, days: Size, reset_day: ResetDay, earlier: Amoun
   Meter { begins, reset_day, earlier, days: List.filled(days, Day {}) }
 }
 
+// All that the meter has recorded for one purpose.
+pub spec fn Meter.total(self, purpose: Purpose) -> Int {
+  match purpose {
+    :download => @days.sum(day => day.downloads)
+    :copy_to_peer => @days.sum(day => day.copies)
+  }
+}
+
 // Records a flow that has stopped, finished or not. Its bytes may span days, and so months.
 pub fn Meter.record(edit self, flow: Flow, stopped: Moment) {
+  claim every purpose: Purpose {
+    @total(purpose)
+      == (old self).total(purpose)
+        + if purpose == flow.purpose { sent_by(flow, stopped) } else { 0 }
+  }
+
   var from = flow.began
   while from < stopped {
+    invariant flow.began <= from and (from <= stopped or from == flow.began)
+    invariant every purpose: Purpose {
+      @total(purpose)
+        == (old self).total(purpose) + if purpose == flow.purpose { sent_by(flow, from) } else { 0 }
+    }
+
     until = min(from.round_down(24h) + 24h, stopped)
     bytes = flow.sent_by(until) - flow.sent_by(from)
     edit day = @days[(from - @begins) / 24h]
@@ -53,9 +80,19 @@ pub fn Bill.total(self) -> Int { @earlier + @downloads + @copies }
 
 // One bill for each billing month that the run touches.
 pub fn Meter.bills(self) -> List<Bill> {
+  claim result.sum(bill => bill.downloads) == @total(:download)
+  claim result.sum(bill => bill.copies) == @total(:copy_to_peer)
+  claim result.sum(bill => bill.earlier) == @earlier
+
   var bills = List<Bill>()
   var bill = Bill { month: billing.month_at(@begins, @reset_day), earlier: @earlier }
   for index, day in @days {
+    invariant bills.sum(done => done.downloads) + bill.downloads
+      == @days[..index].sum(past => past.downloads)
+    invariant bills.sum(done => done.copies) + bill.copies
+      == @days[..index].sum(past => past.copies)
+    invariant bills.sum(done => done.earlier) + bill.earlier == @earlier
+
     morning = @begins + 24h * index
     if morning >= bill.month.ends {
       bills.push(bill)
