@@ -5,7 +5,7 @@ import ./agenda { Agenda }
 import ./history { Fault, History, Move, Reason, Tally }
 import ./ledger { Ledger, Ticket }
 import ./messages { Message, Parcel }
-import ./meter { Flow, Meter }
+import ./meter { Flow, Meter, Purpose }
 import ./mirror { Action, Mirror, Settings, Shipment }
 import ./network { Links }
 import ./scenario { Scenario }
@@ -24,6 +24,7 @@ type Event =
 // `outages` counts the crashes that are keeping it down, since they may overlap.
 type Server { mirror: Mirror, outages: Int = 0 }
 
+type Transfers = Map<(MirrorId, Ticket), Transfer>
 type Transfer { flow: Flow, cargo: Cargo }
 type Cargo = download(FileId) | parcel(Parcel, move: Int)
 
@@ -33,8 +34,38 @@ type World {
   agenda: Agenda<Event> = Agenda.new(),
   links: Links,
   servers: List<Server>,
-  transfers: Map<(MirrorId, Ticket), Transfer> = Map(),
+  transfers: Transfers = Map(),
   history: History,
+}
+  // The meters miss nothing. An event takes no time, so no byte leaves during one, and a transfer
+  // that stops in it has to take all that it has sent to its mirror's meter.
+  claim every method {
+    @now == old @now and every id: MirrorId {
+      every purpose: Purpose {
+        bytes_out(self, id, purpose, @now) == bytes_out(old self, id, purpose, @now)
+      }
+    }
+  }
+
+// What has left a mirror by `now`: the bytes on its meter, and those of its open transfers.
+spec fn bytes_out(world: World, id: MirrorId, purpose: Purpose, now: Moment) -> Int {
+  metered(world.history, id, purpose) + unmetered(world.transfers.entry_list(), id, purpose, now)
+}
+
+spec fn unmetered(
+  open: [MapEntry<(MirrorId, Ticket), Transfer>],
+  id: MirrorId,
+  purpose: Purpose,
+  now: Moment,
+) -> Int {
+  open.sum(entry => {
+    flow = entry.value.flow
+    if entry.key.0 == id and flow.purpose == purpose { meter.sent_by(flow, now) } else { 0 }
+  })
+}
+
+spec fn metered(history: History, id: MirrorId, purpose: Purpose) -> Int {
+  if 0 <= Int(id) < history.meters.size { history.meters[Int(id)].total(purpose) } else { 0 }
 }
 
 // The same seed gives the same requests, with or without handovers.
@@ -144,12 +175,18 @@ fn World.request(edit self, file: FileId) {
   @history.turn_away(file, id, reason, @now)
 }
 
+fn World.open_transfer(edit self, from: MirrorId, ticket: Ticket, transfer: Transfer) {
+  require transfer.flow.began == @now
+
+  if @transfers.put((from, ticket), transfer) is not none { panic("a ticket is never used twice") }
+}
+
 fn World.start_download(edit self, id: MirrorId, ticket: Ticket, file: FileId) {
   @history.admit(file)
   size = @scenario.files[Int(file)].size.bytes
   speed = @scenario.network.download_speed.bytes
   flow = Flow { purpose: :download, size, began: @now, speed }
-  @transfers[(id, ticket)] = Transfer { flow, cargo: :download(file) }
+  @open_transfer(id, ticket, Transfer { flow, cargo: :download(file) })
   @agenda.add(flow.ends(), :transfer_stops(id, ticket))
 }
 
@@ -160,7 +197,7 @@ fn World.start_copy(edit self, from: MirrorId, shipment: Shipment) {
   flow = Flow { purpose: :copy_to_peer, size, began: @now, speed }
   cargo = Cargo.parcel(shipment.parcel, @history.moves.size)
   @history.moves.push(Move { file, from, to: shipment.to, began: @now, deal: shipment.deal })
-  @transfers[(from, shipment.ticket)] = Transfer { flow, cargo }
+  @open_transfer(from, shipment.ticket, Transfer { flow, cargo })
   if not @is_up(shipment.to) { return @stop_transfer(from, shipment.ticket, :receiver_down) }
   stops = @now + @links.copy_lasts(flow.ends() - @now)
   @agenda.add(stops, :transfer_stops(from, shipment.ticket))
@@ -225,16 +262,41 @@ fn World.crash(edit self, id: MirrorId, down_for: Duration) {
 
 // Bills the transfers that are still going, and notes where each file has ended up.
 fn World.finish(take self) -> History {
-  for (from, _), transfer in @transfers {
-    @history.meters[Int(from)].record(transfer.flow, @scenario.ends())
-    if transfer.cargo is :download(file) { @history.tallies[Int(file)].under_way += 1 }
-  }
-
-  for index, server in @servers {
-    for file, _ in server.mirror.shelf.files {
-      @history.tallies[Int(file)].holders.push(MirrorId(index))
+  claim every id: MirrorId {
+    every purpose: Purpose {
+      metered(result, id, purpose) == bytes_out(old self, id, purpose, old @scenario.ends())
     }
   }
 
-  take @history
+  var history = take @history
+  bill_open_transfers(edit history, @transfers, @scenario.ends())
+  for index, server in @servers {
+    for file, _ in server.mirror.shelf.files {
+      history.tallies[Int(file)].holders.push(MirrorId(index))
+    }
+  }
+
+  history
+}
+
+fn bill_open_transfers(edit history: History, transfers: Transfers, end: Moment) {
+  claim every id: MirrorId {
+    every purpose: Purpose {
+      metered(history, id, purpose)
+        == metered(old history, id, purpose) + unmetered(transfers.entry_list(), id, purpose, end)
+    }
+  }
+
+  for at, entry in transfers.entry_list() {
+    invariant every id: MirrorId {
+      every purpose: Purpose {
+        metered(history, id, purpose)
+          == metered(old history, id, purpose)
+            + unmetered(transfers.entry_list()[..at], id, purpose, end)
+      }
+    }
+
+    history.meters[Int(entry.key.0)].record(entry.value.flow, end)
+    if entry.value.cargo is :download(file) { history.tallies[Int(file)].under_way += 1 }
+  }
 }

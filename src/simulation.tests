@@ -58,7 +58,44 @@ test "a crash in the middle of a copy breaks it, and the file moves later" {
   history = run(crashed, 1, true)
   expect history.moves.size == 2 and history.moves[0].outcome == :broken(200_000_000, fault)
   expect history.moves[1].outcome is :moved(_)
+  expect history.meters[0].bills()[0].copies == 1_200_000_000
   expect_rules(crashed, history)
+}
+
+// Three people ask for the release at once, this long before the run ends. Each takes 200 seconds.
+fn three_at_once(time_left: Duration) -> Scenario {
+  var plan = small_and_large()
+  plan.files[0].release = Release {
+    at: plan.ends() - time_left,
+    downloads: 3,
+    half_life: Span { length: 0s },
+  }
+
+  plan
+}
+
+test "downloads that a crash cuts off are billed for what left" {
+  var plan = three_at_once(1h)
+  plan.crashes.push(Crash { mirror: "small", at: plan.ends() - 59m, down_for: Span { length: 1m } })
+  history = run(plan, 1, false)
+  expect history.tallies[0] == Tally { requested: 3, cut_off: 3, holders: [MirrorId(0)] }
+  expect history.meters[0].bills()[0].downloads == 3 * 60 * 5_000_000
+}
+
+test "downloads that are still going at the end are billed for what left" {
+  history = run(three_at_once(1m), 1, false)
+  expect history.tallies[0] == Tally { requested: 3, under_way: 3, holders: [MirrorId(0)] }
+  expect history.meters[0].bills()[0].downloads == 3 * 60 * 5_000_000
+}
+
+test "a copy that is still going at the end is billed for what left" {
+  var plan = small_and_large()
+  plan.network.copy_speed = Quantity { bytes: 1000 }
+  plan.files[0].per_day = 20.0
+  history = run(plan, 1, true)
+  [move] = history.moves else panic("there should be one copy")
+  expect move.outcome == :copying
+  expect history.meters[0].bills()[0].copies == (plan.ends() - move.began).seconds() * 1000
 }
 
 test "a mirror that runs out while its peer is down still has enough to send the file" {
