@@ -202,3 +202,49 @@ test "the rules hold in odd scenarios, and the report has a row for everything" 
     .count(line => { plan.files.any(file => line.contains(file.name)) })
   expect rows == plan.files.size + releases + history.moves.size + history.spells.size
 }
+
+// Sets a mirror's own ledger beside what its host sees, in the middle of a run.
+fn expect_books_agree(world: World, id: MirrorId) {
+  account = world.servers[Int(id)].mirror.ledger
+  var meter = copy world.history.meters[Int(id)], open = Map<Ticket, Int>(), unsent = 0
+  for (from, ticket), transfer in world.transfers {
+    if from != id { continue }
+    open[ticket] = transfer.flow.size
+    unsent += transfer.flow.size - transfer.flow.sent_by(world.now)
+    meter.record(transfer.flow, world.now)
+    if transfer.cargo is :parcel(_, move) { expect world.is_up(world.history.moves[move].to) }
+  }
+
+  if not world.is_up(id) {
+    expect open.is_empty()
+    return
+  }
+
+  // No transfer lacks a promise, and no promise outlives its transfer.
+  expect open.size == account.promises.size
+  expect open.all((ticket, size) => account.promises.get(ticket) == size)
+
+  bill = meter.bills().first_where(bill => world.now < bill.month.ends) else panic("no bill")
+  owed = bill.total() + unsent
+  expect owed <= world.scenario.mirrors[Int(id)].allowance.bytes
+  if world.now >= account.resets { return }  // It starts the new month at its next step.
+  expect account.resets == bill.month.ends and owed <= account.spent + account.promised
+
+  // Only a crash or a reset makes the ledger count bytes that the host doesn't.
+  if world.scenario.crashes.is_empty() and bill.month.begins <= world.scenario.begins() {
+    expect owed == account.spent + account.promised
+  }
+}
+
+test "all through an odd scenario, each ledger agrees with its meter" (seed: u32) {
+  plan = odd_scenario(seed)
+  var world = World.new(plan, seed, true), next_audit = plan.begins()
+  while world.agenda.next_before(plan.ends()) is some((at, event)) {
+    is_due = at >= next_audit or event is :crash(_, _) | :restart(_)
+    world.now = at
+    world.handle(event)
+    if not is_due { continue }
+    for index, _ in plan.mirrors { expect_books_agree(world, MirrorId(index)) }
+    next_audit = at + 3h
+  }
+}
