@@ -257,6 +257,17 @@ pub fn Mirror.receive(edit self, from: MirrorId, message: Message, now: Moment) 
     if action is :start_copy(shipment) { not (old @ledger.promises).has(shipment.ticket) }
   }
 
+  // It answers an open offer, so a stray or repeated acceptance never pays for a second copy.
+  claim every action in result {
+    if action is :start_copy(shipment) {
+      (old @memory.handovers).get(shipment.parcel.file) is some(handover)
+        and handover.stage is :offered
+        and handover.to == from
+        and message is :accept(_, usage)
+        and usage.made >= handover.since
+    }
+  }
+
   // Nothing else is promised, which would turn downloads away for no reason.
   claim @ledger.promised == old @ledger.promised + bytes_to_copy(result)
 

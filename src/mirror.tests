@@ -343,3 +343,80 @@ test "a report counts the files that are here and those that are coming" {
   outlook = Outlook { room: 9990, reserve: 20, forecast: downloads + 1960, resets: reset }
   expect report.usage == Usage { outlook, made: new_year }
 }
+
+const cat = MirrorId(2)
+
+test "only the peer that has the open offer can start a copy, and only one" {
+  var mirror = holder_of(1, 100)
+  expect mirror.offers(new_year) == [iso]
+  usage = idle_usage(100_000, new_year)
+  expect mirror.receive(cat, :accept(iso, usage), new_year).is_empty()
+  expect mirror.receive(bob, :accept(iso, Usage { ..usage, made: new_year - 1us }), new_year)
+    .is_empty()
+  expect mirror.relief_on(iso, usage) is not none
+  expect mirror.relief_on(iso, usage) is none and mirror.ledger.room() == 90
+}
+
+test "a peer that declines gets no offer for 30 minutes" {
+  var mirror = holder_of(1, 100)
+  expect mirror.offers(new_year) == [iso]
+  _ = mirror.receive(bob, :decline(iso, idle_usage(100_000, new_year)), new_year)
+  expect mirror.offers(new_year + 30m - 1s).is_empty() and mirror.offers(new_year + 30m) == [iso]
+}
+
+test "an acceptance is waited for until 15 minutes are up" {
+  var mirror = holder_of(1, 100)
+  expect mirror.offers(new_year) == [iso] and mirror.offers(new_year + 15m - 1s) == [iso]
+  expect mirror.offers(new_year + 15m).is_empty()
+  expect mirror.relief_on(iso, idle_usage(100_000, new_year + 15m)) is none
+}
+
+test "a copy that breaks halfway is offered again at once, and another copy goes on" {
+  var mirror = holder_of(2, 100)
+  var shipments = List<Shipment>()
+  for _ in 0..2 {
+    [file] = mirror.offers(new_year) else panic("no offer")
+    answer = Message.accept(file, idle_usage(100_000, new_year))
+    [:start_copy(shipment)] = mirror.receive(bob, answer, new_year) else panic("no copy")
+    shipments.push(shipment)
+  }
+
+  mirror.end_transfer(shipments[0].ticket, 5, new_year + 5s)
+  expect mirror.offers(new_year + 5m) == [shipments[0].parcel.file]
+  expect mirror.offers(new_year + 10m) == [shipments[0].parcel.file]
+}
+
+test "one report can settle several files" {
+  var mirror = holder_of(2, 100)
+  title = Title { generation: 2, holder: bob }
+  titles = Map.of_pairs([(iso, title), (archive, title)])
+  report = Report { usage: idle_usage(0, new_year), titles }
+  expect mirror.receive(bob, :report(report), new_year) is [:let_go(_), :let_go(_)]
+}
+
+test "a mirror that is offered a file that it has confirms it, and no second copy is made" {
+  var mirror = holder_of(1, 100_000)
+  expect mirror.receive(bob, offer_of(iso), new_year)
+    is [:send(_, :stored(_, _)), :send(_, :decline(_, _))]
+}
+
+test "a file that's coming is counted for as long as its copy takes, and once when it's here" {
+  var mirror = new_mirror(bob, 3000, [ann])
+  :offer(offer) = offer_of(iso) else panic("it's an offer")
+  _ = mirror.receive(ann, :offer(Offer { ..offer, copy_time: 2h }), new_year)
+  _ = mirror.tick(new_year + 2h)
+  expect mirror.usage(new_year + 2h).outlook.reserve == 10
+  _ = mirror.receive(
+    ann,
+    :delivery(Parcel { file: iso, load: popular(), generation: 1 }, 10),
+    new_year + 2h,
+  )
+  expect mirror.usage(new_year + 2h).outlook.reserve == 10
+}
+
+test "an offer is declined if its copy would take until the sender's reset" {
+  var mirror = new_mirror(bob, 3000, [ann])
+  :offer(offer) = offer_of(iso) else panic("it's an offer")
+  slow = Offer { ..offer, copy_time: reset - new_year }
+  expect mirror.receive(ann, :offer(slow), new_year) is [:send(_, :decline(_, _))]
+}

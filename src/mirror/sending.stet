@@ -141,6 +141,7 @@ fn Mirror.read_acceptance(
       and is_weighed_truly(shipment, self, from, file, usage.outlook, now)
   }
 
+  claim result.is_empty() or (old @memory).awaits_answer(file, from, usage)
   claim every other: FileId {
     other == file or @memory.handovers.get(other) == (old @memory.handovers).get(other)
   }
