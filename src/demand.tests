@@ -35,3 +35,12 @@ test "a later start never expects more, and an empty period expects none" (from:
   expect expected <= demand.expected(new_year, new_year, end)
   if until <= from { expect expected == 0 }
 }
+
+// Relief counts only the downloads after a copy is done, so none may be counted on both sides.
+test "the forecasts before and after any moment add up to the whole" (crowd: u8, minutes: u16) {
+  var demand = steady_demand(24)
+  for _ in 0..Int(crowd) { demand.count_request(new_year) }
+  (split, end) = (new_year + 1m * Int(minutes), new_year + 24h * 50)
+  parts = demand.expected(new_year, new_year, split) + demand.expected(new_year, split, end)
+  expect 0 <= demand.expected(new_year, new_year, end) - parts <= 1  // Each part is rounded down.
+}

@@ -257,13 +257,23 @@ test "a release that stayed quiet stops holding bytes back, with no request for 
   expect mirror.reserve() == 0
 }
 
-test "a file that has stopped being busy since it was offered stays" {
-  // Two requests leave a pace that's worth a move, but only the release watch makes it busy.
+// Two requests leave a pace that's worth a move, but only its first day makes the release busy.
+fn barely_wanted_release() -> Mirror {
   var mirror = publisher(30, [bob])
-  eve = new_year + 24h - 1m
   _ = mirror.request(iso, new_year)
   _ = mirror.request(iso, new_year + 12h)
-  _ = mirror.receive(bob, report_of(idle_usage(100_000, eve)), eve)
+  _ = mirror.receive(bob, report_of(idle_usage(100_000, new_year)), new_year + 12h)
+  mirror
+}
+
+test "a file that isn't busy isn't offered" {
+  var mirror = barely_wanted_release()
+  expect mirror.offers(new_year + 24h).is_empty()
+}
+
+test "a file that has stopped being busy since it was offered stays" {
+  var mirror = barely_wanted_release()
+  eve = new_year + 24h - 1m
   expect last_message(mirror.tick(eve)) is :offer(_)
 
   (answered, copies) = each((eve, 1), (eve + 5m, 0))
@@ -419,4 +429,29 @@ test "an offer is declined if its copy would take until the sender's reset" {
   :offer(offer) = offer_of(iso) else panic("it's an offer")
   slow = Offer { ..offer, copy_time: reset - new_year }
   expect mirror.receive(ann, :offer(slow), new_year) is [:send(_, :decline(_, _))]
+}
+
+test "the file that gains most after its copy is offered first" {
+  // The two expect 1,960 and 3,920 bytes of downloads. Either would cover a shortfall of 100.
+  (allowance, best) = each((100, archive), (5780, iso))
+  var mirror = holder_of(0, allowance)
+  for (file, size) in each([(iso, 10), (archive, 20)], [(archive, 20), (iso, 10)]) {
+    parcel = Parcel { file, load: Load { ..popular(), size }, generation: 1 }
+    _ = mirror.receive(bob, :delivery(parcel, size), new_year)
+  }
+
+  expect mirror.offers(new_year) == [best]
+}
+
+test "of two peers that can carry a file, the one with more to spare is offered it" {
+  (room, best) = each((50_000, bob), (200_000, cat))
+  var mirror = holder_of(1, 100)
+  _ = mirror.receive(cat, report_of(idle_usage(room, new_year)), new_year)
+  expect mirror.tick(new_year).last() is some(:send(to, :offer(_))) and to == best
+}
+
+test "a file that the mirror can't afford to copy isn't offered" {
+  (allowance, offers) = each((10, 1), (9, 0))
+  var mirror = holder_of(1, allowance)
+  expect mirror.offers(new_year).size == offers
 }

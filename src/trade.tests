@@ -64,3 +64,23 @@ test "a file doesn't move straight back" (rooms: (u16, u16), forecasts: (u8, u8)
     expect weigh(stakes, new_owner, outlook(rooms.0 - 10, forecasts.0)) is none
   }
 }
+
+test "a peer that can just carry a file gets it at once" {
+  expect relief(popular, outlook(900, 1000), outlook(1010, 0)) == 100
+  expect relief(popular, outlook(900, 1000), outlook(1009, 0)) is none
+}
+
+test "a peer has to afford only the downloads that come after the copy" {
+  load = Load { size: 10, demand: steady_demand(240) }  // 24,000 bytes in 10 days
+  expect appraise(load, 120h, outlook(23_000, 24_000), outlook(13_000, 0), new_year) is not none
+  expect appraise(load, 1h, outlook(23_000, 24_000), outlook(13_000, 0), new_year) is none
+}
+
+test "a file is passed along once its share won't last the copy and 2 hours more" {
+  load = Load { size: 10, demand: steady_demand(240) }  // 100 bytes an hour
+  forecast = load.expected_bytes(new_year, new_year, new_year + 240h)
+
+  // The share is what's left after the hour's downloads during the copy.
+  expect appraise(load, 1h, outlook(100 + 270, forecast), outlook(5000, 0), new_year) is not none
+  expect appraise(load, 1h, outlook(100 + 330, forecast), outlook(5000, 0), new_year) is none
+}
