@@ -2,6 +2,7 @@ import time
 import ./helpers { at }
 import ./report
 import ./scenario { Crash, Donor, File, Network, Quantity, Release, Span }
+import ./shelf { Title }
 
 // The rules of NOTES.md that can be seen in a run's history.
 fn expect_rules(scenario: Scenario, history: History) {
@@ -236,8 +237,7 @@ fn expect_books_agree(world: World, id: MirrorId) {
   }
 }
 
-test "all through an odd scenario, each ledger agrees with its meter" (seed: u32) {
-  plan = odd_scenario(seed)
+fn audited_run(plan: Scenario, seed: Int) -> History {
   var world = World.new(plan, seed, true), next_audit = plan.begins()
   while world.agenda.next_before(plan.ends()) is some((at, event)) {
     is_due = at >= next_audit or event is :crash(_, _) | :restart(_)
@@ -247,4 +247,115 @@ test "all through an odd scenario, each ledger agrees with its meter" (seed: u32
     for index, _ in plan.mirrors { expect_books_agree(world, MirrorId(index)) }
     next_audit = at + 3h
   }
+
+  world.finish()
+}
+
+test "all through an odd scenario, each ledger agrees with its meter" (seed: u32) {
+  plan = odd_scenario(seed)
+  expect_rules(plan, audited_run(plan, seed))
+}
+
+test "a lossy link breaks copies, which cost the ledger and the meter just what they sent" {
+  var plan = small_and_large(), broken = 0
+  plan.network.loss_percent = 50
+  for seed in 0..20 {
+    history = audited_run(plan, seed)
+    var copied = 0
+    for move in history.moves {
+      if move.outcome is :broken(sent, fault) {
+        expect fault == :link_lost and sent < 1_000_000_000
+        broken += 1
+        copied += sent
+      } else {
+        copied += 1_000_000_000
+      }
+    }
+
+    expect history.meters[0].bills()[0].copies == copied
+  }
+
+  expect broken >= 5
+}
+
+test "a copy fails if its receiver is down at the first byte or at the last" {
+  (offset, sent) = each((-1us, 0), (50s, 1_000_000_000))
+  began = run(small_and_large(), 1, true).moves[0].began
+  crash = Crash { mirror: "large", at: began + offset, down_for: Span { length: 1h } }
+  history = audited_run(small_and_large([crash]), 1)
+  expect history.moves[0].outcome == :broken(sent, :receiver_down)
+}
+
+test "no file moves before the first report has arrived" {
+  var plan = small_and_large()
+  plan.network.report_delay = Span { length: 20h }
+  expect 20h <= run(plan, 1, true).moves[0].began - plan.begins() < 21h
+}
+
+test "no file moves over a link so slow that its copy would outlast the month" {
+  var plan = small_and_large()
+  plan.network.copy_speed = Quantity { bytes: 100 }
+  expect run(plan, 1, true).moves.is_empty()
+}
+
+test "a release is reserved for from its first request" {
+  var plan = three_at_once(1s)
+  plan.mirrors[0].allowance = Quantity { bytes: 1_500_000_000 }
+  expect run(plan, 1, true).spells.map(spell => (spell.reason, spell.downloads))
+    == [(Reason.reserved, 3)]
+}
+
+test "a downloader that one mirror can't serve goes on to another that has the file" {
+  (allowance, is_down) = each((0, false), (1_000_000_000, false), (30_000_000_000, true))
+  var plan = small_and_large()
+  plan.mirrors[0].allowance = Quantity { bytes: allowance }
+  var world = World.new(plan, 1, true)
+  for edit server in world.servers { server.mirror.publish(FileId(0), 1_000_000_000, world.now) }
+  if is_down { world.crash(MirrorId(0), 1h) }
+  world.request(FileId(0))
+  expect world.history.spells.is_empty() and world.transfers.keys() == [(MirrorId(1), 0)]
+}
+
+test "a copy still arrives if its sender gives way to another mirror meanwhile" {
+  plan = small_and_large()
+  var world = World.new(plan, 1, true)
+  while world.history.moves.is_empty() {
+    (at, event) = world.agenda.next_before(plan.ends()) else panic("no copy started")
+    world.now = at
+    world.handle(event)
+  }
+
+  world.deliver(
+    MirrorId(1),
+    MirrorId(0),
+    :stored(FileId(0), Title { generation: 1, holder: MirrorId(1) }),
+  )
+  done = world.now + 50s
+  while world.agenda.next_before(done + 1us) is some((at, event)) {
+    world.now = at
+    world.handle(event)
+  }
+
+  history = world.finish()
+  expect history.moves[0].outcome == :moved(done) and history.tallies[0].holders == [MirrorId(1)]
+}
+
+test "each file gets its own requests, at its own pace" {
+  var plan = small_and_large()
+  plan.files = ["a", "b"].map(name => File {
+    name,
+    size: Quantity { bytes: 1 },
+    mirror: "large",
+    per_day: 200.0,
+  })
+
+  requested = run(plan, 1, true).tallies.map(tally => tally.requested)
+  expect requested.all(count => 900 < count < 1100) and requested[0] != requested[1]
+}
+
+test "two outages with downloads between them are two spells" {
+  first = Crash { mirror: "small", at: at("2027-01-01T12:00"), down_for: Span { length: 1h } }
+  second = Crash { ..first, at: at("2027-01-01T14:00") }
+  spells = run(small_and_large([first, second]), 1, false).spells
+  expect spells.map(spell => spell.reason) == [Reason.down, :down, :exhausted]
 }
