@@ -1,14 +1,9 @@
-import ./helpers { new_year, steady_demand }
-import ./trade { Load, Outlook }
+import ./helpers { deal, new_year }
 
 const iso = FileId(0)
 
 fn move(from: Int, to: Int, outcome: Outcome) -> Move {
-  short = Outlook { room: 100, reserve: 0, forecast: 1000, resets: new_year + 240h }
-  rich = Outlook { ..short, room: 100_000 }
-  deal = trade.appraise(Load { size: 10, demand: steady_demand(10) }, 1m, short, rich, new_year)
-    else panic("the move is worth it")
-  Move { file: iso, from: MirrorId(from), to: MirrorId(to), began: new_year, deal, outcome }
+  Move { file: iso, from: MirrorId(from), to: MirrorId(to), began: new_year, deal: deal(), outcome }
 }
 
 test "a copy isn't surplus if its mirror gave way while handing it on" {
@@ -17,4 +12,32 @@ test "a copy isn't surplus if its mirror gave way while handing it on" {
   for mirror in [1, 2, 0] { history.let_go(iso, MirrorId(mirror), new_year) }
   expect history.moves.map(each_move => each_move.outcome)
     == [Outcome.moved(new_year), :surplus, :copying]
+}
+
+test "letting go of a file settles no move of another" {
+  other = Move { ..move(0, 1, :unconfirmed), file: FileId(1) }
+  var history = History { meters: [], tallies: [], moves: [move(0, 1, :unconfirmed), other] }
+  (mirror, outcome) = each((0, Outcome.moved(new_year)), (1, Outcome.surplus))
+  history.let_go(iso, MirrorId(mirror), new_year)
+  expect history.moves.map(each_move => each_move.outcome) == [outcome, :unconfirmed]
+}
+
+test "only a mirror's latest copy of a file is surplus" {
+  done = Outcome.moved(new_year)
+  moves: List<Move> = [move(0, 1, done), move(1, 0, done), move(0, 1, :unconfirmed)]
+  var history = History { meters: [], tallies: [], moves }
+  history.let_go(iso, MirrorId(1), new_year)
+  expect history.moves.map(each_move => each_move.outcome) == [done, done, :surplus]
+}
+
+test "a spell ends when the mirror or the reason changes, or a download gets through" {
+  var history = History { meters: [], tallies: [Tally {}] }
+  history.turn_away(iso, MirrorId(0), :down, new_year)
+  history.turn_away(iso, MirrorId(0), :down, new_year + 1m)
+  history.turn_away(iso, MirrorId(1), :down, new_year + 2m)
+  history.turn_away(iso, MirrorId(1), :reserved, new_year + 3m)
+  history.admit(iso)
+  history.turn_away(iso, MirrorId(1), :reserved, new_year + 4m)
+  expect history.spells.map(spell => spell.downloads) == [2, 1, 1, 1]
+  expect history.spells[0].first == new_year and history.spells[0].last == new_year + 1m
 }

@@ -51,3 +51,17 @@ test "a damaged scenario is read or refused, and never panics" (position: u16, b
   source[Int(position) % example.size] = byte
   _ = parse(source) catch _ { return }
 }
+
+test "a crash may begin with the run, and not as it ends" {
+  expect refusal("2027-01-26T09", "2027-01-01T00") == "accepted"
+  expect refusal("2027-01-26T09", "2027-02-15T00") == "a crash of cedar is outside the run"
+}
+
+test "random crashes hit every mirror, within the run, for a minute to 12 hours" {
+  var scenario = Scenario { ..parse(example), crashes: [] }
+  scenario.add_crashes(500, 1)
+  expect scenario.crashes.size == 500
+  expect scenario.crashes.all(crash => scenario.begins() <= crash.at < scenario.ends())
+  expect scenario.crashes.all(crash => 1m <= crash.down_for.length <= 12h)
+  expect scenario.mirrors.all(donor => scenario.crashes.any(crash => crash.mirror == donor.name))
+}
