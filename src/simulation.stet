@@ -1,5 +1,7 @@
 // Runs a scenario: it brings requests, messages and crashes to the mirrors, and carries out what
 // they decide. It makes no decision for them.
+part simulation/accounts
+
 import random
 import ./agenda { Agenda }
 import ./history { Fault, History, Move, Reason, Tally }
@@ -47,31 +49,20 @@ type World {
     }
   }
 
-// What has left a mirror by `now`: the bytes on its meter, and those of its open transfers.
-spec fn bytes_out(world: World, id: MirrorId, purpose: Purpose, now: Moment) -> Int {
-  metered(world.history, id, purpose) + unmetered(world.transfers.entry_list(), id, purpose, now)
-}
-
-spec fn unmetered(
-  open: [MapEntry<(MirrorId, Ticket), Transfer>],
-  id: MirrorId,
-  purpose: Purpose,
-  now: Moment,
-) -> Int {
-  open.sum(entry => {
-    flow = entry.value.flow
-    if entry.key.0 == id and flow.purpose == purpose { meter.sent_by(flow, now) } else { 0 }
-  })
-}
-
-spec fn metered(history: History, id: MirrorId, purpose: Purpose) -> Int {
-  if 0 <= Int(id) < history.meters.size { history.meters[Int(id)].total(purpose) } else { 0 }
-}
+  // No request goes missing. `start_download` and `open_transfer` are halfway through one.
+  claim every method except [start_download, open_transfer] {
+    every file: FileId { missing(self, file) == missing(old self, file) }
+  }
 
 // The same seed gives the same requests, with or without handovers.
 pub fn run(scenario: Scenario, seed: Int, with_handovers: Bool) -> History {
+  // Every request was served, cut off or turned away, or is still under way.
+  claim every file: FileId { unsettled(result, file) == 0 }
+
   var world = World.new(scenario, seed, with_handovers)
   while world.agenda.next_before(scenario.ends()) is some((at, event)) {
+    invariant every file: FileId { missing(world, file) == 0 }
+
     world.now = at
     world.handle(event)
   }
@@ -80,6 +71,8 @@ pub fn run(scenario: Scenario, seed: Int, with_handovers: Bool) -> History {
 }
 
 fn World.new(scenario: Scenario, seed: Int, with_handovers: Bool) -> World {
+  claim every file: FileId { missing(result, file) == 0 }
+
   now = scenario.begins()
   ids = List.filled_by(scenario.mirrors.size, index => MirrorId(index))
   var servers = List<Server>(), meters = List<Meter>()
@@ -154,6 +147,8 @@ fn World.handle(edit self, event: Event) {
 
 // A downloader tries each mirror in turn, as a package manager does with its list.
 fn World.request(edit self, file: FileId) {
+  claim requested(@history, file) == requested(old @history, file) + 1
+
   @history.tallies[Int(file)].requested += 1
   var refusal: (MirrorId, Reason)? = none
   for index in 0..@servers.size {
@@ -268,6 +263,8 @@ fn World.finish(take self) -> History {
     }
   }
 
+  claim every file: FileId { unsettled(result, file) == missing(old self, file) }
+
   var history = take @history
   bill_open_transfers(edit history, @transfers, @scenario.ends())
   for index, server in @servers {
@@ -287,7 +284,17 @@ fn bill_open_transfers(edit history: History, transfers: Transfers, end: Moment)
     }
   }
 
+  claim every file: FileId {
+    unsettled(history, file)
+      == unsettled(old history, file) - downloading(transfers.entry_list(), file)
+  }
+
   for at, entry in transfers.entry_list() {
+    invariant every file: FileId {
+      unsettled(history, file)
+        == unsettled(old history, file) - downloading(transfers.entry_list()[..at], file)
+    }
+
     invariant every id: MirrorId {
       every purpose: Purpose {
         metered(history, id, purpose)
