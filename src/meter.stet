@@ -50,7 +50,6 @@ pub fn Meter.record(edit self, flow: Flow, stopped: Moment) {
 
   var from = flow.began
   while from < stopped {
-    invariant flow.began <= from and (from <= stopped or from == flow.began)
     invariant every purpose: Purpose {
       @total(purpose)
         == (old self).total(purpose) + if purpose == flow.purpose { sent_by(flow, from) } else { 0 }

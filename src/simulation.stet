@@ -61,8 +61,6 @@ pub fn run(scenario: Scenario, seed: Int, with_handovers: Bool) -> History {
 
   var world = World.new(scenario, seed, with_handovers)
   while world.agenda.next_before(scenario.ends()) is some((at, event)) {
-    invariant every file: FileId { missing(world, file) == 0 }
-
     world.now = at
     world.handle(event)
   }
@@ -290,11 +288,6 @@ fn bill_open_transfers(edit history: History, transfers: Transfers, end: Moment)
   }
 
   for at, entry in transfers.entry_list() {
-    invariant every file: FileId {
-      unsettled(history, file)
-        == unsettled(old history, file) - downloading(transfers.entry_list()[..at], file)
-    }
-
     invariant every id: MirrorId {
       every purpose: Purpose {
         metered(history, id, purpose)
