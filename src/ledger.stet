@@ -27,7 +27,11 @@ pub fn Ledger.new(allowance: Amount, reset_day: ResetDay, spent: Amount, now: Mo
 }
 
 // The bytes that can still be promised this month.
-pub fn Ledger.room(self) -> Amount { @allowance - @spent - @promised }
+pub fn Ledger.room(self) -> Amount {
+  claim result + @spent + @promised == @allowance  // The mirror's claims are in terms of this.
+
+  @allowance - @spent - @promised
+}
 
 // When the billing month that `now` is in ends.
 pub spec fn resets_at(ledger: Ledger, now: Moment) -> Moment {

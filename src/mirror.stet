@@ -115,12 +115,15 @@ pub fn Mirror.new(take settings: Settings, take ledger: Ledger) -> Mirror {
 
 // Makes this the first mirror of a file.
 pub fn Mirror.adopt(edit self, file: FileId, size: Amount, now: Moment) {
+  claim identical(@ledger, old @ledger)
+
   title = Title { generation: 0, holder: @settings.id }
   @shelf.store(file, title, Load { size, demand: Demand.new(now) }, now, @ledger.resets)
 }
 
 // The same, for a release that may be about to draw a crowd.
 pub fn Mirror.publish(edit self, file: FileId, size: Amount, now: Moment) {
+  claim identical(@ledger, old @ledger)
   claim @shelf.files.get(file) is some(held)
     and held.watched_until == now + 24h
     and held.reviewed == now
@@ -209,6 +212,7 @@ pub fn Mirror.request(edit self, file: FileId, now: Moment) -> Answer {
 pub fn Mirror.end_transfer(edit self, ticket: Ticket, sent: Amount, now: Moment) {
   claim if (old @ledger.promises).has(ticket) { @ledger.spent == sent + spent_by(old @ledger, now) }
   claim @ledger.resets == ledger.resets_at(old @ledger, now) and not @ledger.promises.has(ticket)
+  claim @ledger.promised == old @ledger.promised - ((old @ledger.promises).get(ticket) else 0)
   claim every other, bytes in old @ledger.promises {
     other == ticket or @ledger.promises.get(other) == bytes
   }
@@ -235,6 +239,12 @@ pub fn Mirror.tick(edit self, now: Moment) -> List<Action> {
   claim is_up_to_date(old @ledger, @ledger, now) and @ledger.promised == old @ledger.promised
   claim shelf.all_reviewed_at(@shelf, now)
 
+  // It starts no copy, and a report has its true figures.
+  claim every action in result {
+    action is :send(_, message)
+      and if message is :report(report) { is_true_usage(report.usage, self, 0, 0, now) }
+  }
+
   @ledger.advance(now)
   @shelf.review(now, @ledger.resets)
   @memory.incoming.retain((_, incoming) => now < incoming.until)
@@ -257,7 +267,7 @@ pub fn Mirror.receive(edit self, from: MirrorId, message: Message, now: Moment) 
     if action is :start_copy(shipment) { not (old @ledger.promises).has(shipment.ticket) }
   }
 
-  // It answers an open offer, so a stray or repeated acceptance never pays for a second copy.
+  // A copy needs an open offer, so a stray or repeated acceptance never pays for a second one.
   claim every action in result {
     if action is :start_copy(shipment) {
       (old @memory.handovers).get(shipment.parcel.file) is some(handover)
@@ -268,10 +278,10 @@ pub fn Mirror.receive(edit self, from: MirrorId, message: Message, now: Moment) 
     }
   }
 
-  // Nothing else is promised, which would turn downloads away for no reason.
+  // Only copies are promised. Any other promise would turn downloads away for no reason.
   claim @ledger.promised == old @ledger.promised + bytes_to_copy(result)
 
-  // It goes to the peer that has just accepted it, and is weighed on that peer's own figures.
+  // A copy goes to the peer that has just accepted it, and is weighed on that peer's own figures.
   claim every action in result {
     if action is :start_copy(shipment) {
       message is :accept(file, usage)
