@@ -82,25 +82,47 @@ They're in src/mirror.stet and src/mirror/, which know nothing of the simulation
 
 ## What's proved, and what's tested
 
-Proved of one mirror, for any requests, messages and restarts:
-- What its ledger has spent and promised never exceeds its allowance. Every download and copy has
-  its own promise, for the whole file. A promise stands until it's settled or a restart charges it in
-  full, and spending is forgotten only when the ledger moves on to a later month.
-- A copy starts only with an expected relief above the file's size.
-- It deletes a file only on a message that confirms a higher title. It confirms only files that it
-  has, and a message gives it a file only by delivering a complete copy.
-- A download never takes reserved bytes, and is turned away only if it wouldn't fit beside them.
+The rules are numbered as in NOTES.md. Each proof is about the steps that finish: one that panics
+stops the run. The claims take the calendar's reset dates and each file's forecast as given.
 
-Also proved: the relief of a move is never more than the file's forecast, the sender's shortfall or
-what the peer has to spare, in the figures that it's weighed on. And if some mirror has a file, some
-mirror still has it after any one mirror's step, given that each confirmation came from a real copy.
+Proved of one mirror, for any requests, messages and restarts:
+- **Rule 1.** What its ledger has spent and promised never exceeds its allowance. Every download and
+  copy has its own promise, for the whole file. A promise stands until it's settled or a restart
+  charges it in full, and spending is forgotten only once the month's reset has come.
+- **Rule 2.** A copy starts only of a busy file, when the peer that has the open offer accepts it,
+  and with an expected relief above the file's size. That relief is exactly the least of the file's
+  forecast after the time that its copy takes, the sender's shortfall without the other files that
+  are leaving, and what the acceptance says the peer can spare. A mirror accepts and reports with its
+  true figures, counting the files that it has agreed to take. Until a crash, a late report never
+  replaces a newer one.
+- **Rule 3.** It deletes a file only on a message that confirms a higher title. It confirms only
+  files that it has, and a message gives it a file only by delivering a complete copy.
+- **Rules 4 and 5.** A download never takes reserved bytes, and is turned away only if it wouldn't
+  fit beside them. Nothing is promised but downloads and copies. Each file is marked busy or not as
+  NOTES.md says, for the ledger's present month and as of its last review. Every tick and restart
+  reviews all the files, and every request its own.
+
+Proved of the mirrors together: if some mirror has a file, some mirror still has it after any one
+mirror's step, given that each confirmation came from a real copy.
+
+Proved of the simulation:
+- No event loses a byte, and nor does the end of the run: whatever a transfer has sent goes on its
+  mirror's meter, once, whether it finishes, breaks, is cut off or is still going. The bills add up
+  to what's on the meter. A transfer's size, speed and purpose, and which day and month each byte
+  falls in, are only tested.
+- **Rule 6.** Each file's count of requests is the sum of those served, cut off, turned away and
+  still under way. That the scenario's requests all reach that count is only tested.
+
+Checked during every run, which panics otherwise: no transfer is settled for more than was promised,
+a ticket never names two open transfers, and a file is still somewhere when a download is refused.
 
 Only tested:
 - That the bytes really sent stay within each allowance, and that no file is lost over a whole run.
-  Three mirrors are tested together while any message may be lost, or replayed weeks later, and
-  whole runs are tested on generated scenarios. A run also checks that a file is still somewhere
-  before it turns a download of it away.
-- When resets happen, the forecasts, which files count as busy, that a move is weighed on the right
-  figures, and that worthwhile moves do happen. Forecasts are estimates: they start low, and run high
-  for a few days after a rush, so a move can turn out not to have been needed.
-- Reading scenarios, the simulated network, the meter and the report.
+  Three mirrors are tested together while any message may be lost, or replayed weeks later. Runs of
+  generated scenarios are audited as they go: every transfer has its promise, and no ledger counts
+  less than its meter. In a first month without crashes, the two agree to the byte.
+- The reset dates and the forecasts. Forecasts are estimates: they start low, and run high for a few
+  days after a rush, so a move can turn out not to have been needed.
+- That worthwhile moves do happen, which file and peer are chosen, and how long a mirror waits.
+- Reading scenarios, generating requests, the simulated network, and that mirrors get their ticks.
+- That every copy and its outcome are listed, and that the report prints each figure in its place.
