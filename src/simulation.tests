@@ -107,6 +107,23 @@ test "a mirror that runs out while its peer is down still has enough to send the
   expect history.tallies[0].holders == [MirrorId(1)]
 }
 
+test "three richer peers that are down don't keep a file from one that is up" {
+  var plan = small_and_large()
+  for name in ["a", "b", "c"] {
+    plan.mirrors.push(Donor {
+      name,
+      allowance: Quantity { bytes: units.max_amount },
+      reset_day: 20,
+    })
+
+    down_for = Span { length: 999h }
+    plan.crashes.push(Crash { mirror: name, at: at("2027-01-01T06:00"), down_for })
+  }
+
+  history = run(plan, 1, true)
+  expect history.tallies[0] == Tally { requested: 100, served: 100, holders: [MirrorId(1)] }
+}
+
 test "when confirmations are lost and two peers get a file, one copy is shown as surplus" {
   var plan = small_and_large()
   plan.mirrors.push(Donor { ..plan.mirrors[1], name: "spare" })
