@@ -124,6 +124,31 @@ test "three richer peers that are down don't keep a file from one that is up" {
   expect history.tallies[0] == Tally { requested: 100, served: 100, holders: [MirrorId(1)] }
 }
 
+// Some peers stay down for good. The one that can take the file may be down too, for a while.
+test "each peer that is down delays a move by at most one wait for an answer" (seed: u32) {
+  var rng = random.new(seed), plan = small_and_large()
+  plan.network.report_delay = Span { length: 1h * rng.below(9) }
+  due = run(plan, seed, true).moves[0].began
+
+  outage = Crash { mirror: "large", at: at("2027-01-01T02:00"), down_for: Span { length: 999h } }
+  down = rng.between(1, 9)
+  for index in 0..down {
+    allowance = Quantity { bytes: 1_000_000_000_000 * rng.between(3, 20) }
+    plan.mirrors.push(Donor { name: "down {index}", allowance, reset_day: 20 })
+    plan.crashes.push(Crash { ..outage, mirror: "down {index}" })
+  }
+
+  var latest = due + 15m * down
+  if rng.chance(0.5) {
+    back = due + 1m * rng.below(300)
+    plan.crashes.push(Crash { ..outage, down_for: Span { length: back - outage.at } })
+    latest = back + 30m + 15m * down  // It may have just been given up, and so have to rest.
+  }
+
+  moves = run(plan, seed, true).moves
+  expect moves.first() is some(move) and move.to == MirrorId(1) and move.began < latest + 1m
+}
+
 test "when confirmations are lost and two peers get a file, one copy is shown as surplus" {
   var plan = small_and_large()
   plan.mirrors.push(Donor { ..plan.mirrors[1], name: "spare" })
