@@ -33,6 +33,8 @@ The spec is a brief, so these were decided without the owner.
   goes only to a peer with over twice as much.
 - A mirror looks for a move every 5 minutes. It waits 15 minutes for an answer to an offer, and an
   hour for a confirmation. A peer that was silent or declined gets no offer for 30 minutes.
+- A peer that was silent is then asked only if no other will do, until a report that it made later
+  arrives. Such peers are asked in turn, so each one that's down delays a move by up to 15 minutes.
 - A report on a billing month that has ended is ignored.
 - A broken copy costs the bytes that it sent, and a retry starts from the beginning. The reserve pays
   for one attempt, so if a mirror is down to its reserve and that copy breaks, the file waits for the

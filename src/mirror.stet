@@ -60,6 +60,7 @@ type Memory {
   incoming: Map<FileId, Incoming> = Map(),
   handovers: Map<FileId, Handover> = Map(),  // only of files that are on the shelf
   resting_until: Map<MirrorId, Moment> = Map(),
+  timed_out: Map<MirrorId, Moment> = Map(),  // when each peer last left it waiting in vain
 }
 
 spec fn Memory.knows_since(self, peer: MirrorId, made: Moment) -> Bool {

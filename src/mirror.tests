@@ -450,6 +450,16 @@ test "of two peers that can carry a file, the one with more to spare is offered 
   expect mirror.tick(new_year).last() is some(:send(to, :offer(_))) and to == best
 }
 
+test "a richer peer that timed out comes first again once it makes a new report" {
+  (made, best) = each((new_year + 15m - 1s, bob), (new_year + 15m, cat))
+  var mirror = holder_of(1, 100)
+  _ = mirror.receive(cat, report_of(idle_usage(200_000, new_year)), new_year)
+  for minutes in [0, 15, 30] { _ = mirror.tick(new_year + 1m * minutes) }  // Both time out.
+  _ = mirror.receive(bob, report_of(idle_usage(100_000, new_year + 1h)), new_year + 1h)
+  _ = mirror.receive(cat, report_of(idle_usage(200_000, made)), new_year + 1h)
+  expect mirror.tick(new_year + 1h).last() is some(:send(to, :offer(_))) and to == best
+}
+
 test "a file that the mirror can't afford to copy isn't offered" {
   (allowance, offers) = each((10, 1), (9, 0))
   var mirror = holder_of(1, allowance)

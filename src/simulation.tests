@@ -128,6 +128,10 @@ test "three richer peers that are down don't keep a file from one that is up" {
 test "each peer that is down delays a move by at most one wait for an answer" (seed: u32) {
   var rng = random.new(seed), plan = small_and_large()
   plan.network.report_delay = Span { length: 1h * rng.below(9) }
+
+  // The crowd comes at once, so that the forecast never dips to where no move is wanted.
+  at_once = Span { length: 0s }
+  plan.files[0].release = Release { at: at("2027-01-01T12:00"), downloads: 100, half_life: at_once }
   due = run(plan, seed, true).moves[0].began
 
   outage = Crash { mirror: "large", at: at("2027-01-01T02:00"), down_for: Span { length: 999h } }

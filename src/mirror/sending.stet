@@ -23,6 +23,7 @@ fn Mirror.chase_handovers(edit self, now: Moment) -> List<Action> {
     limit = if handover.stage is :confirming { confirmation_patience } else { patience }
     if now >= handover.since + limit {
       @memory.abandon(file, handover.to, now)
+      @memory.timed_out[handover.to] = now
     } else if handover.stage is :confirming {
       actions.push(:send(handover.to, :ask(file)))
     } else {
@@ -38,10 +39,24 @@ fn Memory.abandon(edit self, file: FileId, peer: MirrorId, now: Moment) {
   @resting_until[peer] = now + peer_rest
 }
 
-type Proposal { file: FileId, to: MirrorId, gain: Int, peer_spare: Estimate }
+// Whose turn it is for an offer, greatest first. A peer that's down keeps its good figures, so one
+// that timed out after making them comes behind all the others. Such peers take turns, since any of
+// them may be back.
+fn Memory.turn(self, peer: MirrorId, usage: Usage, now: Moment) -> (Bool, Duration) {
+  if @timed_out.get(peer) is some(at) and usage.made < at { (false, now - at) } else { (true, 0s) }
+}
 
-// Offers the busy file whose move would gain most after its copy. On a tie, the peer with more to
-// spare gets it. There's one new offer for each tick, so that the next one allows for it.
+type Proposal {
+  file: FileId,
+  to: MirrorId,
+  turn: (Bool, Duration),
+  gain: Int,
+  peer_spare: Estimate,
+}
+
+// Offers the busy file whose move would gain most after its copy, among the peers whose turn it is.
+// On a tie, the peer with more to spare gets it. There's one new offer for each tick, so that the
+// next one allows for it.
 fn Mirror.propose_handover(edit self, now: Moment) -> List<Action> {
   claim every action in result { action is :send(_, :offer(_)) }
 
@@ -56,11 +71,13 @@ fn Mirror.propose_handover(edit self, now: Moment) -> List<Action> {
       deal =
         trade.appraise(held.load, @copy_time(held.load), outlook, usage.outlook, now) else continue
       gain = deal.relief - deal.cost
-      proposals.push(Proposal { file, to: peer, gain, peer_spare: usage.outlook.spare() })
+      turn = @memory.turn(peer, usage, now)
+      proposals.push(Proposal { file, to: peer, turn, gain, peer_spare: usage.outlook.spare() })
     }
   }
 
-  best = proposals.max_by(proposal => (proposal.gain, proposal.peer_spare)) else return []
+  best =
+    proposals.max_by(proposal => (proposal.turn, proposal.gain, proposal.peer_spare)) else return []
   @memory.handovers[best.file] = Handover { to: best.to, stage: :offered, since: now }
   [:send(best.to, :offer(@offer(best.file, now)))]
 }
