@@ -332,6 +332,13 @@ test "a copy fails if its receiver is down at the first byte or at the last" {
   expect history.moves[0].outcome == :broken(sent, :receiver_down)
 }
 
+test "a file isn't copied to a peer that can pay for just one download of it" {
+  (allowance, moves) = each((2_100_000_000, 0), (2_999_999_999, 0), (3_000_000_000, 1))
+  var plan = small_and_large()
+  plan.mirrors[1].allowance = Quantity { bytes: allowance }  // 1 GB would be its reserve.
+  expect run(plan, 1, true).moves.size == moves
+}
+
 test "no file moves before the first report has arrived" {
   var plan = small_and_large()
   plan.network.report_delay = Span { length: 20h }
