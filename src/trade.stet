@@ -55,6 +55,13 @@ pub fn appraise(load: Load, copy_time: Duration, from: Outlook, to: Outlook, now
       and deal.relief == min(downloads, min(from.forecast - from.room, spare))
   }
 
+  // A mirror serves a download whole or not at all. So the peer has to be able to pay for every
+  // download that the relief counts any part of, and for a copy besides.
+  claim if result is some(deal) {
+    downloads = (deal.relief + load.size - 1) / load.size
+    to.forecast + to.reserve + (downloads + 1) * load.size <= to.room
+  }
+
   if to.resets <= now { return none }
   arrives = now + copy_time
   stakes = Stakes {
