@@ -92,9 +92,9 @@ Proved of one mirror, for any requests, messages and restarts:
 - **Rule 2.** A copy starts only of a busy file, when the peer that has the open offer accepts it,
   and with an expected relief above the file's size. That relief is exactly the least of the file's
   forecast after the time that its copy takes, the sender's shortfall without the other files that
-  are leaving, and what the acceptance says the peer can spare. A mirror accepts and reports with its
-  true figures, counting the files that it has agreed to take. Until a crash, a late report never
-  replaces a newer one.
+  are leaving, and the whole downloads that the acceptance says the peer can spare. A mirror accepts
+  and reports with its true figures, counting the files that it has agreed to take. Until a crash, a
+  late report never replaces a newer one.
 - **Rule 3.** It deletes a file only on a message that confirms a higher title. It confirms only
   files that it has, and a message gives it a file only by delivering a complete copy.
 - **Rules 4 and 5.** A download never takes reserved bytes, and is turned away only if it wouldn't

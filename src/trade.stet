@@ -52,7 +52,8 @@ pub fn appraise(load: Load, copy_time: Duration, from: Outlook, to: Outlook, now
     spare = to.room - to.reserve - to.forecast - load.size
     deal.cost == load.size
       and now < to.resets
-      and deal.relief == min(downloads, min(from.forecast - from.room, spare))
+      and deal.relief
+        == min(downloads, min(from.forecast - from.room, spare / load.size * load.size))
   }
 
   // A mirror serves a download whole or not at all. So the peer has to be able to pay for every
@@ -78,8 +79,9 @@ fn weigh(stakes: Stakes, from: Outlook, to: Outlook) -> Deal? {
   // The receiver has to keep enough to send the file on in its turn.
   capacity = to.spare() - stakes.size
 
-  // Relief is the downloads that the sender would turn away, and the receiver can afford.
-  relief = min(min(stakes.here, from.shortfall()), capacity)
+  // Relief is the downloads that the sender would turn away, and the receiver can afford in full.
+  affordable = capacity / stakes.size * stakes.size
+  relief = min(min(stakes.here, from.shortfall()), affordable)
   if relief <= stakes.size { return none }
   if capacity < stakes.there and not must_pass_along(stakes, from, capacity) { return none }
   Deal {

@@ -26,8 +26,13 @@ test "a quiet file isn't worth copying, however short its mirror is" {
 }
 
 test "a peer's own forecast and reserves come first" {
-  expect relief(popular, outlook(5, 1000), outlook(5000, 4979)) == 11
-  expect relief(popular, outlook(5, 1000), Outlook { ..outlook(5000, 4979), reserve: 1 }) is none
+  expect relief(popular, outlook(5, 1000), outlook(5000, 4970)) == 20
+  expect relief(popular, outlook(5, 1000), Outlook { ..outlook(5000, 4970), reserve: 1 }) is none
+}
+
+test "bytes that wouldn't pay for a whole download are no relief" {
+  expect relief(popular, outlook(5, 1000), outlook(49, 0)) == 30
+  expect relief(popular, outlook(5, 1000), outlook(50, 0)) == 40
 }
 
 test "a file that nobody can carry is passed along late, and only to a much richer peer" {

@@ -121,7 +121,7 @@ fn Memory.awaits_answer(self, file: FileId, from: MirrorId, usage: Usage) -> Boo
 
 // Whether the copy that `sender` has just started is the one that `peer` accepted, and its relief
 // is the least of these: the file's downloads after the copy is done, what the sender would be
-// short by if it kept the file, and what the peer has to spare beside one copy of its own.
+// short by if it kept the file, and the whole downloads that the peer can spare beside one copy.
 spec fn is_weighed_truly(
   shipment: Shipment,
   sender: Mirror,
@@ -141,7 +141,7 @@ spec fn is_weighed_truly(
     and shipment.parcel.file == file
     and sender.memory.handovers.has(file)
     and now < figures.resets
-    and shipment.deal.relief == min(downloads, min(shortfall, spare))
+    and shipment.deal.relief == min(downloads, min(shortfall, spare / size * size))
 }
 
 // Starts the copy if the move is still worth it. This is the only place where a copy starts.
