@@ -22,6 +22,7 @@ pub type Ledger {
 // `spent` is what this billing month has already used.
 pub fn Ledger.new(allowance: Amount, reset_day: ResetDay, spent: Amount, now: Moment) -> Ledger {
   require spent <= allowance
+  claim result.allowance == allowance and result.spent == spent and result.promised == 0
 
   Ledger { allowance, reset_day, resets: billing.month_at(now, reset_day).ends, spent }
 }

@@ -32,6 +32,7 @@ pub type Mirror {
   // The files that count as busy are those of the ledger's present month.
   claim every _, held in @shelf.files { shelf.is_marked_rightly(held, @ledger.resets) }
 
+  claim every method { identical(@settings, old @settings) }
   claim every method { @ledger.allowance == old @ledger.allowance }
   claim every method { @ledger.reset_day == old @ledger.reset_day }
 
@@ -47,6 +48,19 @@ pub type Mirror {
 
   // Only a message can take a file off the shelf, and `receive` says which.
   claim every method except [receive, read_report, let_go] { shelf.keeps_all(old @shelf, @shelf) }
+
+  // Promises go by a file's size, so that never changes. Nor does the end of a release's first day.
+  claim every method {
+    every file, held in @shelf.files {
+      if (old @shelf.files).get(file) is some(before) { held.load.size == before.load.size }
+    }
+  }
+
+  claim every method except [publish] {
+    every file, held in @shelf.files {
+      if (old @shelf.files).get(file) is some(before) { held.watched_until == before.watched_until }
+    }
+  }
 
   // Until a crash, what it knows of a peer's usage only gets newer.
   claim every method except [restart] {
@@ -117,6 +131,9 @@ pub fn Mirror.new(take settings: Settings, take ledger: Ledger) -> Mirror {
 // Makes this the first mirror of a file.
 pub fn Mirror.adopt(edit self, file: FileId, size: Amount, now: Moment) {
   claim identical(@ledger, old @ledger)
+  claim if not (old @shelf.files).has(file) {
+    @shelf.files.get(file) is some(held) and held.load.size == size
+  }
 
   title = Title { generation: 0, holder: @settings.id }
   @shelf.store(file, title, Load { size, demand: Demand.new(now) }, now, @ledger.resets)
@@ -128,6 +145,9 @@ pub fn Mirror.publish(edit self, file: FileId, size: Amount, now: Moment) {
   claim @shelf.files.get(file) is some(held)
     and held.watched_until == now + 24h
     and held.reviewed == now
+  claim if not (old @shelf.files).has(file) {
+    @shelf.files.get(file) is some(held) and held.load.size == size
+  }
 
   @adopt(file, size, now)
   @shelf.watch_release(file, now, @ledger.resets)
@@ -200,6 +220,12 @@ pub fn Mirror.request(edit self, file: FileId, now: Moment) -> Answer {
       and @shelf.files.get(file) is some(held)
       and @ledger.room() - held.load.size < reserve_at(self, @ledger.room())
   }
+
+  // The reason that it gives is the true one.
+  claim (result == :exhausted)
+    == (result is not :promised(_)
+      and @shelf.files.get(file) is some(held)
+      and held.load.size > @ledger.room())
 
   size = (@shelf.files.get(file) else return :not_here).load.size
   @advance(now)
@@ -303,6 +329,12 @@ pub fn Mirror.receive(edit self, from: MirrorId, message: Message, now: Moment) 
       or (message is :delivery(parcel, received)
         and parcel.file == file
         and received == parcel.load.size)
+  }
+
+  // A file that arrives has the size of its copy.
+  claim every file, held in @shelf.files {
+    (old @shelf.files).has(file)
+      or (message is :delivery(_, received) and held.load.size == received)
   }
 
   @advance(now)
