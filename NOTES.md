@@ -8,6 +8,25 @@ The spec is a brief, so these were decided without the owner.
   copy is free, and so are reports and the other small messages.
 - **Which usage reports are late?** Those that mirrors send each other. A mirror always knows what
   it has promised itself, and all mirrors and their hosts agree on the time.
+- **Should the reserve pay for a second try?** Taken as no, so one broken copy can strand a file for
+  the month. `examples/two-mirrors.json --loss 10` turns away 71 of 100 that way. A larger reserve
+  would turn more away when no copy breaks. Or a copy could resume where it broke.
+- **Should downloads refused for the reserve's sake count as relief?** Taken as no. If six quiet 4 GB
+  releases land on a mirror with 20 GB left, it serves nothing for a day and moves nothing, even a
+  busy 1 MB file that an idle peer could take. Counting them, or capping what's reserved for
+  releases, would help there, at the risk of needless moves or a stranded release.
+- **Should relief allow for the peer's next month?** Taken as no: its spare bytes count in full, even
+  if they expire before the copy is done. A peer that's short next month may send the file straight
+  back, for two wasted copies. Peers could report their next month too.
+- **Is the aim more bytes served, or more downloads?** Taken as bytes, within this month. A large
+  file can use up a peer that would have served many small ones, so handovers can turn away more
+  downloads than they save, above all where the mirrors together are short.
+- **Which month pays for transfers cut off by a crash?** The month of the restart, since the mirror
+  doesn't know when it went down. A crash in a rush that lasts past the reset can use up the whole
+  new allowance with no byte sent. To avoid it, a mirror would have to save its ledger at the reset
+  before it sends any more.
+- **Should a release always land on its given mirror?** Taken as yes. If that mirror has less left
+  than one copy, all the release's downloads are turned away until its reset. It could go to a peer.
 
 ## Rules that must always hold
 1. No donor pays for extra traffic: in each billing month, what a mirror has sent and promised, in
@@ -21,7 +40,7 @@ The spec is a brief, so these were decided without the owner.
 ## Other rules that a user would notice
 - A reset is at midnight UTC. A month too short for the reset day resets on its last day.
 - A transfer that's open at a reset counts against both months in the ledger, and one that's open at
-  a crash is charged in full. So a mirror may refuse downloads while the meter shows some bytes left.
+  a crash is charged in full. So a mirror may refuse downloads while the meter shows bytes left.
 - A file is busy if at least 5 more downloads are expected before the reset, or if it was released
   on this mirror in the last day. Only busy files move. A single request doesn't count as a trend.
 - A mirror works out which files are busy every 5 minutes, at a reset and at a restart, and for one
@@ -38,9 +57,11 @@ The spec is a brief, so these were decided without the owner.
 - A report on a billing month that has ended is ignored.
 - A broken copy costs the bytes that it sent, and a retry starts from the beginning. The reserve pays
   for one attempt, so if a mirror is down to its reserve and that copy breaks, the file waits for the
-  reset.
+  reset, or its retry takes another busy file's reserve and that one waits.
 - Transfers that have started still finish after their mirror deletes the file.
 - If confirmations are lost, two mirrors may hold a file until a report settles which keeps it.
+  The spare copy is listed as deleted, but as moved if it went to the same mirror as the other, or
+  if its mirror was sending the file on.
 - A crash keeps a mirror's ledger, files and request counts. It loses transfers, handovers and what
   it knew of its peers. A release on a mirror that's down is there when it restarts.
 - A downloader tries each mirror in the scenario's order, and doesn't come back if it's turned away.
