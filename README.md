@@ -73,9 +73,9 @@ They're in src/mirror.stet and src/mirror/, which know nothing of the simulation
   hour to fade. Every hour a mirror reports its forecast, and what it has left, to its peers.
 - **Reserve.** It keeps back one copy's worth of each busy file.
 - **Trade.** A mirror that expects to run out offers the busy file whose move would gain most. The
-  *relief* is the bytes of that file's downloads that it would turn away and the peer can afford,
-  and the *cost* is the file's size. Reports are late, so the peer weighs the offer with its own
-  fresh figures, and the sender does so again before it copies.
+  *relief* is the bytes of that file's downloads that won't fit in its allowance and that the peer
+  can afford this month, and the *cost* is the file's size. Reports are late, so the peer weighs the
+  offer with its own fresh figures, and the sender does so again before it copies.
 - **Keep until confirmed.** Each copy gives its receiver a higher *title* to the file, and a mirror
   deletes a file only on hearing of a higher title. So an old confirmation can't lose a file that
   has since come back.
@@ -93,14 +93,14 @@ Proved of one mirror, for any requests, messages and restarts:
   and with an expected relief above the file's size. That relief is exactly the least of the file's
   forecast after the time that its copy takes, the sender's shortfall without the other files that
   are leaving, and the whole downloads that the acceptance says the peer can spare. A mirror accepts
-  and reports with its true figures, counting the files that it has agreed to take. Until a crash, a
-  late report never replaces a newer one.
+  and reports with its true figures, counting the files that it still expects to receive. How long
+  it expects one is only tested. Until a crash, a late report never replaces a newer one.
 - **Rule 3.** It deletes a file only on a message that confirms a higher title. It confirms only
   files that it has, and a message gives it a file only by delivering a complete copy.
 - **Rules 4 and 5.** A download never takes reserved bytes, and is turned away only if it wouldn't
-  fit beside them. Nothing is promised but downloads and copies. Each file is marked busy or not as
-  NOTES.md says, for the ledger's present month and as of its last review. Every tick and restart
-  reviews all the files, and every request its own.
+  fit beside them, with the true reason. Nothing is promised but downloads and copies. Each file is
+  marked busy or not as NOTES.md says, for the ledger's present month and as of its last review.
+  Every tick and restart reviews all the files, and every request its own.
 
 Proved of the mirrors together: if some mirror has a file, some mirror still has it after any one
 mirror's step, given that each confirmation came from a real copy.
@@ -118,11 +118,14 @@ a ticket never names two open transfers, and a file is still somewhere when a do
 
 Only tested:
 - That the bytes really sent stay within each allowance, and that no file is lost over a whole run.
+  The proofs trust what a mirror is told of its allowance, a file's size and a transfer's bytes.
   Three mirrors are tested together while any message may be lost, or replayed weeks later. Runs of
   generated scenarios are audited as they go: every transfer has its promise, and no ledger counts
   less than its meter. In a first month without crashes, the two agree to the byte.
 - The reset dates and the forecasts. Forecasts are estimates: they start low, and run high for a few
-  days after a rush, so a move can turn out not to have been needed.
-- That worthwhile moves do happen, which file and peer are chosen, and how long a mirror waits.
+  days after a rush. So a move can turn out not to have been needed, and a peer can decline for days
+  a file that it could have carried.
+- That worthwhile moves do happen, even when some peers are down, which file and peer are chosen,
+  how long a mirror waits, and that only one mirror keeps a file in the end.
 - Reading scenarios, generating requests, the simulated network, and that mirrors get their ticks.
 - That every copy and its outcome are listed, and that the report prints each figure in its place.
