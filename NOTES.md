@@ -2,12 +2,6 @@
 
 ## Open questions
 The spec is a brief, so these were decided without the owner.
-- **May several mirrors serve one file?** Taken as no: a file *moves*, so one mirror is responsible
-  for it, and its downloads are turned away while that mirror is down.
-- **What counts against an allowance?** Only bytes sent: downloads, and copies to peers. Receiving a
-  copy is free, and so are reports and the other small messages.
-- **Which usage reports are late?** Those that mirrors send each other. A mirror always knows what
-  it has promised itself, and all mirrors and their hosts agree on the time.
 - **Should the reserve pay for a second try?** Taken as no, so one broken copy can strand a file for
   the month. `examples/two-mirrors.json --loss 10` turns away 71 of 100 that way. A larger reserve
   would turn more away when no copy breaks. Or a copy could resume where it broke.
@@ -15,18 +9,10 @@ The spec is a brief, so these were decided without the owner.
   releases land on a mirror with 20 GB left, it serves nothing for a day and moves nothing, even a
   busy 1 MB file that an idle peer could take. Counting them, or capping what's reserved for
   releases, would help there, at the risk of needless moves or a stranded release.
-- **Should relief allow for the peer's next month?** Taken as no: its spare bytes count in full, even
-  if they expire before the copy is done. A peer that's short next month may send the file straight
-  back, for two wasted copies. Peers could report their next month too.
-- **Is the aim more bytes served, or more downloads?** Taken as bytes, within this month. A large
-  file can use up a peer that would have served many small ones, so handovers can turn away more
-  downloads than they save, above all where the mirrors together are short.
 - **Which month pays for transfers cut off by a crash?** The month of the restart, since the mirror
   doesn't know when it went down. A crash in a rush that lasts past the reset can use up the whole
   new allowance with no byte sent. To avoid it, a mirror would have to save its ledger at the reset
   before it sends any more.
-- **Should a release always land on its given mirror?** Taken as yes. If that mirror has less left
-  than one copy, all the release's downloads are turned away until its reset. It could go to a peer.
 
 ## Rules that must always hold
 1. No donor pays for extra traffic: in each billing month, what a mirror has sent and promised, in
@@ -38,6 +24,15 @@ The spec is a brief, so these were decided without the owner.
 6. The report hides nothing: every download asked for and every copy started is in it.
 
 ## Other rules that a user would notice
+- One mirror is responsible for each file, and its downloads are turned away while that mirror is down.
+- Only bytes sent count against an allowance: downloads, and copies to peers. Receiving a copy is
+  free, and so are reports and the other small messages.
+- The late reports are those between mirrors. A mirror always knows what it has promised itself, and
+  all mirrors and their hosts agree on the time.
+- Relief counts a peer's spare bytes of this month in full, even if they expire before the copy is
+  done. A peer that's short next month may send the file straight back.
+- A release always lands on its given mirror. If that has less left than one copy, all the release's
+  downloads are turned away until its reset.
 - A reset is at midnight UTC. A month too short for the reset day resets on its last day.
 - A transfer that's open at a reset counts against both months in the ledger, and one that's open at
   a crash is charged in full. So a mirror may refuse downloads while the meter shows bytes left.

@@ -80,6 +80,13 @@ They're in src/mirror.stet and src/mirror/, which know nothing of the simulation
   deletes a file only on hearing of a higher title. So an old confirmation can't lose a file that
   has since come back.
 
+## Where it falls short
+
+- **Handovers can turn away more downloads than they save.** The aim is bytes served this month, so
+  a large file can use up a peer that would have served many small ones, above all where the mirrors
+  together are short.
+- **Many seldom wanted files can exhaust a mirror without moving,** since only busy files move.
+
 ## What's proved, and what's tested
 
 The rules are numbered as in NOTES.md. Each proof is about the steps that finish: one that panics
