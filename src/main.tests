@@ -60,3 +60,23 @@ test "a reader that goes away ends the tool with 141" with scenarios {
     expect process.wait_for_exit(1m) == 141
   })
 }
+
+// Each NAME.json there is a scenario, and NAME.out is its report.
+const cases = embed "../test/cases/"
+
+fn case_file(name: Str) -> List<u8> {
+  (_, bytes) = cases.first_where(file => file.0 == name) else panic("there's no such case")
+  copy bytes
+}
+
+fn expect_case(name: Str, options: Str = "") {
+  with_tool(() => {
+    write_file("case.json", case_file("{name}.json"))
+    expect run_command("case.json {options}")
+      == CommandResult { stdout: case_file("{name}.out").utf8_lossy() }
+  })
+}
+
+test "a crash is charged to the month in which the mirror went down" with scenarios {
+  expect_case(each("crash-before-reset", "crash-after-reset"), "--no-handovers")
+}
