@@ -412,3 +412,32 @@ test "two outages with downloads between them are two spells" {
   spells = run(small_and_large([first, second]), 1, false).spells
   expect spells.map(spell => spell.reason) == [Reason.down, :down, :exhausted]
 }
+
+// 60 downloads of 1,000 seconds begin 5 minutes before a reset, and the first crash cuts them off.
+// The mirror's first tick of the new month is at 00:02:30, so it may crash before or after that.
+test "a month pays for a crash's transfers only if they were still open when it began" (seed: u32) {
+  var rng = random.new(seed), plan = small_and_large()
+  reset = at("2027-01-02T00:00")
+  plan.network.download_speed = Quantity { bytes: 1_000_000 }
+  plan.mirrors[1].allowance = Quantity { bytes: 100_000_000_000 }
+  plan.mirrors[1].reset_day = 2
+  plan.files = [(reset - 5m, 60), (reset + 72h, 150)].map(((when, downloads)) => File {
+    name: "{downloads}",
+    size: Quantity { bytes: 1_000_000_000 },
+    mirror: "large",
+    release: Release { at: when, downloads, half_life: Span { length: 0s } },
+  })
+
+  went_down = reset + each(-1us, 0s, 1us, -1s * rng.between(1, 299), 1s * rng.between(1, 699))
+  var when = went_down
+  for _ in 0..rng.between(1, 3) {
+    down_for = Span { length: pick(edit rng, [0s, 1m, 10m, 24h]) }
+    plan.crashes.push(Crash { mirror: "large", at: when, down_for })
+    when += 1m * rng.below(10)
+  }
+
+  history = run(plan, seed, false)
+  expect history.tallies[0].cut_off == 60
+  expect history.tallies[1].served == if went_down < reset { 100 } else { 40 }
+  expect_rules(plan, history)
+}
