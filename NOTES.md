@@ -9,14 +9,12 @@ The spec is a brief, so these were decided without the owner.
   releases land on a mirror with 20 GB left, it serves nothing for a day and moves nothing, even a
   busy 1 MB file that an idle peer could take. Counting them, or capping what's reserved for
   releases, would help there, at the risk of needless moves or a stranded release.
-- **Which month pays for transfers cut off by a crash?** The month of the restart, since the mirror
-  doesn't know when it went down. A crash in a rush that lasts past the reset can use up the whole
-  new allowance with no byte sent. To avoid it, a mirror would have to save its ledger at the reset
-  before it sends any more.
+- **How does a mirror know when it went down?** Its host tells it at the restart. A real mirror whose
+  host couldn't would have to save its ledger at each reset, before it sends any more.
 
 ## Rules that must always hold
 1. No donor pays for extra traffic: in each billing month, what a mirror has sent and promised, in
-   downloads and copies, is within its allowance, even after a crash.
+   downloads and copies, is within its allowance, whenever it crashes.
 2. A file moves only when the expected relief exceeds the cost of copying it.
 3. No file is lost: its old mirror keeps it until another has confirmed a complete copy.
 4. Downloads never use up the bytes that a mirror has reserved for sending its busy files away.
@@ -34,8 +32,9 @@ The spec is a brief, so these were decided without the owner.
 - A release always lands on its given mirror. If that has less left than one copy, all the release's
   downloads are turned away until its reset.
 - A reset is at midnight UTC. A month too short for the reset day resets on its last day.
-- A transfer that's open at a reset counts against both months in the ledger, and one that's open at
-  a crash is charged in full. So a mirror may refuse downloads while the meter shows bytes left.
+- A transfer that's still sending at a reset counts against both months in the ledger. One that a
+  crash cuts off is charged in full to the month in which the mirror went down, and to no later one.
+  Midnight belongs to the new month. So a mirror may refuse downloads while the meter shows bytes left.
 - A file is busy if at least 5 more downloads are expected before the reset, or if it was released
   on this mirror in the last day. Only busy files move. A single request doesn't count as a trend.
 - A mirror works out which files are busy every 5 minutes, at a reset and at a restart, and for one

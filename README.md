@@ -95,7 +95,8 @@ stops the run. The claims take the calendar's reset dates and each file's foreca
 Proved of one mirror, for any requests, messages and restarts:
 - **Rule 1.** What its ledger has spent and promised never exceeds its allowance. Every download and
   copy has its own promise, for the whole file. A promise stands until it's settled or a restart
-  charges it in full, and spending is forgotten only once the month's reset has come.
+  charges it in full, to the month in which the mirror went down and no later one. Spending is
+  forgotten only once the month's reset has come.
 - **Rule 2.** A copy starts only of a busy file, when the peer that has the open offer accepts it,
   and with an expected relief above the file's size. That relief is exactly the least of the file's
   forecast after the time that its copy takes, the sender's shortfall without the other files that
@@ -125,7 +126,8 @@ a ticket never names two open transfers, and a file is still somewhere when a do
 
 Only tested:
 - That the bytes really sent stay within each allowance, and that no file is lost over a whole run.
-  The proofs trust what a mirror is told of its allowance, a file's size and a transfer's bytes.
+  The proofs trust what a mirror is told of its allowance, a file's size, a transfer's bytes and
+  when it went down.
   Three mirrors are tested together while any message may be lost, or replayed weeks later. Runs of
   generated scenarios are audited as they go: every transfer has its promise, and no ledger counts
   less than its meter. In a first month without crashes, the two agree to the byte.

@@ -107,7 +107,9 @@ fn Fleet.move_a_flow(edit self) {
 
 fn Fleet.crash(edit self, id: Int) {
   while @flows.find_where(flow => flow.from == id) is some(at) { _ = @close(at) }
-  @mirrors[id].restart(@now)
+  went_down = @now
+  if @rng.chance(0.2) { @now += 1h * @rng.below(150) }
+  @mirrors[id].restart(went_down, @now)
 }
 
 fn Fleet.step(edit self) {

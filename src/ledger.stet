@@ -86,15 +86,26 @@ pub fn Ledger.settle(edit self, ticket: Ticket, sent: Amount) {
   @spent += sent
 }
 
-// After a crash nobody knows how far the open transfers got, or on which side of a reset. So they
-// are charged in full, to the month that it is now.
-pub fn Ledger.recover(edit self, now: Moment) {
-  claim @spent == old @promised + if now < old @resets { old @spent } else { 0 }
-  claim @promised == 0
-  claim @resets == resets_at(old self, now)
+// After a crash nobody knows how far the open transfers got. So they are charged in full, to the
+// month in which the mirror went down. That may have begun since the ledger was last saved.
+pub fn Ledger.recover(edit self, went_down: Moment, now: Moment) {
+  require went_down <= now
+  claim is_recovered(old self, self, went_down, now)
 
-  @advance(now)
+  @advance(went_down)
   @spent += @promised
   @promised = 0
   @promises.clear()
+  @advance(now)
+}
+
+// Whether the promises were charged to the month in which the mirror went down, and no later one.
+pub spec fn is_recovered(before: Ledger, after: Ledger, went_down: Moment, now: Moment) -> Bool {
+  if after.promised != 0 { return false }
+  if now >= resets_at(before, went_down) {
+    return after.spent == 0 and after.resets == billing.month_at(now, before.reset_day).ends
+  }
+
+  earlier = if went_down < before.resets { before.spent } else { 0 }
+  after.spent == earlier + before.promised and after.resets == resets_at(before, went_down)
 }

@@ -27,10 +27,17 @@ test "a reset clears what was spent and keeps what is promised" {
   expect ledger.room() == 40 and ledger.resets == at("2027-02-15T00:00")
 }
 
-test "a crash charges open promises in full, even across a reset" {
+test "a crash charges open promises in full, to the month in which it came" {
+  (went_down, back, spent) = each(
+    ("01-14T23:58", "01-14T23:59", 90),
+    ("01-14T23:59", "01-15T00:00", 0),
+    ("01-15T00:00", "01-15T00:05", 60),
+    ("01-15T00:00", "02-15T00:00", 0),
+  )
+
   var ledger = ledger_of_100(30)
   ticket = ledger.promise(60) else panic("it fits")
-  ledger.recover(at("2027-01-15T00:05"))
+  ledger.recover(at("2027-{went_down}"), at("2027-{back}"))
   ledger.settle(ticket, 1)
-  expect ledger.spent == 60 and ledger.room() == 40
+  expect ledger.spent == spent and ledger.room() == 100 - spent
 }

@@ -249,13 +249,12 @@ pub fn Mirror.end_transfer(edit self, ticket: Ticket, sent: Amount, now: Moment)
   @ledger.settle(ticket, sent)
 }
 
-// Starts again after a crash, from what's on disk.
-pub fn Mirror.restart(edit self, now: Moment) {
-  claim @ledger.spent == old @ledger.promised + spent_by(old @ledger, now)
-  claim @ledger.resets == ledger.resets_at(old @ledger, now) and @ledger.promised == 0
+// Starts again after a crash, from what's on disk. Its host says when it went down.
+pub fn Mirror.restart(edit self, went_down: Moment, now: Moment) {
+  claim ledger.is_recovered(old @ledger, @ledger, went_down, now)
   claim shelf.all_reviewed_at(@shelf, now)
 
-  @ledger.recover(now)
+  @ledger.recover(went_down, now)
   @shelf.review(now, @ledger.resets)
   @memory = Memory {}
 }

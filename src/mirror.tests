@@ -51,9 +51,9 @@ test "an old file that turns busy is reserved for at once" {
 test "a restart doesn't bring back promised bytes, but the next month does" {
   var mirror = publisher(100, [])
   expect mirror.crowd(6, new_year) == 6
-  mirror.restart(new_year + 1h)
+  mirror.restart(new_year, new_year + 1h)
   expect mirror.crowd(50, new_year + 1h) == 4
-  mirror.restart(new_year + 2h)
+  mirror.restart(new_year + 1h, new_year + 2h)
   expect mirror.crowd(50, at("2027-01-21T00:00")) == 10
 }
 
@@ -98,7 +98,7 @@ test "only a complete copy is stored and confirmed" {
   expect mirror.request(iso, new_year) == :not_here
 
   expect mirror.receive(ann, :delivery(parcel, 10), new_year) is [:send(_, :stored(_, _))]
-  mirror.restart(new_year)
+  mirror.restart(new_year, new_year)
   expect mirror.receive(ann, :ask(iso), new_year) is [:send(_, :stored(_, _))]
   expect mirror.reserve() == 10
 }
@@ -189,7 +189,7 @@ test "a sender keeps the file if its peer never confirms, or if it crashes" {
   var pair = pair_with_offer()
   shipment = pair.start_copy(new_year)
   if each(true, false) {
-    pair.ann.restart(new_year + 5s)
+    pair.ann.restart(new_year + 5s, new_year + 5s)
   } else {
     pair.ann.end_transfer(shipment.ticket, 10, new_year + 10s)
   }
@@ -230,7 +230,7 @@ fn ann_on_the_eve() -> Mirror {
   mirror.adopt(iso, 10, new_year)
   mirror.adopt(archive, 30, new_year)
   for request in 0..200 { _ = mirror.request(archive, new_year + 144m * request) }
-  mirror.restart(reset - 1m)  // This closes her transfers.
+  mirror.restart(reset - 1m, reset - 1m)  // This closes her transfers.
   _ = mirror.tick(reset - 1m)
   mirror
 }
@@ -240,7 +240,7 @@ test "a crowd just after a reset can't take the bytes that would send another fi
   expect not mirror.shelf.files[archive].is_busy
   match each(0..5) {
     0 => {}
-    1 => mirror.restart(reset)
+    1 => mirror.restart(reset - 1m, reset)
     2 => mirror.end_transfer(0, 0, reset)
     3 => _ = mirror.receive(bob, :ask(iso), reset)
     else => _ = mirror.tick(reset)
@@ -253,7 +253,12 @@ test "a release that stayed quiet stops holding bytes back, with no request for 
   var mirror = publisher(100, [bob])
   _ = mirror.tick(new_year + 24h - 1s)
   expect mirror.reserve() == 10
-  if each(true, false) { _ = mirror.tick(new_year + 24h) } else { mirror.restart(new_year + 24h) }
+  if each(true, false) {
+    _ = mirror.tick(new_year + 24h)
+  } else {
+    mirror.restart(new_year + 24h - 1s, new_year + 24h)
+  }
+
   expect mirror.reserve() == 0
 }
 

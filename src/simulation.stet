@@ -23,8 +23,9 @@ type Event =
   | crash(MirrorId, down_for: Duration)
   | restart(MirrorId)
 
-// `outages` counts the crashes that are keeping it down, since they may overlap.
-type Server { mirror: Mirror, outages: Int = 0 }
+// `outages` counts the crashes that are keeping it down, since they may overlap. `went_down` is
+// when the first of them came.
+type Server { mirror: Mirror, outages: Int = 0, went_down: Moment = Moment.epoch() }
 
 type Transfers = Map<(MirrorId, Ticket), Transfer>
 type Transfer { flow: Flow, cargo: Cargo }
@@ -137,8 +138,9 @@ fn World.handle(edit self, event: Event) {
     :transfer_stops(id, ticket) => @stop_transfer(id, ticket, :link_lost)
     :crash(id, down_for) => @crash(id, down_for)
     :restart(id) => {
-      @servers[Int(id)].outages -= 1
-      if @is_up(id) { @servers[Int(id)].mirror.restart(@now) }
+      edit server = @servers[Int(id)]
+      server.outages -= 1
+      if server.outages == 0 { server.mirror.restart(server.went_down, @now) }
     }
   }
 }
@@ -242,6 +244,7 @@ fn World.stop_transfer(edit self, from: MirrorId, ticket: Ticket, fault: Fault) 
 }
 
 fn World.crash(edit self, id: MirrorId, down_for: Duration) {
+  if @is_up(id) { @servers[Int(id)].went_down = @now }
   @servers[Int(id)].outages += 1
   @agenda.add(@now + down_for, :restart(id))
   for (from, ticket), transfer in copy @transfers {
