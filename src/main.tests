@@ -80,3 +80,7 @@ fn expect_case(name: Str, options: Str = "") {
 test "a crash is charged to the month in which the mirror went down" with scenarios {
   expect_case(each("crash-before-reset", "crash-after-reset"), "--no-handovers")
 }
+
+test "a peer that has just reset is offered a file before its report arrives" with scenarios {
+  expect_case("peer-just-reset")
+}
