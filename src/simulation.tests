@@ -441,3 +441,19 @@ test "a month pays for a crash's transfers only if they were still open when it 
   expect history.tallies[1].served == if went_down < reset { 100 } else { 40 }
   expect_rules(plan, history)
 }
+
+// The sender may have heard nothing yet, have forgotten what it heard in a crash, or have heard
+// only of a month that the peer had used up.
+test "however late reports are, a peer with room gets a file at the next tick" (seed: u32) {
+  var rng = random.new(seed), plan = small_and_large()
+  plan.network.report_delay = Span { length: 1h * pick(edit rng, [0, 1, 12, 30, 999]) }
+  plan.mirrors[1].reset_day = 2
+  plan.mirrors[1].used = plan.mirrors[1].allowance
+  rush = at("2027-01-02T00:00") + 1m * rng.below(pick(edit rng, [10, 2000]))
+  plan.files[0].release = Release { at: rush, downloads: 100, half_life: Span { length: 0s } }
+  if rng.chance(0.5) {
+    plan.crashes.push(Crash { mirror: "small", at: rush - 2m, down_for: Span { length: 1m } })
+  }
+
+  expect run(plan, seed, true).moves.first() is some(move) and move.began <= rush + 5m + 4s
+}
