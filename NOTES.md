@@ -48,7 +48,9 @@ The spec is a brief, so these were decided without the owner.
   hour for a confirmation. A peer that was silent or declined gets no offer for 30 minutes.
 - A peer that was silent is then asked only if no other will do, until a report that it made later
   arrives. Such peers are asked in turn, so each one that's down delays a move by up to 15 minutes.
-- A report on a billing month that has ended is ignored.
+- A mirror with no report on a peer's present month still offers it a file, chosen as if that peer
+  could afford anything, and the peer's own figures decide. Such a peer comes after those whose
+  reports show room, and before any that was silent. Of several, the first in the scenario is asked.
 - A broken copy costs the bytes that it sent, and a retry starts from the beginning. The reserve pays
   for one attempt, so if a mirror is down to its reserve and that copy breaks, the file waits for the
   reset, or its retry takes another busy file's reserve and that one waits.

@@ -75,7 +75,8 @@ They're in src/mirror.stet and src/mirror/, which know nothing of the simulation
 - **Trade.** A mirror that expects to run out offers the busy file whose move would gain most. The
   *relief* is the bytes of that file's downloads that won't fit in its allowance and that the peer
   can afford this month, and the *cost* is the file's size. Reports are late, so the peer weighs the
-  offer with its own fresh figures, and the sender does so again before it copies.
+  offer with its own fresh figures, and the sender does so again before it copies. A peer with no
+  report on its present month is asked too, after those whose reports show room.
 - **Keep until confirmed.** Each copy gives its receiver a higher *title* to the file, and a mirror
   deletes a file only on hearing of a higher title. So an old confirmation can't lose a file that
   has since come back.
@@ -134,7 +135,7 @@ Only tested:
 - The reset dates and the forecasts. Forecasts are estimates: they start low, and run high for a few
   days after a rush. So a move can turn out not to have been needed, and a peer can decline for days
   a file that it could have carried.
-- That worthwhile moves do happen, even when some peers are down, which file and peer are chosen,
-  how long a mirror waits, and that only one mirror keeps a file in the end.
+- That worthwhile moves do happen, even when some peers are down or haven't reported, which file and
+  peer are chosen, how long a mirror waits, and that only one mirror keeps a file in the end.
 - Reading scenarios, generating requests, the simulated network, and that mirrors get their ticks.
 - That every copy and its outcome are listed, and that the report prints each figure in its place.

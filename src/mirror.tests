@@ -470,3 +470,42 @@ test "a file that the mirror can't afford to copy isn't offered" {
   var mirror = holder_of(1, allowance)
   expect mirror.offers(new_year).size == offers
 }
+
+// The peer that a tick offers a file to.
+fn Mirror.asks(edit self, now: Moment) -> MirrorId? {
+  if @tick(now).last() is some(:send(to, :offer(_))) { to } else { none }
+}
+
+test "a peer with no report on its month is asked after one with room, and before a silent one" {
+  dan = MirrorId(3)
+  var mirror = publisher(100, [dan, cat, bob])
+  _ = mirror.crowd(50, new_year)
+  _ = mirror.receive(bob, report_of(idle_usage(100, new_year)), new_year)
+  _ = mirror.receive(dan, report_of(idle_usage(0, new_year)), new_year)
+  ended = Outlook { ..idle_usage(0, new_year).outlook, resets: new_year }
+  if each(true, false) {
+    _ = mirror.receive(cat, report_of(Usage { outlook: ended, made: new_year - 1h }), new_year)
+  }
+
+  expect mirror.asks(new_year) == bob and mirror.asks(new_year + 15m) == cat
+
+  // Cat's answer is about a month that has just ended, so her rest ends with Bob's.
+  refusal = Message.decline(iso, Usage { outlook: ended, made: new_year + 15m })
+  _ = mirror.receive(cat, refusal, new_year + 15m)
+  expect mirror.asks(new_year + 45m - 1s) is none and mirror.asks(new_year + 45m) == cat
+
+  // Once she's silent too, they take turns.
+  expect mirror.asks(new_year + 60m) == bob and mirror.asks(new_year + 75m) is none
+  expect mirror.asks(new_year + 3h) == cat
+}
+
+test "a peer that is asked without a report isn't asked again once it has shown no room" {
+  var mirror = publisher(100, [bob, cat])
+  _ = mirror.crowd(50, new_year)
+  for peer in [bob, cat] {
+    expect mirror.asks(new_year) == peer
+    _ = mirror.receive(peer, :decline(iso, idle_usage(0, new_year)), new_year)
+  }
+
+  expect mirror.asks(new_year + 1h) is none
+}

@@ -339,10 +339,12 @@ test "a file isn't copied to a peer that can pay for just one download of it" {
   expect run(plan, 1, true).moves.size == moves
 }
 
-test "no file moves before the first report has arrived" {
+test "a file moves before the first report has arrived, if the peer's own figures allow" {
   var plan = small_and_large()
   plan.network.report_delay = Span { length: 20h }
-  expect 20h <= run(plan, 1, true).moves[0].began - plan.begins() < 21h
+  expect 12h <= run(plan, 1, true).moves[0].began - plan.begins() < 13h
+  plan.mirrors[1].used = plan.mirrors[1].allowance
+  expect run(plan, 1, true).moves.is_empty()
 }
 
 test "no file moves over a link so slow that its copy would outlast the month" {

@@ -75,6 +75,14 @@ pub fn appraise(load: Load, copy_time: Duration, from: Outlook, to: Outlook, now
   weigh(stakes, from, to)
 }
 
+// What the move would gain after its copy, if the peer could afford anything. That's enough to
+// choose an offer by, but a copy needs a Deal.
+pub fn best_gain(load: Load, copy_time: Duration, from: Outlook, now: Moment) -> Estimate? {
+  here = load.expected_bytes(now, now + copy_time, from.resets)
+  gain = min(here, from.shortfall()) - load.size
+  if gain > 0 { gain } else { none }
+}
+
 fn weigh(stakes: Stakes, from: Outlook, to: Outlook) -> Deal? {
   // The receiver has to keep enough to send the file on in its turn.
   capacity = to.spare() - stakes.size

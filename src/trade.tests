@@ -89,3 +89,10 @@ test "a file is passed along once its share won't last the copy and 2 hours more
   expect appraise(load, 1h, outlook(100 + 270, forecast), outlook(5000, 0), new_year) is not none
   expect appraise(load, 1h, outlook(100 + 330, forecast), outlook(5000, 0), new_year) is none
 }
+
+test "the best gain is that of a move to a peer with plenty" (room: u16, hours: u8) {
+  load = Load { size: 10, demand: steady_demand(240) }
+  (from, copy_time) = (outlook(room, 24_000), 1h * Int(hours))
+  deal = appraise(load, copy_time, from, outlook(1_000_000, 0), new_year)
+  expect best_gain(load, copy_time, from, new_year) == deal.map(d => i128(d.relief) - d.cost)
+}

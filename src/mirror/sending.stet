@@ -39,18 +39,43 @@ fn Memory.abandon(edit self, file: FileId, peer: MirrorId, now: Moment) {
   @resting_until[peer] = now + peer_rest
 }
 
-// Whose turn it is for an offer, greatest first. A peer that's down keeps its good figures, so one
-// that timed out after making them comes behind all the others. Such peers take turns, since any of
-// them may be back.
-fn Memory.turn(self, peer: MirrorId, usage: Usage, now: Moment) -> (Bool, Duration) {
-  if @timed_out.get(peer) is some(at) and usage.made < at { (false, now - at) } else { (true, 0s) }
+// A peer's figures, unless they're about a month that has ended.
+fn Memory.present_outlook(self, peer: MirrorId, now: Moment) -> Outlook? {
+  outlook = (try @usage.get(peer)).outlook
+  if now < outlook.resets { outlook } else { none }
+}
+
+// Whose turn it is for an offer, greatest first. A peer that hasn't reported on its present month
+// comes behind those that have. A peer that's down keeps its good figures, so one that timed out
+// and has made none since comes behind all the others. Such peers take turns, since any may be
+// back.
+fn Memory.turn(self, peer: MirrorId, now: Moment) -> (Int, Duration) {
+  if @timed_out.get(peer) is some(at)
+      and not (@usage.get(peer) is some(usage) and usage.made >= at) {
+    return (0, now - at)
+  }
+
+  if @present_outlook(peer, now) is none { (1, 0s) } else { (2, 0s) }
+}
+
+// A peer that may be offered a file now.
+type Candidate { peer: MirrorId, turn: (Int, Duration), outlook: Outlook? }
+
+// The order settles ties: it's that of the peers' first reports, and for the others, the settings'.
+fn Mirror.candidates(self, now: Moment) -> List<Candidate> {
+  reported = @memory.usage.keys().filter(peer => @memory.present_outlook(peer, now) is not none)
+  unreported = @settings.peers.filter(peer => @memory.present_outlook(peer, now) is none)
+  (reported + unreported).filter_map(peer => {
+    if @memory.resting_until.get(peer) is some(until) and now < until { return none }
+    Candidate { peer, turn: @memory.turn(peer, now), outlook: @memory.present_outlook(peer, now) }
+  })
 }
 
 type Proposal {
   file: FileId,
   to: MirrorId,
-  turn: (Bool, Duration),
-  gain: Int,
+  turn: (Int, Duration),
+  gain: Estimate,
   peer_spare: Estimate,
 }
 
@@ -62,17 +87,21 @@ fn Mirror.propose_handover(edit self, now: Moment) -> List<Action> {
 
   outlook = @outlook(now, file => @memory.handovers.has(file))
   if outlook.spare() >= 0 { return [] }
+  candidates = @candidates(now)
   var proposals = List<Proposal>()
   for file, held in @shelf.files {
     if not held.is_busy or held.load.size > outlook.room { continue }
     if @memory.handovers.has(file) { continue }
-    for peer, usage in @memory.usage {
-      if @memory.resting_until.get(peer) is some(until) and now < until { continue }
-      deal =
-        trade.appraise(held.load, @copy_time(held.load), outlook, usage.outlook, now) else continue
-      gain = deal.relief - deal.cost
-      turn = @memory.turn(peer, usage, now)
-      proposals.push(Proposal { file, to: peer, turn, gain, peer_spare: usage.outlook.spare() })
+    copy_time = @copy_time(held.load)
+    for candidate in candidates {
+      (gain, peer_spare) = if candidate.outlook is some(figures) {
+        deal = trade.appraise(held.load, copy_time, outlook, figures, now) else continue
+        (i128(deal.relief) - deal.cost, figures.spare())
+      } else {
+        (trade.best_gain(held.load, copy_time, outlook, now) else continue, i128.max_value())
+      }
+
+      proposals.push(Proposal { file, to: candidate.peer, turn: candidate.turn, gain, peer_spare })
     }
   }
 
