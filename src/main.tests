@@ -84,3 +84,7 @@ test "a crash is charged to the month in which the mirror went down" with scenar
 test "a peer that has just reset is offered a file before its report arrives" with scenarios {
   expect_case("peer-just-reset")
 }
+
+test "a busy file moves if the reserve for quiet releases shuts it out" with scenarios {
+  expect_case(each("six-quiet-releases", "four-quiet-releases"))
+}
