@@ -459,3 +459,32 @@ test "however late reports are, a peer with room gets a file at the next tick" (
 
   expect run(plan, seed, true).moves.first() is some(move) and move.began <= rush + 5m + 4s
 }
+
+// The index's month of downloads would easily fit, so only the reserve can make it move.
+test "quiet releases move a busy file if they would shut it out, and only then" (seed: u32) {
+  var rng = random.new(seed), plan = small_and_large()
+  at_once = Span { length: 0s }
+  plan.days = 3
+  plan.files[0].size = Quantity { bytes: 1000 }
+  plan.files[0].release = Release { at: at("2027-01-01T01:00"), downloads: 100, half_life: at_once }
+  plan.files[0].per_day = 100.0
+
+  // They land during the index's own first day or after it, and each of them fits by itself.
+  lands = at("2027-01-01T02:00") + 1m * rng.below(30 * 60)
+  var released = 0
+  for index in 0..rng.between(1, 8) {
+    size = Quantity { bytes: 1_000_000_000 * rng.between(1, 12) }
+    release = Release { at: lands, downloads: 0, half_life: at_once }
+    plan.files.push(File { name: "quiet {index}", size, mirror: "small", release })
+    released += size.bytes
+  }
+
+  history = run(plan, seed, true)
+  expect history.moves.size == if released >= plan.mirrors[0].allowance.bytes { 1 } else { 0 }
+  expect history.moves.all(move => move.file == FileId(0))
+
+  // The end of the index's own first day may leave too few downloads to pay for a copy.
+  day_ends = at("2027-01-02T01:00")
+  due = if day_ends - 2h < lands < day_ends { day_ends } else { lands }
+  expect history.spells.all(spell => spell.last < due + 6m)
+}
