@@ -5,10 +5,6 @@ The spec is a brief, so these were decided without the owner.
 - **Should the reserve pay for a second try?** Taken as no, so one broken copy can strand a file for
   the month. `examples/two-mirrors.json --loss 10` turns away 71 of 100 that way. A larger reserve
   would turn more away when no copy breaks. Or a copy could resume where it broke.
-- **Should downloads refused for the reserve's sake count as relief?** Taken as no. If six quiet 4 GB
-  releases land on a mirror with 20 GB left, it serves nothing for a day and moves nothing, even a
-  busy 1 MB file that an idle peer could take. Counting them, or capping what's reserved for
-  releases, would help there, at the risk of needless moves or a stranded release.
 - **How does a mirror know when it went down?** Its host tells it at the restart. A real mirror whose
   host couldn't would have to save its ledger at each reset, before it sends any more.
 
@@ -41,6 +37,10 @@ The spec is a brief, so these were decided without the owner.
   file whenever it's asked for or arrives. In between, the last answer stands.
 - Nothing is reserved by a mirror with no peers, or for a file larger than all that it has left. Such
   a file can't move until the reset.
+- While the reserve alone makes a mirror refuse a busy file, and the mirror has releases in their
+  first day, that file's relief is at least its downloads expected from the end of the copy until the
+  first of those days ends, or the reset if that's sooner. The file's own release counts as one. It's
+  still limited to the whole downloads that the peer can afford.
 - A file goes at once to a peer that can carry it until that peer's reset. Otherwise it waits until
   it's about 2 hours from using up its share, or that share can't pay for one more download, and
   goes only to a peer with over twice as much.

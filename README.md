@@ -74,7 +74,8 @@ They're in src/mirror.stet and src/mirror/, which know nothing of the simulation
 - **Reserve.** It keeps back one copy's worth of each busy file.
 - **Trade.** A mirror that expects to run out offers the busy file whose move would gain most. The
   *relief* is the bytes of that file's downloads that won't fit in its allowance and that the peer
-  can afford this month, and the *cost* is the file's size. Reports are late, so the peer weighs the
+  can afford this month, and the *cost* is the file's size. If the reserve for new releases shuts a
+  busy file out, the downloads that it would refuse count as relief too. Reports are late, so the peer weighs the
   offer with its own fresh figures, and the sender does so again before it copies. A peer with no
   report on its present month is asked too, after those whose reports show room.
 - **Keep until confirmed.** Each copy gives its receiver a higher *title* to the file, and a mirror
@@ -99,9 +100,10 @@ Proved of one mirror, for any requests, messages and restarts:
   charges it in full, to the month in which the mirror went down and no later one. Spending is
   forgotten only once the month's reset has come.
 - **Rule 2.** A copy starts only of a busy file, when the peer that has the open offer accepts it,
-  and with an expected relief above the file's size. That relief is exactly the least of the file's
-  forecast after the time that its copy takes, the sender's shortfall without the other files that
-  are leaving, and the whole downloads that the acceptance says the peer can spare. A mirror accepts
+  and with an expected relief above the file's size. That relief is exactly the lesser of the file's
+  forecast after the time that its copy takes and the sender's shortfall without the other files that
+  are leaving, or the downloads that the reserve shuts out, as NOTES.md gives them, if those are more.
+  It's limited to the whole downloads that the acceptance says the peer can spare. A mirror accepts
   and reports with its true figures, counting the files that it still expects to receive. How long
   it expects one is only tested. Until a crash, a late report never replaces a newer one.
 - **Rule 3.** It deletes a file only on a message that confirms a higher title. It confirms only

@@ -19,7 +19,13 @@ pub data Usage { outlook: Outlook, made: Moment }
 // The titles confirm every file that the mirror holds, so a lost `stored` is made up for in time.
 pub data Report { usage: Usage, titles: Map<FileId, Title> }
 
-pub data Offer { file: FileId, load: Load, copy_time: Duration, outlook: Outlook }
+pub data Offer {
+  file: FileId,
+  load: Load,
+  copy_time: Duration,
+  outlook: Outlook,
+  shut_out_until: Moment? = none,  // if the sender's reserve is making it refuse the file
+}
 
 // A file on its way, with the generation of the title that it will give its receiver.
 pub data Parcel { file: FileId, load: Load, generation: Int }

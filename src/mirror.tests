@@ -509,3 +509,45 @@ test "a peer that is asked without a report isn't asked again once it has shown 
 
   expect mirror.asks(new_year + 1h) is none
 }
+
+// Ann, with a popular file whose month fits easily, and quiet releases of these sizes at these
+// times.
+fn with_releases(releases: [(Amount, Moment)]) -> Mirror {
+  var mirror = holder_of(1, 10_000)
+  for index, (size, published) in releases { mirror.publish(FileId(index + 1), size, published) }
+  mirror
+}
+
+test "a file that the reserve shuts out counts its downloads until the first release's day ends" {
+  (size, is_shut_out) = each((4981, true), (4980, false))  // 10 more are the file's own reserve.
+  var mirror = with_releases([(5000, new_year), (size, new_year - 12h), (1, new_year - 24h)])
+  expect mirror.offers(new_year).has(iso) == is_shut_out
+  expect (mirror.relief_on(iso, idle_usage(100_000, new_year)) else 0)
+    == if is_shut_out { 40 } else { 0 }
+}
+
+test "that relief stops at the reset, and at the whole downloads that the peer can afford" {
+  settings = Settings { id: ann, peers: [bob], copy_speed: 1 }
+  var mirror = Mirror.new(settings, Ledger.new(10_000, 2, 0, new_year))
+  parcel = Parcel { file: iso, load: Load { size: 10, demand: steady_demand(240) }, generation: 1 }
+  _ = mirror.receive(bob, :delivery(parcel, 10), new_year)
+  noon = new_year + 12h
+  mirror.publish(archive, 9990, noon)
+  expect mirror.offers(noon) == [iso]
+  downloads = parcel.load.expected_bytes(noon, noon + 10s, new_year + 24h)
+  (room, relief) = each((100_000, Int(downloads)), (509, 490))
+  expect downloads > 490 and mirror.relief_on(iso, idle_usage(room, noon)) == relief
+}
+
+test "a file stays if the reserve has stopped shutting it out since it was offered" {
+  var mirror = with_releases([(9990, new_year), (5, new_year)])
+  expect mirror.offers(new_year) == [iso]
+  _ = mirror.receive(bob, :stored(archive, Title { generation: 1, holder: bob }), new_year)
+  expect mirror.relief_on(iso, idle_usage(100_000, new_year)) is none
+}
+
+test "a reserve with no release in its first day adds nothing to a relief" {
+  var mirror = holder_of(3, 30)
+  expect mirror.request(iso, new_year) == :reserved
+  expect mirror.offer(iso, new_year).shut_out_until is none
+}

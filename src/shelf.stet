@@ -78,6 +78,26 @@ pub spec fn reserved_for(held: Holding, room: Int) -> Int {
   if held.is_busy and held.load.size <= room { held.load.size } else { 0 }
 }
 
+// When the first of the releases that are in their first day ends it.
+pub fn Shelf.first_day_ends(self, now: Moment) -> Moment? {
+  claim every _, held in @files {
+    if now < held.watched_until { result is some(first) and first <= held.watched_until }
+  }
+
+  claim if result is some(first) {
+    now < first and any _, held in @files { held.watched_until == first }
+  }
+
+  var first: Moment? = none
+  for _, held in @files {
+    if now < held.watched_until {
+      first = min(first else held.watched_until, held.watched_until)
+    }
+  }
+
+  first
+}
+
 // Stores a complete file. If it's here already, it keeps the higher title.
 pub fn Shelf.store(edit self, file: FileId, title: Title, load: Load, now: Moment, resets: Moment) {
   claim backs(self, file, title)

@@ -39,21 +39,36 @@ pub type Deal { pub readonly relief: Amount, pub readonly cost: Amount }
 // The bytes of downloads that a move is about.
 data Stakes {
   size: Amount,
-  here: Estimate,   // from when the copy would be done, until the sender's reset
-  there: Estimate,  // the same, until the receiver's reset
-  soon: Estimate,   // from now, until the lead time after the copy would be done
+  here: Estimate,          // from when the copy would be done, until the sender's reset
+  there: Estimate,         // the same, until the receiver's reset
+  soon: Estimate,          // from now, until the lead time after the copy would be done
+  shut_out: Estimate = 0,  // those of `here` that the sender's reserve would turn away
 }
 
 // `from` counts the file in its forecast, and `to` doesn't. An outlook on a month that has ended
-// says nothing about this one.
-pub fn appraise(load: Load, copy_time: Duration, from: Outlook, to: Outlook, now: Moment) -> Deal? {
+// says nothing about this one. `shut_out_until` is how long the sender expects to refuse the file
+// for its reserve's sake.
+pub fn appraise(
+  load: Load,
+  copy_time: Duration,
+  from: Outlook,
+  to: Outlook,
+  now: Moment,
+  shut_out_until: Moment? = none,
+) -> Deal? {
   claim if result is some(deal) {
     downloads = load.expected_bytes(now, now + copy_time, from.resets)
+    shut_out = if shut_out_until is some(until) {
+      load.expected_bytes(now, now + copy_time, until)
+    } else {
+      0
+    }
+
+    needed = max(min(downloads, from.forecast - from.room), shut_out)
     spare = to.room - to.reserve - to.forecast - load.size
     deal.cost == load.size
       and now < to.resets
-      and deal.relief
-        == min(downloads, min(from.forecast - from.room, spare / load.size * load.size))
+      and deal.relief == min(needed, spare / load.size * load.size)
   }
 
   // A mirror serves a download whole or not at all. So the peer has to be able to pay for every
@@ -70,6 +85,7 @@ pub fn appraise(load: Load, copy_time: Duration, from: Outlook, to: Outlook, now
     here: load.expected_bytes(now, arrives, from.resets),
     there: load.expected_bytes(now, arrives, to.resets),
     soon: load.expected_bytes(now, now, arrives + lead_time),
+    shut_out: load.expected_bytes(now, arrives, shut_out_until else arrives),
   }
 
   weigh(stakes, from, to)
@@ -77,10 +93,23 @@ pub fn appraise(load: Load, copy_time: Duration, from: Outlook, to: Outlook, now
 
 // What the move would gain after its copy, if the peer could afford anything. That's enough to
 // choose an offer by, but a copy needs a Deal.
-pub fn best_gain(load: Load, copy_time: Duration, from: Outlook, now: Moment) -> Estimate? {
-  here = load.expected_bytes(now, now + copy_time, from.resets)
-  gain = min(here, from.shortfall()) - load.size
+pub fn best_gain(
+  load: Load,
+  copy_time: Duration,
+  from: Outlook,
+  now: Moment,
+  shut_out_until: Moment? = none,
+) -> Estimate? {
+  arrives = now + copy_time
+  here = load.expected_bytes(now, arrives, from.resets)
+  shut_out = load.expected_bytes(now, arrives, shut_out_until else arrives)
+  gain = turned_away(here, shut_out, from) - load.size
   if gain > 0 { gain } else { none }
+}
+
+// What the sender would turn away if it kept the file.
+fn turned_away(here: Estimate, shut_out: Estimate, from: Outlook) -> Estimate {
+  max(min(here, from.shortfall()), shut_out)
 }
 
 fn weigh(stakes: Stakes, from: Outlook, to: Outlook) -> Deal? {
@@ -89,7 +118,7 @@ fn weigh(stakes: Stakes, from: Outlook, to: Outlook) -> Deal? {
 
   // Relief is the downloads that the sender would turn away, and the receiver can afford in full.
   affordable = capacity / stakes.size * stakes.size
-  relief = min(min(stakes.here, from.shortfall()), affordable)
+  relief = min(turned_away(stakes.here, stakes.shut_out, from), affordable)
   if relief <= stakes.size { return none }
   if capacity < stakes.there and not must_pass_along(stakes, from, capacity) { return none }
   Deal {

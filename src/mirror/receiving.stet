@@ -62,7 +62,9 @@ fn Mirror.answer_offer(edit self, from: MirrorId, offer: Offer, now: Moment) -> 
   // If the offer is a repeat, its file mustn't be counted twice.
   @memory.incoming.swap_remove(offer.file)
   usage = @usage(now)
-  deal = trade.appraise(offer.load, offer.copy_time, offer.outlook, usage.outlook, now)
+  deal = trade.appraise(
+    offer.load, offer.copy_time, offer.outlook, usage.outlook, now, offer.shut_out_until,
+  )
   if deal is none or @shelf.files.has(offer.file) {
     return @confirm(from, offer.file) + [Action.send(from, :decline(offer.file, usage))]
   }

@@ -88,17 +88,19 @@ fn Mirror.propose_handover(edit self, now: Moment) -> List<Action> {
   outlook = @outlook(now, file => @memory.handovers.has(file))
   if outlook.spare() >= 0 { return [] }
   candidates = @candidates(now)
+  first_day_ends = @shelf.first_day_ends(now)
   var proposals = List<Proposal>()
   for file, held in @shelf.files {
     if not held.is_busy or held.load.size > outlook.room { continue }
     if @memory.handovers.has(file) { continue }
     copy_time = @copy_time(held.load)
+    until = shut_out_until(held.load.size, outlook, first_day_ends)
     for candidate in candidates {
       (gain, peer_spare) = if candidate.outlook is some(figures) {
-        deal = trade.appraise(held.load, copy_time, outlook, figures, now) else continue
+        deal = trade.appraise(held.load, copy_time, outlook, figures, now, until) else continue
         (i128(deal.relief) - deal.cost, figures.spare())
       } else {
-        (trade.best_gain(held.load, copy_time, outlook, now) else continue, i128.max_value())
+        (trade.best_gain(held.load, copy_time, outlook, now, until) else continue, i128.max_value())
       }
 
       proposals.push(Proposal { file, to: candidate.peer, turn: candidate.turn, gain, peer_spare })
@@ -111,6 +113,13 @@ fn Mirror.propose_handover(edit self, now: Moment) -> List<Action> {
   [:send(best.to, :offer(@offer(best.file, now)))]
 }
 
+// If the reserve alone makes the mirror refuse a file, and it has releases in their first day,
+// that's expected to go on until the first of those days ends, or the month does.
+fn shut_out_until(size: Amount, outlook: Outlook, first_day_ends: Moment?) -> Moment? {
+  if not (0 <= outlook.room - size < outlook.reserve) { return none }
+  min(try first_day_ends, outlook.resets)
+}
+
 // The outlook leaves out the other files that are on their way, so that one shortfall doesn't
 // justify several moves.
 fn Mirror.offer(self, file: FileId, now: Moment) -> Offer {
@@ -118,10 +127,12 @@ fn Mirror.offer(self, file: FileId, now: Moment) -> Offer {
   claim result.copy_time == units.transfer_time(result.load.size, @settings.copy_speed)
   claim result.outlook.room == @ledger.room() and result.outlook.resets == @ledger.resets
   claim result.outlook.forecast == forecast_keeping(file, self, now)
+  claim result.shut_out_until == refused_until(result.load.size, self, @ledger.room(), now)
 
   load = @shelf.files[file].load
   outlook = @outlook(now, other => other != file and @memory.handovers.has(other))
-  Offer { file, load, copy_time: @copy_time(load), outlook }
+  until = shut_out_until(load.size, outlook, @shelf.first_day_ends(now))
+  Offer { file, load, copy_time: @copy_time(load), outlook, shut_out_until: until }
 }
 
 // The downloads that the mirror expects if it keeps this file, and the others on their way out go.
@@ -134,6 +145,15 @@ spec fn forecast_keeping(file: FileId, mirror: Mirror, now: Moment) -> Int {
       entry.value.load.expected_bytes(now, now, mirror.ledger.resets)
     }
   })
+}
+
+// With this much left, would the reserve alone turn a download of this size away? If so, and there
+// are releases in their first day, this is when the first of those ends, or the reset if it's
+// sooner.
+spec fn refused_until(size: Int, mirror: Mirror, room: Int, now: Moment) -> Moment? {
+  if size > room or room - size >= reserve_at(mirror, room) { return none }
+  day_ends = mirror.shelf.first_day_ends(now) else return none
+  min(day_ends, mirror.ledger.resets)
 }
 
 fn Mirror.copy_time(self, load: Load) -> Duration {
@@ -149,8 +169,9 @@ fn Memory.awaits_answer(self, file: FileId, from: MirrorId, usage: Usage) -> Boo
 }
 
 // Whether the copy that `sender` has just started is the one that `peer` accepted, and its relief
-// is the least of these: the file's downloads after the copy is done, what the sender would be
-// short by if it kept the file, and the whole downloads that the peer can spare beside one copy.
+// is right. That's the lesser of the file's downloads after the copy is done and what the sender
+// would be short by if it kept the file, or those that its reserve would refuse if they're more.
+// It's limited to the whole downloads that the peer can spare beside one copy.
 spec fn is_weighed_truly(
   shipment: Shipment,
   sender: Mirror,
@@ -163,14 +184,21 @@ spec fn is_weighed_truly(
   size = held.load.size
   arrives = now + units.transfer_time(size, sender.settings.copy_speed)
   downloads = held.load.expected_bytes(now, arrives, sender.ledger.resets)
-  shortfall = forecast_keeping(file, sender, now) - (sender.ledger.room() + size)
+  room = sender.ledger.room() + size
+  shortfall = forecast_keeping(file, sender, now) - room
+  refused = if refused_until(size, sender, room, now) is some(until) {
+    held.load.expected_bytes(now, arrives, until)
+  } else {
+    0
+  }
+
   spare = figures.room - figures.reserve - figures.forecast - size
 
   shipment.to == peer
     and shipment.parcel.file == file
     and sender.memory.handovers.has(file)
     and now < figures.resets
-    and shipment.deal.relief == min(downloads, min(shortfall, spare / size * size))
+    and shipment.deal.relief == min(max(min(downloads, shortfall), refused), spare / size * size)
 }
 
 // Starts the copy if the move is still worth it. This is the only place where a copy starts.
@@ -197,8 +225,9 @@ fn Mirror.read_acceptance(
   @memory.handovers.swap_remove(file)
   if not @shelf.files[file].is_busy { return [] }
   offer = @offer(file, now)
-  deal =
-    trade.appraise(offer.load, offer.copy_time, offer.outlook, usage.outlook, now) else return []
+  deal = trade.appraise(
+    offer.load, offer.copy_time, offer.outlook, usage.outlook, now, offer.shut_out_until,
+  ) else return []
   ticket = @ledger.promise(offer.load.size) else return []
   @memory.handovers[file] = Handover { to: from, stage: :copying(ticket), since: now }
   parcel = Parcel { file, load: offer.load, generation: @shelf.files[file].title.generation + 1 }
