@@ -88,3 +88,15 @@ test "a peer that has just reset is offered a file before its report arrives" wi
 test "a busy file moves if the reserve for quiet releases shuts it out" with scenarios {
   expect_case(each("six-quiet-releases", "four-quiet-releases"))
 }
+
+test "a broken copy resumes, and a peer with no part is sent the whole file" with scenarios {
+  expect_case(each("copy-broken-once", "copy-broken-twice", "copy-to-another-peer"))
+}
+
+test "a copy that a lossy link breaks turns no more downloads away" with scenarios {
+  with_tool(() => {
+    output = run_command("two.json --loss 10").stdout
+    expect output.contains("failed after 280.0 MB: link lost")
+    expect output.contains("Downloads turned away: 19 of 100.") and output.contains("cost 1.0 GB.")
+  })
+}
