@@ -488,3 +488,32 @@ test "quiet releases move a busy file if they would shut it out, and only then" 
   due = if day_ends - 2h < lands < day_ends { day_ends } else { lands }
   expect history.spells.all(spell => spell.last < due + 6m)
 }
+
+// A crowd leaves the sender just its reserve.
+test "however often a copy breaks, the reserve moves the file, and no byte is sent twice" (
+  seed: u32,
+) {
+  var rng = random.new(seed), plan = small_and_large()
+  rush = Release { at: at("2027-01-01T12:01"), downloads: 100, half_life: Span { length: 0s } }
+  plan.days = 3
+  plan.files[0].release = rush
+  plan.network.loss_percent = pick(edit rng, [0, 10, 30])
+  plan.network.report_delay = Span { length: pick(edit rng, [0s, 1h, 999h]) }
+  plan.network.latency = Span { length: 0s }
+
+  // Copies start on the sender's ticks, and a whole one takes 50 seconds.
+  for tick in 1..=rng.between(1, 6) {
+    down_for = Span { length: pick(edit rng, [0s, 1m, 2h]) }
+    offset = pick(edit rng, [0s, 1s, 10s, 1s * rng.below(50), 50s])
+    plan.crashes.push(Crash { mirror: "large", at: rush.at - 1m + 5m * tick + offset, down_for })
+  }
+
+  history = audited_run(plan, seed)
+  expect history.tallies[0].holders == [MirrorId(1)]
+  expect history.meters[0].bills()[0].copies == 1_000_000_000
+  var rest = 1_000_000_000
+  for move in history.moves {
+    expect move.deal.cost == rest
+    if move.outcome is :broken(sent, _) { rest -= sent }
+  }
+}
