@@ -2,17 +2,19 @@
 
 ## Open questions
 The spec is a brief, so these were decided without the owner.
-- **Should the reserve pay for a second try?** Taken as no, so one broken copy can strand a file for
-  the month. `examples/two-mirrors.json --loss 10` turns away 71 of 100 that way. A larger reserve
-  would turn more away when no copy breaks. Or a copy could resume where it broke.
+- **Which rest is reserved, if several peers have parts of a file?** The largest that fits, so that
+  no download rules out a copy that could have been finished. The smallest would refuse fewer.
+- **What if a receiver crashes just as the last byte arrives?** It has a part with every byte, which
+  isn't served or confirmed until a later copy, of 0 B, has been offered and accepted.
 - **How does a mirror know when it went down?** Its host tells it at the restart. A real mirror whose
   host couldn't would have to save its ledger at each reset, before it sends any more.
 
 ## Rules that must always hold
 1. No donor pays for extra traffic: in each billing month, what a mirror has sent and promised, in
    downloads and copies, is within its allowance, whenever it crashes.
-2. A file moves only when the expected relief exceeds the cost of copying it.
-3. No file is lost: its old mirror keeps it until another has confirmed a complete copy.
+2. A copy starts only when its expected relief exceeds its cost: the bytes that it has to send.
+3. No file is lost: its old mirror keeps it until another has confirmed every byte. A part of a file
+   is never served or confirmed.
 4. Downloads never use up the bytes that a mirror has reserved for sending its busy files away.
 5. A mirror turns away a download of a file that it holds only if rule 1 or rule 4 makes it.
 6. The report hides nothing: every download asked for and every copy started is in it.
@@ -35,8 +37,9 @@ The spec is a brief, so these were decided without the owner.
   on this mirror in the last day. Only busy files move. A single request doesn't count as a trend.
 - A mirror works out which files are busy every 5 minutes, at a reset and at a restart, and for one
   file whenever it's asked for or arrives. In between, the last answer stands.
-- Nothing is reserved by a mirror with no peers, or for a file larger than all that it has left. Such
-  a file can't move until the reset.
+- Nothing is reserved by a mirror with no peers. For a file larger than all that it has left, it
+  reserves the rest of a broken copy, if that fits. Otherwise it reserves nothing, and the file can't
+  move until the reset.
 - While the reserve alone makes a mirror refuse a busy file, and the mirror has releases in their
   first day, that file's relief is at least its downloads expected from the end of the copy until the
   first of those days ends, or the reset if that's sooner. The file's own release counts as one. It's
@@ -51,15 +54,20 @@ The spec is a brief, so these were decided without the owner.
 - A mirror with no report on a peer's present month still offers it a file, chosen as if that peer
   could afford anything, and the peer's own figures decide. Such a peer comes after those whose
   reports show room, and before any that was silent. Of several, the first in the scenario is asked.
-- A broken copy costs the bytes that it sent, and a retry starts from the beginning. The reserve pays
-  for one attempt, so if a mirror is down to its reserve and that copy breaks, the file waits for the
-  reset, or its retry takes another busy file's reserve and that one waits.
+- A broken copy costs the bytes that it sent, and its receiver keeps them until the file is complete.
+  A later copy to that mirror, from any sender, sends only the rest. That's the move's cost, and all
+  that the sender needs to have left. The receiver still needs room for a whole copy onward.
+- Each attempt is offered and weighed like any other, and has its own row in the report. A part
+  doesn't count under "ends up on".
+- A mirror knows of a peer's part from what it sent itself, and from that peer's reports and answers.
 - Transfers that have started still finish after their mirror deletes the file.
 - If confirmations are lost, two mirrors may hold a file until a report settles which keeps it.
   The spare copy is listed as deleted, but as moved if it went to the same mirror as the other, or
-  if its mirror was sending the file on.
-- A crash keeps a mirror's ledger, files and request counts. It loses transfers, handovers and what
-  it knew of its peers. A release on a mirror that's down is there when it restarts.
+  if its mirror was sending the file on. The rest of a copy is listed as deleted too, if its receiver
+  got the file from another mirror and gave it up meanwhile.
+- A crash keeps a mirror's ledger, files, parts and request counts, and what it knew of its peers'
+  parts. It loses transfers, handovers and all else that it knew of its peers. A release on a mirror
+  that's down is there when it restarts.
 - A downloader tries each mirror in the scenario's order, and doesn't come back if it's turned away.
 - Each transfer has the full speed to itself, and loss doesn't affect downloads.
 - `--crashes` adds up to 65,535 crashes, each lasting from a minute to 12 hours. A file may have up

@@ -71,13 +71,15 @@ They're in src/mirror.stet and src/mirror/, which know nothing of the simulation
 - **Promise first.** A download or a copy is entered in the ledger, in full, before it starts.
 - **Forecast.** A file's pace over the last few days is expected to go on, and a surge in the last
   hour to fade. Every hour a mirror reports its forecast, and what it has left, to its peers.
-- **Reserve.** It keeps back one copy's worth of each busy file.
+- **Reserve.** It keeps back one copy's worth of each busy file, or the rest of a broken copy if a
+  whole one no longer fits.
 - **Trade.** A mirror that expects to run out offers the busy file whose move would gain most. The
-  *relief* is the bytes of that file's downloads that won't fit in its allowance and that the peer
-  can afford this month, and the *cost* is the file's size. If the reserve for new releases shuts a
-  busy file out, the downloads that it would refuse count as relief too. Reports are late, so the peer weighs the
-  offer with its own fresh figures, and the sender does so again before it copies. A peer with no
-  report on its present month is asked too, after those whose reports show room.
+  *relief* is the bytes of that file's downloads that won't fit in its allowance, or that its reserve
+  for new releases shuts out, and that the peer can afford this month. The *cost* is the bytes that
+  the copy has to send. Reports are late, so the peer weighs the offer with its own fresh figures,
+  and the sender does so again before it copies. A peer with no report on its present month is asked
+  too, after those whose reports show room.
+- **Resume.** A receiver keeps the bytes of a broken copy, and a later one sends only the rest.
 - **Keep until confirmed.** Each copy gives its receiver a higher *title* to the file, and a mirror
   deletes a file only on hearing of a higher title. So an old confirmation can't lose a file that
   has since come back.
@@ -87,6 +89,8 @@ They're in src/mirror.stet and src/mirror/, which know nothing of the simulation
 - **Handovers can turn away more downloads than they save.** The aim is bytes served this month, so
   a large file can use up a peer that would have served many small ones, above all where the mirrors
   together are short.
+- **A sender's crash can strand a file.** It costs the copy's whole promise, however little was sent.
+  If that leaves less than the rest of the copy, the file stays until its mirror's reset.
 - **Many seldom wanted files can exhaust a mirror without moving,** since only busy files move.
 
 ## What's proved, and what's tested
@@ -96,20 +100,25 @@ stops the run. The claims take the calendar's reset dates and each file's foreca
 
 Proved of one mirror, for any requests, messages and restarts:
 - **Rule 1.** What its ledger has spent and promised never exceeds its allowance. Every download and
-  copy has its own promise, for the whole file. A promise stands until it's settled or a restart
-  charges it in full, to the month in which the mirror went down and no later one. Spending is
-  forgotten only once the month's reset has come.
-- **Rule 2.** A copy starts only of a busy file, when the peer that has the open offer accepts it,
-  and with an expected relief above the file's size. That relief is exactly the lesser of the file's
-  forecast after the time that its copy takes and the sender's shortfall without the other files that
-  are leaving, or the downloads that the reserve shuts out, as NOTES.md gives them, if those are more.
-  It's limited to the whole downloads that the acceptance says the peer can spare. A mirror accepts
-  and reports with its true figures, counting the files that it still expects to receive. How long
-  it expects one is only tested. Until a crash, a late report never replaces a newer one.
-- **Rule 3.** It deletes a file only on a message that confirms a higher title. It confirms only
-  files that it has, and a message gives it a file only by delivering a complete copy.
+  copy has its own promise, for all that it has to send. A promise stands until it's settled or a
+  restart charges it in full, to the month in which the mirror went down and no later one. Spending
+  is forgotten only once the month's reset has come.
+- **Rule 2.** A copy starts only of a busy file, when the peer that has the open offer accepts it.
+  It begins where that peer says its part ends, and its expected relief is above the rest. That
+  relief is exactly the lesser of the file's forecast after the time that the rest takes and the
+  sender's shortfall without the other files that are leaving, or the downloads that the reserve shuts
+  out, as NOTES.md gives them, if those are more. It's limited to the whole downloads that the
+  acceptance says the peer can spare beside a whole copy. A mirror accepts and reports with its true
+  figures and parts, counting the files that it still expects to receive. How long it expects one is
+  only tested. Until a crash, a late report never replaces a newer one.
+- **Rule 3.** It deletes a file only on a message that confirms a higher title. It serves and confirms
+  only complete files, and a message gives it one only by delivering the last byte when it has all
+  those before. A part grows by just the bytes that follow on from it, and is kept, even through a
+  crash, until its file is complete.
 - **Rules 4 and 5.** A download never takes reserved bytes, and is turned away only if it wouldn't
-  fit beside them, with the true reason. Nothing is promised but downloads and copies. Each file is
+  fit beside them, with the true reason. It leaves enough for any one copy of a busy file that could
+  have been paid for before it, whole or to finish a part that the mirror knows of. What it knows of
+  its peers' parts is only tested. Nothing is promised but downloads and copies. Each file is
   marked busy or not as NOTES.md says, for the ledger's present month and as of its last review.
   Every tick and restart reviews all the files, and every request its own.
 
@@ -139,5 +148,7 @@ Only tested:
   a file that it could have carried.
 - That worthwhile moves do happen, even when some peers are down or haven't reported, which file and
   peer are chosen, how long a mirror waits, and that only one mirror keeps a file in the end.
+- That a broken copy does resume with no byte sent twice, and that a receiver that crashes is left
+  with the bytes that had reached it.
 - Reading scenarios, generating requests, the simulated network, and that mirrors get their ticks.
 - That every copy and its outcome are listed, and that the report prints each figure in its place.

@@ -1,6 +1,6 @@
 import time
 import ./demand { Demand }
-import ./trade { Deal, Load, Outlook }
+import ./trade { Cost, Deal, Load, Outlook }
 
 // Reads a time such as "2027-01-09T12:00", in UTC.
 pub fn at(text: Str) -> Moment { time.parse("{text}:00Z") else panic("a test has a bad time") }
@@ -20,6 +20,11 @@ pub fn steady_demand(per_day: Int) -> Demand {
 pub fn deal() -> Deal {
   short = Outlook { room: 100, reserve: 0, forecast: 1000, resets: new_year + 240h }
   rich = Outlook { ..short, room: 100_000 }
-  trade.appraise(Load { size: 10, demand: steady_demand(10) }, 1m, short, rich, new_year)
-    else panic("the move is worth it")
+  trade.appraise(
+    Load { size: 10, demand: steady_demand(10) },
+    Cost { bytes: 10, time: 1m },
+    short,
+    rich,
+    new_year,
+  ) else panic("the move is worth it")
 }

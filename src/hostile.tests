@@ -30,7 +30,9 @@ type Fleet {
   stale: List<Letter> = [],
   flows: List<Flow> = [],
   bills: Map<(Int, Int), Int> = Map(),
+  disks: Map<(Int, Int), Set<Int>> = Map(),  // which bytes of each file have reached each mirror
   moves: Int = 0,
+  resumed: Int = 0,
 }
 
 fn new_fleet(seed: Int) -> Fleet {
@@ -41,8 +43,17 @@ fn new_fleet(seed: Int) -> Fleet {
     mirrors.push(Mirror.new(settings, Ledger.new(allowances[id], reset_days[id], 0, new_year)))
   }
 
-  for file, size in sizes { mirrors[0].publish(FileId(file), size, new_year) }
-  Fleet { rng: random.new(seed), mirrors }
+  var fleet = Fleet { rng: random.new(seed), mirrors }
+  for file, size in sizes {
+    fleet.mirrors[0].publish(FileId(file), size, new_year)
+    fleet.write(0, file, 0, size)
+  }
+
+  fleet
+}
+
+fn Fleet.write(edit self, id: Int, file: Int, offset: Int, bytes: Int) {
+  for byte in offset..offset + bytes { @disks.get_or_insert((id, file), Set()).add(byte) }
 }
 
 // Names the mirror's bill for the present billing month.
@@ -56,17 +67,25 @@ fn Fleet.act(edit self, from: Int, actions: [Action]) {
     match action {
       :send(to, message) => @fresh.push(Letter { from, to: Int(to), message })
       :start_copy(shipment) => {
-        size = sizes[Int(shipment.parcel.file)]
+        size = sizes[Int(shipment.parcel.file)] - shipment.parcel.offset
         expect shipment.deal.relief > size
+        if shipment.parcel.offset > 0 { @resumed += 1 }
         copy_to = (Int(shipment.to), shipment.parcel)
         @flows.push(Flow { from, ticket: shipment.ticket, size, copy_to })
       }
-      :let_go(_) => @moves += 1
+      :let_go(file) => {
+        @disks[(from, Int(file))] = Set()
+        @moves += 1
+      }
     }
   }
 }
 
 fn Fleet.deliver(edit self, letter: Letter) {
+  if letter.message is :delivery(parcel, received) {
+    @write(letter.to, Int(parcel.file), parcel.offset, received)
+  }
+
   actions = @mirrors[letter.to].receive(MirrorId(letter.from), letter.message, @now)
   @act(letter.to, actions)
 }
@@ -133,8 +152,11 @@ fn Fleet.step(edit self) {
 fn Fleet.run(edit self) {
   for _ in 0..2000 {
     @step()
-    for file, _ in sizes {
+    for file, size in sizes {
       expect @mirrors.any(mirror => mirror.shelf.files.has(FileId(file)))
+      for id, mirror in @mirrors {
+        if mirror.shelf.files.has(FileId(file)) { expect @disks[(id, file)].size == size }
+      }
     }
 
     for id, allowance in allowances {
@@ -150,12 +172,13 @@ test "no file is lost and no bill passes its allowance, whatever the network doe
 }
 
 test "files do move in those runs, and more than once" {
-  var moves = 0
+  var moves = 0, resumed = 0
   for seed in 0..20 {
     var fleet = new_fleet(seed)
     fleet.run()
     moves += fleet.moves
+    resumed += fleet.resumed
   }
 
-  expect moves > 20 * sizes.size
+  expect moves > 20 * sizes.size and resumed >= 5
 }

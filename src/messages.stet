@@ -3,7 +3,7 @@
 // A handover is an offer, an acceptance, a copy, and last a confirmation that the copy is stored.
 import ./shelf { Title }
 import ./trade { Load, Outlook }
-import ./units { Amount, FileId }
+import ./units { Amount, FileId, Speed }
 
 pub type Message =
   | report(Report)
@@ -14,7 +14,8 @@ pub type Message =
   | ask(FileId)                         // for a confirmation that hasn't come
   | stored(FileId, Title)
 
-pub data Usage { outlook: Outlook, made: Moment }
+// `parts` has the bytes that the mirror has kept of each file whose copy broke.
+pub data Usage { outlook: Outlook, parts: Map<FileId, Amount> = Map(), made: Moment }
 
 // The titles confirm every file that the mirror holds, so a lost `stored` is made up for in time.
 pub data Report { usage: Usage, titles: Map<FileId, Title> }
@@ -22,13 +23,14 @@ pub data Report { usage: Usage, titles: Map<FileId, Title> }
 pub data Offer {
   file: FileId,
   load: Load,
-  copy_time: Duration,
+  copy_speed: Speed,
   outlook: Outlook,
   shut_out_until: Moment? = none,  // if the sender's reserve is making it refuse the file
 }
 
-// A file on its way, with the generation of the title that it will give its receiver.
-pub data Parcel { file: FileId, load: Load, generation: Int }
+// A file on its way, with the generation of the title that it will give its receiver. The copy
+// begins at `offset`, since the receiver has the bytes before it.
+pub data Parcel { file: FileId, load: Load, generation: Int, offset: Amount = 0 }
 
 // The title under which the message says that a mirror has a complete copy of the file.
 pub spec fn confirmed(message: Message, file: FileId) -> Title? {

@@ -5,8 +5,8 @@ part mirror/receiving, mirror/sending
 import ./demand { Demand }
 import ./ledger { Ledger, Ticket }
 import ./messages { Message, Offer, Parcel, Report, Usage }
-import ./shelf { Shelf, Title }
-import ./trade { Deal, Estimate, Load, Outlook }
+import ./shelf { Part, Shelf, Title }
+import ./trade { Cost, Deal, Estimate, Load, Outlook }
 import ./units { Amount, FileId, MirrorId, Speed }
 
 // How often `tick` should be called.
@@ -22,11 +22,14 @@ pub data Settings {
   copy_speed: Speed,
 }
 
-// The ledger and the shelf are on disk. A change to them is saved before the mirror acts on it.
+// The ledger, the shelf and the parts are on disk. A change to them is saved before the mirror acts
+// on it.
 pub type Mirror {
   pub readonly settings: Settings,
   pub readonly ledger: Ledger,
   pub readonly shelf: Shelf = Shelf.new(),
+  // how many of each file's first bytes broken copies have left
+  parts: Map<FileId, Amount> = Map(),
   memory: Memory = Memory {},
 }
   // The files that count as busy are those of the ledger's present month.
@@ -48,6 +51,13 @@ pub type Mirror {
 
   // Only a message can take a file off the shelf, and `receive` says which.
   claim every method except [receive, read_report, let_go] { shelf.keeps_all(old @shelf, @shelf) }
+
+  // A part is kept, even through a crash, until its file is complete. Only a copy adds to it.
+  claim every method {
+    every file, bytes in old @parts { (@parts.get(file) else 0) >= bytes or @shelf.files.has(file) }
+  }
+
+  claim every method except [receive, take_delivery, keep_part] { identical(@parts, old @parts) }
 
   // Promises go by a file's size, so that never changes. Nor does the end of a release's first day.
   claim every method {
@@ -89,7 +99,8 @@ pub type Action =
 pub data Shipment { to: MirrorId, parcel: Parcel, ticket: Ticket, deal: Deal }
 
 // Whether the mirror can stand behind what it does. It confirms only files that it has. It starts a
-// copy only of a busy file that it has, with every byte promised, for a relief above its size.
+// copy only of a busy file that it has, with every byte that it has to send promised, and for a
+// relief above those bytes.
 spec fn is_backed(action: Action, mirror: Mirror) -> Bool {
   match action {
     :send(_, :stored(file, title)) => shelf.backs(mirror.shelf, file, title)
@@ -101,13 +112,18 @@ spec fn is_backed(action: Action, mirror: Mirror) -> Bool {
     :start_copy(shipment) => mirror.shelf.files.get(shipment.parcel.file) is some(held)
       and held.is_busy
       and shipment.parcel.load.size == held.load.size
-      and mirror.ledger.promises.get(shipment.ticket) == held.load.size
-      and shipment.deal.relief > held.load.size
+      and mirror.ledger.promises.get(shipment.ticket) == held.load.size - shipment.parcel.offset
+      and shipment.deal.cost == held.load.size - shipment.parcel.offset
+      and shipment.deal.relief > held.load.size - shipment.parcel.offset
   }
 }
 
 spec fn bytes_to_copy(actions: [Action]) -> Int {
-  actions.sum(action => if action is :start_copy(shipment) { shipment.parcel.load.size } else { 0 })
+  actions.sum(action => if action is :start_copy(shipment) {
+    shipment.parcel.load.size - shipment.parcel.offset
+  } else {
+    0
+  })
 }
 
 // Whether every file is still on the shelf, unless the message confirms it under a higher title.
@@ -214,6 +230,18 @@ pub fn Mirror.request(edit self, file: FileId, now: Moment) -> Answer {
     }
   }
 
+  // Nor does one leave too little to finish a broken copy.
+  claim if result is :promised(ticket) and not @settings.peers.is_empty() {
+    every _, held in @shelf.files {
+      every _, part in held.peer_parts {
+        rest = held.load.size - part.bytes
+        if held.is_busy and rest <= @ledger.room() + @ledger.promises[ticket] {
+          rest <= @ledger.room()
+        }
+      }
+    }
+  }
+
   // Nobody is turned away who could have been served.
   claim if result is :exhausted | :reserved {
     @ledger.promised == old @ledger.promised
@@ -245,7 +273,7 @@ pub fn Mirror.end_transfer(edit self, ticket: Ticket, sent: Amount, now: Moment)
   }
 
   @advance(now)
-  @memory.end_copy(ticket, @ledger.promises.get(ticket) == sent, now)
+  @end_copy(ticket, sent, now)
   @ledger.settle(ticket, sent)
 }
 
@@ -310,8 +338,7 @@ pub fn Mirror.receive(edit self, from: MirrorId, message: Message, now: Moment) 
   // A copy goes to the peer that has just accepted it, and is weighed on that peer's own figures.
   claim every action in result {
     if action is :start_copy(shipment) {
-      message is :accept(file, usage)
-        and is_weighed_truly(shipment, self, from, file, usage.outlook, now)
+      message is :accept(file, usage) and is_weighed_truly(shipment, self, from, file, usage, now)
     }
   }
 
@@ -322,18 +349,27 @@ pub fn Mirror.receive(edit self, from: MirrorId, message: Message, now: Moment) 
     }
   }
 
-  // A mirror gains a file, or a higher title to it, only from a complete copy.
+  // A mirror gains a file, or a higher title to it, only from a copy that gives it the last byte,
+  // when it has all those before.
   claim every file, held in @shelf.files {
     ((old @shelf.files).get(file) is some(before) and before.title == held.title)
       or (message is :delivery(parcel, received)
         and parcel.file == file
-        and received == parcel.load.size)
+        and follows_on(parcel, old self)
+        and parcel.offset + received == parcel.load.size)
+  }
+
+  // Any other copy adds just its bytes to the part, and they're never thrown away.
+  claim if message is :delivery(parcel, received) {
+    keeps_delivered(old self, self, parcel, received)
+  } else {
+    identical(@parts, old @parts)
   }
 
   // A file that arrives has the size of its copy.
   claim every file, held in @shelf.files {
     (old @shelf.files).has(file)
-      or (message is :delivery(_, received) and held.load.size == received)
+      or (message is :delivery(parcel, received) and held.load.size == parcel.offset + received)
   }
 
   @advance(now)
@@ -342,7 +378,7 @@ pub fn Mirror.receive(edit self, from: MirrorId, message: Message, now: Moment) 
     :offer(offer) => @answer_offer(from, offer, now)
     :accept(file, usage) => @read_acceptance(from, file, usage, now)
     :decline(file, usage) => {
-      @memory.read_refusal(from, file, usage, now)
+      @read_refusal(from, file, usage, now)
       []
     }
     :delivery(parcel, received) => @take_delivery(from, parcel, received, now)
@@ -391,7 +427,7 @@ fn Mirror.report_if_due(edit self, now: Moment) -> List<Action> {
 fn Mirror.read_report(edit self, from: MirrorId, report: Report) -> List<Action> {
   claim every action in result { action is :let_go(_) }
 
-  @memory.note_usage(from, report.usage)
+  @note_usage(from, report.usage)
   var actions = List<Action>()
   for file, title in report.titles {
     if @let_go(file, title) { actions.push(:let_go(file)) }
@@ -401,9 +437,10 @@ fn Mirror.read_report(edit self, from: MirrorId, report: Report) -> List<Action>
 }
 
 // A late report never replaces a newer one.
-fn Memory.note_usage(edit self, peer: MirrorId, usage: Usage) {
-  if @usage.get(peer) is some(known) and known.made > usage.made { return }
-  @usage[peer] = usage
+fn Mirror.note_usage(edit self, peer: MirrorId, usage: Usage) {
+  if @memory.usage.get(peer) is some(known) and known.made > usage.made { return }
+  @memory.usage[peer] = usage
+  @shelf.note_parts(peer, usage.parts, usage.made)
 }
 
 fn Mirror.let_go(edit self, file: FileId, confirmed: Title) -> Bool {

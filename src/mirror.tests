@@ -69,7 +69,7 @@ fn popular() -> Load { Load { size: 10, demand: steady_demand(10) } }
 
 fn offer_of(file: FileId) -> Message {
   outlook = Outlook { room: 1000, reserve: 10, forecast: 2000, resets: at("2027-01-21T00:00") }
-  :offer(Offer { file, load: popular(), copy_time: 1m, outlook })
+  :offer(Offer { file, load: popular(), copy_speed: 1, outlook })
 }
 
 test "a mirror reports to each peer once an hour" {
@@ -415,25 +415,30 @@ test "a mirror that is offered a file that it has confirms it, and no second cop
     is [:send(_, :stored(_, _)), :send(_, :decline(_, _))]
 }
 
+// The offer of a popular file that takes this many seconds to copy, by a sender that can just pay.
+fn offer_of_size(size: Amount) -> Message {
+  outlook = Outlook { room: size, reserve: size, forecast: 200 * size, resets: reset }
+  :offer(Offer { file: iso, load: Load { ..popular(), size }, copy_speed: 1, outlook })
+}
+
 test "a file that's coming is counted for as long as its copy takes, and once when it's here" {
-  var mirror = new_mirror(bob, 3000, [ann])
-  :offer(offer) = offer_of(iso) else panic("it's an offer")
-  _ = mirror.receive(ann, :offer(Offer { ..offer, copy_time: 2h }), new_year)
+  var mirror = new_mirror(bob, 3_000_000, [ann])
+  load = Load { ..popular(), size: 7200 }
+  _ = mirror.receive(ann, offer_of_size(load.size), new_year)
   _ = mirror.tick(new_year + 2h)
-  expect mirror.usage(new_year + 2h).outlook.reserve == 10
-  _ = mirror.receive(
-    ann,
-    :delivery(Parcel { file: iso, load: popular(), generation: 1 }, 10),
-    new_year + 2h,
-  )
-  expect mirror.usage(new_year + 2h).outlook.reserve == 10
+  expect mirror.usage(new_year + 2h).outlook.reserve == 7200
+  _ = mirror.receive(ann, :delivery(Parcel { file: iso, load, generation: 1 }, 7200), new_year + 2h)
+  expect mirror.usage(new_year + 2h).outlook.reserve == 7200
 }
 
 test "an offer is declined if its copy would take until the sender's reset" {
-  var mirror = new_mirror(bob, 3000, [ann])
-  :offer(offer) = offer_of(iso) else panic("it's an offer")
-  slow = Offer { ..offer, copy_time: reset - new_year }
-  expect mirror.receive(ann, :offer(slow), new_year) is [:send(_, :decline(_, _))]
+  size = (reset - new_year).seconds()
+  var mirror = new_mirror(bob, 1000 * size, [ann])
+  expect mirror.receive(ann, offer_of_size(size), new_year) is [:send(_, :decline(_, _))]
+
+  // With half of it here, the rest takes half as long.
+  mirror.keep_part(Parcel { file: iso, load: Load { ..popular(), size }, generation: 1 }, size / 2)
+  expect mirror.receive(ann, offer_of_size(size), new_year) is [:send(_, :accept(_, _))]
 }
 
 test "the file that gains most after its copy is offered first" {
@@ -550,4 +555,70 @@ test "a reserve with no release in its first day adds nothing to a relief" {
   var mirror = holder_of(3, 30)
   expect mirror.request(iso, new_year) == :reserved
   expect mirror.offer(iso, new_year).shut_out_until is none
+}
+
+fn piece(offset: Amount, received: Amount) -> Message {
+  :delivery(Parcel { file: iso, load: popular(), generation: 1, offset }, received)
+}
+
+test "a part outlasts a crash, and is neither served nor confirmed until the rest has come" {
+  var mirror = new_mirror(bob, 3000, [ann])
+  for (offset, received) in [(0, 4), (0, 2), (3, 4), (8, 2)] {  // The last would leave a gap.
+    expect mirror.receive(ann, piece(offset, received), new_year).is_empty()
+  }
+
+  mirror.restart(new_year, new_year)
+  expect mirror.request(iso, new_year) == :not_here
+  expect mirror.receive(ann, :ask(iso), new_year).is_empty()
+  :report(report) = last_message(mirror.tick(new_year)) else panic("no report")
+  expect report.titles.is_empty() and report.usage.parts.get(iso) == 7
+
+  expect mirror.receive(cat, piece(7, 3), new_year) is [:send(_, :stored(_, _))]
+  expect mirror.usage(new_year).parts.is_empty()
+}
+
+fn with_part(bytes: Amount, made: Moment) -> Usage {
+  Usage { ..idle_usage(100_000, made), parts: Map.of_pairs([(iso, bytes)]) }
+}
+
+test "a copy goes by the part in the acceptance, whatever its sender thought" {
+  (kept, copies) = each((0, 0), (3, 0), (4, 1), (10, 1))
+  var mirror = holder_of(1, 6)
+  _ = mirror.receive(bob, report_of(with_part(5, new_year)), new_year)
+  expect mirror.offers(new_year + 1s) == [iso]
+  actions = mirror.receive(bob, :accept(iso, with_part(kept, new_year + 1s)), new_year + 1s)
+  expect actions.size == copies and mirror.ledger.promised == copies * (10 - kept)
+  expect mirror.offers(new_year + 5m).is_empty()
+}
+
+test "a sender reserves the rest of a broken copy, despite an older report or a crash" {
+  var mirror = holder_of(1, 10)
+  expect mirror.offers(new_year) == [iso]
+  expect mirror.relief_on(iso, idle_usage(100_000, new_year)) is not none
+  mirror.end_transfer(0, 4, new_year + 4s)
+  if each(true, false) { mirror.restart(new_year + 5s, new_year + 6s) }
+  _ = mirror.receive(bob, report_of(idle_usage(100_000, new_year + 4s)), new_year + 1m)
+  expect mirror.reserve() == 6 and mirror.offers(new_year + 5m) == [iso]
+}
+
+test "of several copies that could finish, the reserve is for the largest that fits" {
+  (allowance, reserve) = each((10, 10), (9, 7), (7, 7), (6, 2), (1, 0))
+  var mirror = holder_of(1, allowance)
+  _ = mirror.receive(bob, report_of(with_part(8, new_year)), new_year)
+  _ = mirror.receive(cat, report_of(with_part(3, new_year)), new_year)
+  expect mirror.reserve() == reserve
+}
+
+test "a part that the peer no longer has isn't reserved for" {
+  var mirror = holder_of(1, 9)
+  _ = mirror.receive(bob, report_of(with_part(8, new_year)), new_year)
+  _ = mirror.receive(bob, report_of(idle_usage(100_000, new_year + 1h)), new_year + 1h)
+  expect mirror.reserve() == 0
+}
+
+test "a peer with a part is offered the file before a richer one with none" {
+  var mirror = holder_of(1, 100)
+  _ = mirror.receive(cat, report_of(idle_usage(200_000, new_year)), new_year)
+  _ = mirror.receive(bob, report_of(with_part(8, new_year)), new_year)
+  expect mirror.asks(new_year) == bob
 }

@@ -14,9 +14,9 @@ pub fn Links.delay(edit self, message: Message) -> Duration? {
   lateness + @up_to(@conditions.latency.length)
 }
 
-// How long the link stays up for a copy that needs this long.
+// How long the link stays up for a copy that needs this long. One with nothing to send can't break.
 pub fn Links.copy_lasts(edit self, needed: Duration) -> Duration {
-  if @is_lost() { @up_to(needed - 1us) } else { needed }
+  if needed > 0s and @is_lost() { @up_to(needed - 1us) } else { needed }
 }
 
 fn Links.is_lost(edit self) -> Bool { @rng.below(100) < @conditions.loss_percent }

@@ -27,3 +27,8 @@ test "the given share of messages is lost, and of copies is broken" {
 
   expect 900 < lost < 1100 and 900 < broken < 1100
 }
+
+test "a copy with nothing to send doesn't break" {
+  var links = links_losing(100)
+  expect links.copy_lasts(0s) == 0s
+}

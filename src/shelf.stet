@@ -28,6 +28,38 @@ pub data Holding {
   watched_until: Moment,
   is_busy: Bool = false,
   reviewed: ProofOnly<Moment>,
+  peer_parts: Map<MirrorId, Part> = Map(),
+}
+
+// How much of a file a peer had at one time, from copies that weren't confirmed.
+pub data Part { bytes: Amount, as_of: Moment }
+
+// A copy's end and a report may come at the same moment, and then the larger part is the later.
+fn Holding.note_part(edit self, peer: MirrorId, part: Part) {
+  if @peer_parts.get(peer) is some(known)
+      and (known.as_of, known.bytes) > (part.as_of, part.bytes) {
+    return
+  }
+
+  if part.bytes == 0 { @peer_parts.swap_remove(peer) } else { @peer_parts[peer] = part }
+}
+
+// The most that it takes to finish any peer's part, of those that fit in `room`.
+fn Holding.largest_rest(self, room: Int) -> Int {
+  claim every _, part in @peer_parts {
+    if @load.size - part.bytes <= room { @load.size - part.bytes <= result }
+  }
+
+  claim result == 0
+    or (0 < result <= room and any _, part in @peer_parts { result == @load.size - part.bytes })
+
+  var largest = 0
+  for _, part in @peer_parts {
+    rest = @load.size - part.bytes
+    if rest <= room { largest = max(largest, rest) }
+  }
+
+  largest
 }
 
 fn Holding.review(edit self, now: Moment, resets: Moment) {
@@ -61,21 +93,23 @@ pub spec fn keeps_all(before: Shelf, after: Shelf) -> Bool {
   every file, held in before.files { backs(after, file, held.title) }
 }
 
-// The bytes that it takes to send every busy file away once. A file that is already too large for
-// the mirror's room is left out, since turning downloads away wouldn't help to send it.
+// The bytes that it takes to send every busy file away once. If a file is already too large for the
+// mirror's room, turning downloads away can help only to finish a broken copy of it.
 pub fn Shelf.reserve(self, room: Int) -> Estimate {
   claim result == @files.values().sum(held => reserved_for(held, room))
 
   var total: Estimate = 0
   for _, held in @files {
-    if held.is_busy and held.load.size <= room { total += held.load.size }
+    if not held.is_busy { continue }
+    total += if held.load.size <= room { held.load.size } else { held.largest_rest(room) }
   }
 
   total
 }
 
 pub spec fn reserved_for(held: Holding, room: Int) -> Int {
-  if held.is_busy and held.load.size <= room { held.load.size } else { 0 }
+  if not held.is_busy { return 0 }
+  if held.load.size <= room { held.load.size } else { held.largest_rest(room) }
 }
 
 // When the first of the releases that are in their first day ends it.
@@ -124,6 +158,17 @@ pub fn Shelf.review(edit self, now: Moment, resets: Moment) {
   claim every _, held in @files { held.reviewed == now and is_marked_rightly(held, resets) }
 
   for _, edit held in @files { held.review(now, resets) }
+}
+
+pub fn Shelf.note_part(edit self, file: FileId, peer: MirrorId, part: Part) {
+  @files[file].note_part(peer, part)
+}
+
+// Notes all the parts that a peer had at one time. It had none of any other file.
+pub fn Shelf.note_parts(edit self, peer: MirrorId, parts: Map<FileId, Amount>, as_of: Moment) {
+  for file, edit held in @files {
+    held.note_part(peer, Part { bytes: parts.get(file) else 0, as_of })
+  }
 }
 
 // Deletes the file if another mirror's title to it outranks this one's. Returns whether it did.

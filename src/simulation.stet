@@ -187,7 +187,7 @@ fn World.start_download(edit self, id: MirrorId, ticket: Ticket, file: FileId) {
 
 fn World.start_copy(edit self, from: MirrorId, shipment: Shipment) {
   file = shipment.parcel.file
-  size = @scenario.files[Int(file)].size.bytes
+  size = @scenario.files[Int(file)].size.bytes - shipment.parcel.offset
   speed = @scenario.network.copy_speed.bytes
   flow = Flow { purpose: :copy_to_peer, size, began: @now, speed }
   cargo = Cargo.parcel(shipment.parcel, @history.moves.size)
@@ -230,15 +230,17 @@ fn World.stop_transfer(edit self, from: MirrorId, ticket: Ticket, fault: Fault) 
     }
     :parcel(parcel, move) => {
       to = @history.moves[move].to
+      if not @is_up(to) { @servers[Int(to)].mirror.keep_part(parcel, sent) }
+      @deliver(from, to, :delivery(parcel, sent))
       @history.moves[move].outcome = if not is_whole or not @is_up(to) {
         :broken(sent, fault)
+      } else if not @servers[Int(to)].mirror.shelf.files.has(parcel.file) {
+        :surplus  // Another copy finished the receiver's part, and it has since given way.
       } else if @servers[Int(from)].mirror.shelf.files.has(parcel.file) {
         :unconfirmed
       } else {
         :moved(@now)  // The sender gave way to another mirror while this copy was on its way.
       }
-
-      @deliver(from, to, :delivery(parcel, sent))
     }
   }
 }

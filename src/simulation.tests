@@ -10,8 +10,13 @@ fn expect_rules(scenario: Scenario, history: History) {
     expect meter.bills().all(bill => bill.total() <= scenario.mirrors[index].allowance.bytes)
   }
 
+  // A copy costs less than its file only by what earlier ones to that mirror have brought.
+  var brought = Map<(FileId, MirrorId), Int>()
   for move in history.moves {
-    expect move.deal.relief > scenario.files[Int(move.file)].size.bytes
+    size = scenario.files[Int(move.file)].size.bytes
+    edit part = brought.get_or_insert((move.file, move.to), 0)
+    expect move.deal.relief > move.deal.cost and size - part <= move.deal.cost <= size
+    if move.outcome is :broken(sent, _) { part += sent }
   }
 
   for tally in history.tallies {
@@ -59,7 +64,7 @@ test "a crash in the middle of a copy breaks it, and the file moves later" {
   history = run(crashed, 1, true)
   expect history.moves.size == 2 and history.moves[0].outcome == :broken(200_000_000, fault)
   expect history.moves[1].outcome is :moved(_)
-  expect history.meters[0].bills()[0].copies == 1_200_000_000
+  expect history.meters[0].bills()[0].copies == 1_000_000_000
   expect_rules(crashed, history)
 }
 
@@ -310,11 +315,11 @@ test "a lossy link breaks copies, which cost the ledger and the meter just what 
     var copied = 0
     for move in history.moves {
       if move.outcome is :broken(sent, fault) {
-        expect fault == :link_lost and sent < 1_000_000_000
+        expect fault == :link_lost and sent < move.deal.cost
         broken += 1
         copied += sent
       } else {
-        copied += 1_000_000_000
+        copied += move.deal.cost
       }
     }
 
@@ -516,4 +521,41 @@ test "however often a copy breaks, the reserve moves the file, and no byte is se
     expect move.deal.cost == rest
     if move.outcome is :broken(sent, _) { rest -= sent }
   }
+}
+
+test "a receiver that crashed after the last byte is sent nothing more, and then confirms" {
+  began = run(small_and_large(), 1, true).moves[0].began
+  crash = Crash { mirror: "large", at: began + 50s, down_for: Span { length: 1m } }
+  history = audited_run(small_and_large([crash]), 1)
+  expect history.moves.map(move => move.deal.cost) == [1_000_000_000, 0]
+  expect history.moves[1].outcome is :moved(_) and history.tallies[0].holders == [MirrorId(1)]
+}
+
+test "the rest of a copy is surplus if its receiver has deleted the start meanwhile" {
+  began = run(small_and_large(), 1, true).moves[0].began
+  plan =
+    small_and_large([Crash { mirror: "large", at: began + 10s, down_for: Span { length: 1m } }])
+  var world = World.new(plan, 1, true)
+  while world.history.moves.size < 2 {
+    (at, event) = world.agenda.next_before(plan.ends()) else panic("the copy didn't resume")
+    world.now = at
+    world.handle(event)
+  }
+
+  (from, ticket) = world.transfers.keys()
+      .first_where(key => world.transfers[key].cargo is :parcel(_, _))
+    else panic("no copy is open")
+  transfer = world.transfers[(from, ticket)]
+  :parcel(parcel, _) = transfer.cargo else panic("it's a copy")
+  edit receiver = world.servers[1].mirror
+  _ = receiver.receive(MirrorId(2), :delivery(parcel, transfer.flow.size), world.now)
+  _ = receiver.receive(
+    MirrorId(2),
+    :stored(FileId(0), Title { generation: 9, holder: from }),
+    world.now,
+  )
+  world.now = transfer.flow.ends()
+  world.stop_transfer(from, ticket, :link_lost)
+  history = world.finish()
+  expect history.moves[1].outcome == :surplus and history.tallies[0].holders == [MirrorId(0)]
 }

@@ -1,6 +1,6 @@
 // Decides whether moving a file from one mirror to another is worth its copy.
 import ./demand { Demand }
-import ./units { Amount }
+import ./units { Amount, Speed }
 
 // A mirror that has to pass a file along starts this long before the file would exhaust it.
 const lead_time = 2h
@@ -32,6 +32,16 @@ pub fn Load.expected_bytes(self, now: Moment, from: Moment, until: Moment) -> Es
   i128(@size) * @demand.expected(now, from, until)
 }
 
+// What a copy has to send, and how long that takes.
+pub data Cost { bytes: Amount, time: Duration }
+
+// The cost of copying a file to a mirror that has `kept` this much of it.
+pub fn Cost.new(size: Amount, kept: Amount, speed: Speed) -> Cost {
+  require kept <= size
+
+  Cost { bytes: size - kept, time: units.transfer_time(size - kept, speed) }
+}
+
 // A move that pays for itself. Only this module can make one.
 pub type Deal { pub readonly relief: Amount, pub readonly cost: Amount }
   claim @relief > @cost
@@ -39,6 +49,7 @@ pub type Deal { pub readonly relief: Amount, pub readonly cost: Amount }
 // The bytes of downloads that a move is about.
 data Stakes {
   size: Amount,
+  cost: Amount,
   here: Estimate,          // from when the copy would be done, until the sender's reset
   there: Estimate,         // the same, until the receiver's reset
   soon: Estimate,          // from now, until the lead time after the copy would be done
@@ -50,23 +61,23 @@ data Stakes {
 // for its reserve's sake.
 pub fn appraise(
   load: Load,
-  copy_time: Duration,
+  cost: Cost,
   from: Outlook,
   to: Outlook,
   now: Moment,
   shut_out_until: Moment? = none,
 ) -> Deal? {
   claim if result is some(deal) {
-    downloads = load.expected_bytes(now, now + copy_time, from.resets)
+    downloads = load.expected_bytes(now, now + cost.time, from.resets)
     shut_out = if shut_out_until is some(until) {
-      load.expected_bytes(now, now + copy_time, until)
+      load.expected_bytes(now, now + cost.time, until)
     } else {
       0
     }
 
     needed = max(min(downloads, from.forecast - from.room), shut_out)
     spare = to.room - to.reserve - to.forecast - load.size
-    deal.cost == load.size
+    deal.cost == cost.bytes
       and now < to.resets
       and deal.relief == min(needed, spare / load.size * load.size)
   }
@@ -79,9 +90,10 @@ pub fn appraise(
   }
 
   if to.resets <= now { return none }
-  arrives = now + copy_time
+  arrives = now + cost.time
   stakes = Stakes {
     size: load.size,
+    cost: cost.bytes,
     here: load.expected_bytes(now, arrives, from.resets),
     there: load.expected_bytes(now, arrives, to.resets),
     soon: load.expected_bytes(now, now, arrives + lead_time),
@@ -95,15 +107,15 @@ pub fn appraise(
 // choose an offer by, but a copy needs a Deal.
 pub fn best_gain(
   load: Load,
-  copy_time: Duration,
+  cost: Cost,
   from: Outlook,
   now: Moment,
   shut_out_until: Moment? = none,
 ) -> Estimate? {
-  arrives = now + copy_time
+  arrives = now + cost.time
   here = load.expected_bytes(now, arrives, from.resets)
   shut_out = load.expected_bytes(now, arrives, shut_out_until else arrives)
-  gain = turned_away(here, shut_out, from) - load.size
+  gain = turned_away(here, shut_out, from) - cost.bytes
   if gain > 0 { gain } else { none }
 }
 
@@ -113,17 +125,17 @@ fn turned_away(here: Estimate, shut_out: Estimate, from: Outlook) -> Estimate {
 }
 
 fn weigh(stakes: Stakes, from: Outlook, to: Outlook) -> Deal? {
-  // The receiver has to keep enough to send the file on in its turn.
+  // The receiver has to keep enough to send the whole file on in its turn.
   capacity = to.spare() - stakes.size
 
   // Relief is the downloads that the sender would turn away, and the receiver can afford in full.
   affordable = capacity / stakes.size * stakes.size
   relief = min(turned_away(stakes.here, stakes.shut_out, from), affordable)
-  if relief <= stakes.size { return none }
+  if relief <= stakes.cost { return none }
   if capacity < stakes.there and not must_pass_along(stakes, from, capacity) { return none }
   Deal {
     relief: Amount.of(relief) else panic("relief is within the peer's room"),
-    cost: stakes.size,
+    cost: stakes.cost,
   }
 }
 

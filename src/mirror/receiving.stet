@@ -15,7 +15,7 @@ fn Mirror.usage(self, now: Moment) -> Usage {
     outlook.forecast += incoming.load.expected_bytes(now, now, outlook.resets)
   }
 
-  Usage { outlook, made: now }
+  Usage { outlook, parts: @parts, made: now }
 }
 
 // Whether these are the mirror's figures at this moment, with all that it has agreed to take. An
@@ -37,6 +37,7 @@ spec fn is_true_usage(
   coming = agreed.sum(file => file.load.expected_bytes(now, now, resets))
 
   usage.made == now
+    and identical(usage.parts, mirror.parts)
     and usage.outlook.room == room
     and usage.outlook.resets == resets
     and usage.outlook.reserve + copy_left_out == reserve_at(mirror, room) + copies
@@ -62,19 +63,18 @@ fn Mirror.answer_offer(edit self, from: MirrorId, offer: Offer, now: Moment) -> 
   // If the offer is a repeat, its file mustn't be counted twice.
   @memory.incoming.swap_remove(offer.file)
   usage = @usage(now)
-  deal = trade.appraise(
-    offer.load, offer.copy_time, offer.outlook, usage.outlook, now, offer.shut_out_until,
-  )
+  cost = Cost(offer.load.size, @parts.get(offer.file) else 0, offer.copy_speed)
+  deal = trade.appraise(offer.load, cost, offer.outlook, usage.outlook, now, offer.shut_out_until)
   if deal is none or @shelf.files.has(offer.file) {
     return @confirm(from, offer.file) + [Action.send(from, :decline(offer.file, usage))]
   }
 
-  until = now + offer.copy_time + patience
+  until = now + cost.time + patience
   @memory.incoming[offer.file] = Incoming { load: offer.load, until }
   [:send(from, :accept(offer.file, usage))]
 }
 
-// A whole copy is kept even if a crash made the mirror forget the offer, since it's been paid for.
+// A copy is kept even if a crash made the mirror forget the offer, since it's been paid for.
 fn Mirror.take_delivery(
   edit self,
   from: MirrorId,
@@ -85,10 +85,53 @@ fn Mirror.take_delivery(
   claim every action in result { action is :send(_, :stored(_, _)) }
 
   @memory.incoming.swap_remove(parcel.file)
-  if received != parcel.load.size { return [] }
+  if parcel.offset + received != parcel.load.size or not @has_start_of(parcel) {
+    @keep_part(parcel, received)
+    return []
+  }
+
+  @parts.swap_remove(parcel.file)
   title = Title { generation: parcel.generation, holder: @settings.id }
   @shelf.store(parcel.file, title, parcel.load, now, @ledger.resets)
   @confirm(from, parcel.file)
+}
+
+// Whether the bytes before the copy's first are still here. They aren't if another sender has
+// completed the file since this mirror accepted, and it has been deleted again.
+fn Mirror.has_start_of(self, parcel: Parcel) -> Bool {
+  @shelf.files.has(parcel.file) or parcel.offset <= (@parts.get(parcel.file) else 0)
+}
+
+// Keeps what a broken copy brought. Bytes are written as they arrive, so this holds for a copy that
+// the mirror's own crash broke too, even after its last byte.
+pub fn Mirror.keep_part(edit self, parcel: Parcel, received: Amount) {
+  claim keeps_delivered(old self, self, parcel, received)
+  claim identical(self, Mirror { ..old self, parts: @parts })
+
+  if @shelf.files.has(parcel.file) or not @has_start_of(parcel) { return }
+  reached = parcel.offset + received
+  if reached > (@parts.get(parcel.file) else 0) { @parts[parcel.file] = reached }
+}
+
+spec fn part_of(mirror: Mirror, file: FileId) -> Int { mirror.parts.get(file) else 0 }
+
+// Whether a copy would leave no gap in what the mirror has of its file.
+spec fn follows_on(parcel: Parcel, mirror: Mirror) -> Bool {
+  parcel.offset <= part_of(mirror, parcel.file) or mirror.shelf.files.has(parcel.file)
+}
+
+// Whether the parts are as they were, but for this copy's bytes, unless its file is complete.
+spec fn keeps_delivered(before: Mirror, after: Mirror, parcel: Parcel, received: Int) -> Bool {
+  had = part_of(before, parcel.file)
+  has = if follows_on(parcel, before) { max(had, parcel.offset + received) } else { had }
+  (if after.shelf.files.has(parcel.file) {
+    part_of(after, parcel.file) <= had
+  } else {
+    part_of(after, parcel.file) == has
+  })
+    and every other: FileId {
+      other == parcel.file or part_of(after, other) == part_of(before, other)
+    }
 }
 
 fn Mirror.confirm(self, to: MirrorId, file: FileId) -> List<Action> {

@@ -91,16 +91,18 @@ fn Mirror.propose_handover(edit self, now: Moment) -> List<Action> {
   first_day_ends = @shelf.first_day_ends(now)
   var proposals = List<Proposal>()
   for file, held in @shelf.files {
-    if not held.is_busy or held.load.size > outlook.room { continue }
-    if @memory.handovers.has(file) { continue }
-    copy_time = @copy_time(held.load)
+    if not held.is_busy or @memory.handovers.has(file) { continue }
+    if held.load.size > outlook.room and held.peer_parts.is_empty() { continue }
     until = shut_out_until(held.load.size, outlook, first_day_ends)
     for candidate in candidates {
+      kept = held.peer_parts.get(candidate.peer)?.bytes else 0
+      cost = Cost(held.load.size, kept, @settings.copy_speed)
+      if cost.bytes > outlook.room { continue }
       (gain, peer_spare) = if candidate.outlook is some(figures) {
-        deal = trade.appraise(held.load, copy_time, outlook, figures, now, until) else continue
+        deal = trade.appraise(held.load, cost, outlook, figures, now, until) else continue
         (i128(deal.relief) - deal.cost, figures.spare())
       } else {
-        (trade.best_gain(held.load, copy_time, outlook, now, until) else continue, i128.max_value())
+        (trade.best_gain(held.load, cost, outlook, now, until) else continue, i128.max_value())
       }
 
       proposals.push(Proposal { file, to: candidate.peer, turn: candidate.turn, gain, peer_spare })
@@ -124,7 +126,7 @@ fn shut_out_until(size: Amount, outlook: Outlook, first_day_ends: Moment?) -> Mo
 // justify several moves.
 fn Mirror.offer(self, file: FileId, now: Moment) -> Offer {
   claim @shelf.files.get(file) is some(held) and identical(result.load, held.load)
-  claim result.copy_time == units.transfer_time(result.load.size, @settings.copy_speed)
+  claim result.copy_speed == @settings.copy_speed
   claim result.outlook.room == @ledger.room() and result.outlook.resets == @ledger.resets
   claim result.outlook.forecast == forecast_keeping(file, self, now)
   claim result.shut_out_until == refused_until(result.load.size, self, @ledger.room(), now)
@@ -132,7 +134,7 @@ fn Mirror.offer(self, file: FileId, now: Moment) -> Offer {
   load = @shelf.files[file].load
   outlook = @outlook(now, other => other != file and @memory.handovers.has(other))
   until = shut_out_until(load.size, outlook, @shelf.first_day_ends(now))
-  Offer { file, load, copy_time: @copy_time(load), outlook, shut_out_until: until }
+  Offer { file, load, copy_speed: @settings.copy_speed, outlook, shut_out_until: until }
 }
 
 // The downloads that the mirror expects if it keeps this file, and the others on their way out go.
@@ -156,10 +158,6 @@ spec fn refused_until(size: Int, mirror: Mirror, room: Int, now: Moment) -> Mome
   min(day_ends, mirror.ledger.resets)
 }
 
-fn Mirror.copy_time(self, load: Load) -> Duration {
-  units.transfer_time(load.size, @settings.copy_speed)
-}
-
 // Whether a peer's answer is to the offer that is open now, and not an earlier one.
 fn Memory.awaits_answer(self, file: FileId, from: MirrorId, usage: Usage) -> Bool {
   @handovers.get(file) is some(handover)
@@ -168,23 +166,26 @@ fn Memory.awaits_answer(self, file: FileId, from: MirrorId, usage: Usage) -> Boo
     and usage.made >= handover.since
 }
 
-// Whether the copy that `sender` has just started is the one that `peer` accepted, and its relief
-// is right. That's the lesser of the file's downloads after the copy is done and what the sender
-// would be short by if it kept the file, or those that its reserve would refuse if they're more.
-// It's limited to the whole downloads that the peer can spare beside one copy.
+// Whether the copy that `sender` has just started is the one that `peer` accepted, begins where
+// the peer's part ends, and has the right relief. That's the lesser of the file's downloads after
+// the copy is done and what the sender would be short by if it kept the file, or those that its
+// reserve would refuse if they're more. It's limited to the whole downloads that the peer can spare
+// beside one whole copy.
 spec fn is_weighed_truly(
   shipment: Shipment,
   sender: Mirror,
   peer: MirrorId,
   file: FileId,
-  figures: Outlook,
+  usage: Usage,
   now: Moment,
 ) -> Bool {
   held = sender.shelf.files.get(file) else return false
   size = held.load.size
-  arrives = now + units.transfer_time(size, sender.settings.copy_speed)
+  figures = usage.outlook
+  rest = size - shipment.parcel.offset
+  arrives = now + units.transfer_time(rest, sender.settings.copy_speed)
   downloads = held.load.expected_bytes(now, arrives, sender.ledger.resets)
-  room = sender.ledger.room() + size
+  room = sender.ledger.room() + rest
   shortfall = forecast_keeping(file, sender, now) - room
   refused = if refused_until(size, sender, room, now) is some(until) {
     held.load.expected_bytes(now, arrives, until)
@@ -196,6 +197,7 @@ spec fn is_weighed_truly(
 
   shipment.to == peer
     and shipment.parcel.file == file
+    and shipment.parcel.offset == (usage.parts.get(file) else 0)
     and sender.memory.handovers.has(file)
     and now < figures.resets
     and shipment.deal.relief == min(max(min(downloads, shortfall), refused), spare / size * size)
@@ -211,8 +213,7 @@ fn Mirror.read_acceptance(
 ) -> List<Action> {
   claim every action in result { is_backed(action, self) }
   claim every action in result {
-    action is :start_copy(shipment)
-      and is_weighed_truly(shipment, self, from, file, usage.outlook, now)
+    action is :start_copy(shipment) and is_weighed_truly(shipment, self, from, file, usage, now)
   }
 
   claim result.is_empty() or (old @memory).awaits_answer(file, from, usage)
@@ -220,32 +221,50 @@ fn Mirror.read_acceptance(
     other == file or @memory.handovers.get(other) == (old @memory.handovers).get(other)
   }
 
-  @memory.note_usage(from, usage)
+  @note_usage(from, usage)
   if not @memory.awaits_answer(file, from, usage) { return [] }
   @memory.handovers.swap_remove(file)
   if not @shelf.files[file].is_busy { return [] }
   offer = @offer(file, now)
-  deal = trade.appraise(
-    offer.load, offer.copy_time, offer.outlook, usage.outlook, now, offer.shut_out_until,
-  ) else return []
-  ticket = @ledger.promise(offer.load.size) else return []
+  offset = usage.parts.get(file) else 0
+  cost = Cost(offer.load.size, offset, offer.copy_speed)
+  deal = trade.appraise(offer.load, cost, offer.outlook, usage.outlook, now, offer.shut_out_until)
+    else return []
+  ticket = @ledger.promise(cost.bytes) else return []
   @memory.handovers[file] = Handover { to: from, stage: :copying(ticket), since: now }
-  parcel = Parcel { file, load: offer.load, generation: @shelf.files[file].title.generation + 1 }
+  generation = @shelf.files[file].title.generation + 1
+  parcel = Parcel { file, load: offer.load, generation, offset }
   [:start_copy(Shipment { to: from, parcel, ticket, deal })]
 }
 
-fn Memory.read_refusal(edit self, from: MirrorId, file: FileId, usage: Usage, now: Moment) {
+fn Mirror.read_refusal(edit self, from: MirrorId, file: FileId, usage: Usage, now: Moment) {
   @note_usage(from, usage)
-  if @awaits_answer(file, from, usage) { @abandon(file, from, now) }
+  if @memory.awaits_answer(file, from, usage) { @memory.abandon(file, from, now) }
 }
 
-// Having sent every byte proves nothing about what the peer has stored, so the file stays.
-fn Memory.end_copy(edit self, ticket: Ticket, is_whole: Bool, now: Moment) {
-  @handovers.retain((_, handover) => is_whole or handover.stage != :copying(ticket))
-  for _, edit handover in @handovers {
-    if handover.stage == :copying(ticket) {
-      handover.stage = :confirming
-      handover.since = now
-    }
+// The peer probably has what was sent. But having sent every byte proves nothing about what it has
+// stored, so the file stays.
+fn Mirror.end_copy(edit self, ticket: Ticket, sent: Amount, now: Moment) {
+  file = @memory.file_being_copied(ticket) else return
+  edit handover = @memory.handovers[file]
+  unsent = @ledger.promises[ticket] - sent
+  @shelf.note_part(file, handover.to, Part {
+    bytes: @shelf.files[file].load.size - unsent,
+    as_of: now,
+  })
+
+  if unsent == 0 {
+    handover.stage = :confirming
+    handover.since = now
+  } else {
+    @memory.handovers.retain((other, _) => other != file)
   }
+}
+
+fn Memory.file_being_copied(self, ticket: Ticket) -> FileId? {
+  for file, handover in @handovers {
+    if handover.stage == :copying(ticket) { return file }
+  }
+
+  none
 }
