@@ -60,6 +60,8 @@ The spec is a brief, so these were decided without the owner.
 - Each attempt is offered and weighed like any other, and has its own row in the report. A part
   doesn't count under "ends up on".
 - A mirror knows of a peer's part from what it sent itself, and from that peer's reports and answers.
+  If its own crash hid how far a copy got, it chooses its offer as if that peer had every byte. Until
+  it hears, it reserves only by what it knew when the copy began.
 - Transfers that have started still finish after their mirror deletes the file.
 - If confirmations are lost, two mirrors may hold a file until a report settles which keeps it.
   The spare copy is listed as deleted, but as moved if it went to the same mirror as the other, or

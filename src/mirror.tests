@@ -622,3 +622,13 @@ test "a peer with a part is offered the file before a richer one with none" {
   _ = mirror.receive(bob, report_of(with_part(8, new_year)), new_year)
   expect mirror.asks(new_year) == bob
 }
+
+test "a sender that crashed in a copy asks its receiver once how far it got" {
+  var mirror = holder_of(1, 13)
+  expect mirror.offers(new_year) == [iso]
+  expect mirror.relief_on(iso, idle_usage(100_000, new_year)) is not none
+  mirror.restart(new_year + 4s, new_year + 1m)
+  expect mirror.asks(new_year + 5m) == bob
+  expect mirror.relief_on(iso, with_part(4, new_year + 5m)) is none
+  expect mirror.asks(new_year + 10m) is none
+}

@@ -31,8 +31,9 @@ pub data Holding {
   peer_parts: Map<MirrorId, Part> = Map(),
 }
 
-// How much of a file a peer had at one time, from copies that weren't confirmed.
-pub data Part { bytes: Amount, as_of: Moment }
+// How much of a file a peer had at one time, from copies that weren't confirmed. `is_growing` means
+// that a copy to it began then, whose end this mirror hasn't seen.
+pub data Part { bytes: Amount, as_of: Moment, is_growing: Bool = false }
 
 // A copy's end and a report may come at the same moment, and then the larger part is the later.
 fn Holding.note_part(edit self, peer: MirrorId, part: Part) {
@@ -41,7 +42,17 @@ fn Holding.note_part(edit self, peer: MirrorId, part: Part) {
     return
   }
 
-  if part.bytes == 0 { @peer_parts.swap_remove(peer) } else { @peer_parts[peer] = part }
+  if part.bytes == 0 and not part.is_growing {
+    @peer_parts.swap_remove(peer)
+  } else {
+    @peer_parts[peer] = part
+  }
+}
+
+// The most that a peer may have. If a crash hid how far a copy got, only an offer can find out.
+pub fn Holding.most_kept_by(self, peer: MirrorId) -> Amount {
+  part = @peer_parts.get(peer) else return 0
+  if part.is_growing { @load.size } else { part.bytes }
 }
 
 // The most that it takes to finish any peer's part, of those that fit in `room`.

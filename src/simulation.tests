@@ -559,3 +559,17 @@ test "the rest of a copy is surplus if its receiver has deleted the start meanwh
   history = world.finish()
   expect history.moves[1].outcome == :surplus and history.tallies[0].holders == [MirrorId(0)]
 }
+
+// The crowd leaves the sender `left`. Its crash attempts 1 GB of that, with 600 MB still to send.
+test "after its own crash a sender resumes at once if the rest fits, and is stranded if not" {
+  (left, attempts) = each((1_600_000_000, 2), (1_599_999_999, 1), (1_000_000_000, 1))
+  began = at("2027-01-01T12:05")
+  var plan =
+    small_and_large([Crash { mirror: "small", at: began + 20s, down_for: Span { length: 1m } }])
+  plan.network = Network { latency: Span { length: 0s }, report_delay: Span { length: 999h } }
+  plan.mirrors[0].allowance.bytes = 29_000_000_000 + left
+  plan.network.download_speed.bytes = 1_000_000_000
+  plan.files[0].release = Release { at: began - 4m, downloads: 100, half_life: Span { length: 0s } }
+  moves = audited_run(plan, 1).moves.map(move => (move.began, Int(move.deal.cost)))
+  expect moves == [(began, 1_000_000_000), (began + 5m, 600_000_000)][..attempts]
+}

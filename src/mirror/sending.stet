@@ -95,8 +95,7 @@ fn Mirror.propose_handover(edit self, now: Moment) -> List<Action> {
     if held.load.size > outlook.room and held.peer_parts.is_empty() { continue }
     until = shut_out_until(held.load.size, outlook, first_day_ends)
     for candidate in candidates {
-      kept = held.peer_parts.get(candidate.peer)?.bytes else 0
-      cost = Cost(held.load.size, kept, @settings.copy_speed)
+      cost = Cost(held.load.size, held.most_kept_by(candidate.peer), @settings.copy_speed)
       if cost.bytes > outlook.room { continue }
       (gain, peer_spare) = if candidate.outlook is some(figures) {
         deal = trade.appraise(held.load, cost, outlook, figures, now, until) else continue
@@ -232,6 +231,7 @@ fn Mirror.read_acceptance(
     else return []
   ticket = @ledger.promise(cost.bytes) else return []
   @memory.handovers[file] = Handover { to: from, stage: :copying(ticket), since: now }
+  @shelf.note_part(file, from, Part { bytes: offset, as_of: now, is_growing: true })
   generation = @shelf.files[file].title.generation + 1
   parcel = Parcel { file, load: offer.load, generation, offset }
   [:start_copy(Shipment { to: from, parcel, ticket, deal })]
