@@ -171,12 +171,23 @@ pub fn Shelf.review(edit self, now: Moment, resets: Moment) {
   for _, edit held in @files { held.review(now, resets) }
 }
 
+spec fn same_but_for_parts(before: Shelf, after: Shelf) -> Bool {
+  (every file, _ in before.files { after.files.has(file) }) and every file, held in after.files {
+    before.files.get(file) is some(was)
+      and identical(held, Holding { ..was, peer_parts: held.peer_parts })
+  }
+}
+
 pub fn Shelf.note_part(edit self, file: FileId, peer: MirrorId, part: Part) {
+  claim same_but_for_parts(old self, self)
+
   @files[file].note_part(peer, part)
 }
 
 // Notes all the parts that a peer had at one time. It had none of any other file.
 pub fn Shelf.note_parts(edit self, peer: MirrorId, parts: Map<FileId, Amount>, as_of: Moment) {
+  claim same_but_for_parts(old self, self)
+
   for file, edit held in @files {
     held.note_part(peer, Part { bytes: parts.get(file) else 0, as_of })
   }

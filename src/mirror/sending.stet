@@ -231,7 +231,12 @@ fn Mirror.read_acceptance(
     else return []
   ticket = @ledger.promise(cost.bytes) else return []
   @memory.handovers[file] = Handover { to: from, stage: :copying(ticket), since: now }
+  spec weighed = self
+  spec room = @ledger.room() + cost.bytes
   @shelf.note_part(file, from, Part { bytes: offset, as_of: now, is_growing: true })
+  prove forecast_keeping(file, self, now) == offer.outlook.forecast
+  prove @shelf.first_day_ends(now) == weighed.shelf.first_day_ends(now)
+  prove if offer.load.size <= room { reserve_at(self, room) == reserve_at(weighed, room) }
   generation = @shelf.files[file].title.generation + 1
   parcel = Parcel { file, load: offer.load, generation, offset }
   [:start_copy(Shipment { to: from, parcel, ticket, deal })]
