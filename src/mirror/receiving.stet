@@ -120,18 +120,21 @@ spec fn follows_on(parcel: Parcel, mirror: Mirror) -> Bool {
   parcel.offset <= part_of(mirror, parcel.file) or mirror.shelf.files.has(parcel.file)
 }
 
-// Whether the parts are as they were, but for this copy's bytes, unless its file is complete.
+// Whether the parts are as they were, but for this copy's bytes. A part that it completes is gone.
 spec fn keeps_delivered(before: Mirror, after: Mirror, parcel: Parcel, received: Int) -> Bool {
   had = part_of(before, parcel.file)
-  has = if follows_on(parcel, before) { max(had, parcel.offset + received) } else { had }
-  (if after.shelf.files.has(parcel.file) {
-    part_of(after, parcel.file) <= had
+  has = part_of(after, parcel.file)
+  is_right = if before.shelf.files.has(parcel.file) {
+    has <= had
+  } else if after.shelf.files.has(parcel.file) {
+    has == 0
   } else {
-    part_of(after, parcel.file) == has
-  })
-    and every other: FileId {
-      other == parcel.file or part_of(after, other) == part_of(before, other)
-    }
+    has == if follows_on(parcel, before) { max(had, parcel.offset + received) } else { had }
+  }
+
+  is_right and every other: FileId {
+    other == parcel.file or part_of(after, other) == part_of(before, other)
+  }
 }
 
 fn Mirror.confirm(self, to: MirrorId, file: FileId) -> List<Action> {
