@@ -50,6 +50,7 @@ pub fn Meter.record(edit self, flow: Flow, stopped: Moment) {
 
   var from = flow.began
   while from < stopped {
+    // What the flow sent before `from` is on the meter.
     invariant every purpose: Purpose {
       @total(purpose)
         == (old self).total(purpose) + if purpose == flow.purpose { sent_by(flow, from) } else { 0 }

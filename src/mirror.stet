@@ -426,6 +426,9 @@ fn Mirror.report_if_due(edit self, now: Moment) -> List<Action> {
 
 fn Mirror.read_report(edit self, from: MirrorId, report: Report) -> List<Action> {
   claim every action in result { action is :let_go(_) }
+  claim every file, held in @shelf.files {
+    (old @shelf.files).get(file) is some(before) and before.title == held.title
+  }
 
   @note_usage(from, report.usage)
   var actions = List<Action>()

@@ -231,6 +231,8 @@ fn Mirror.read_acceptance(
     else return []
   ticket = @ledger.promise(cost.bytes) else return []
   @memory.handovers[file] = Handover { to: from, stage: :copying(ticket), since: now }
+
+  // Noting the part changes none of the figures that the copy was weighed on.
   spec weighed = self
   spec room = @ledger.room() + cost.bytes
   @shelf.note_part(file, from, Part { bytes: offset, as_of: now, is_growing: true })
