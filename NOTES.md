@@ -6,8 +6,8 @@ The spec is a brief, so these were decided without the owner.
   no download rules out a copy that could have been finished. The smallest would refuse fewer.
 - **What if a receiver crashes just as the last byte arrives?** It has a part with every byte, which
   isn't served or confirmed until a later copy, of 0 B, has been offered and accepted.
-- **How does a mirror know when it went down?** Its host tells it at the restart. A real mirror whose
-  host couldn't would have to save its ledger at each reset, before it sends any more.
+- **How does a mirror know when it went down?** Its host tells it at the restart. A real mirror
+  whose host couldn't would have to save its ledger at each reset, before it sends any more.
 
 ## Rules that must always hold
 1. No donor pays for extra traffic: in each billing month, what a mirror has sent and promised, in
@@ -20,7 +20,8 @@ The spec is a brief, so these were decided without the owner.
 6. The report hides nothing: every download asked for and every copy started is in it.
 
 ## Other rules that a user would notice
-- One mirror is responsible for each file, and its downloads are turned away while that mirror is down.
+- One mirror is responsible for each file, and its downloads are turned away while that mirror is
+  down.
 - Only bytes sent count against an allowance: downloads, and copies to peers. Receiving a copy is
   free, and so are reports and the other small messages.
 - The late reports are those between mirrors. A mirror always knows what it has promised itself, and
@@ -32,18 +33,19 @@ The spec is a brief, so these were decided without the owner.
 - A reset is at midnight UTC. A month too short for the reset day resets on its last day.
 - A transfer that's still sending at a reset counts against both months in the ledger. One that a
   crash cuts off is charged in full to the month in which the mirror went down, and to no later one.
-  Midnight belongs to the new month. So a mirror may refuse downloads while the meter shows bytes left.
+  Midnight belongs to the new month. So a mirror may refuse downloads while the meter shows bytes
+  left.
 - A file is busy if at least 5 more downloads are expected before the reset, or if it was released
   on this mirror in the last day. Only busy files move. A single request doesn't count as a trend.
 - A mirror works out which files are busy every 5 minutes, at a reset and at a restart, and for one
   file whenever it's asked for or arrives. In between, the last answer stands.
 - Nothing is reserved by a mirror with no peers. For a file larger than all that it has left, it
-  reserves the rest of a broken copy, if that fits. Otherwise it reserves nothing, and the file can't
-  move until the reset.
+  reserves the rest of a broken copy, if that fits. Otherwise it reserves nothing, and the file
+  can't move until the reset.
 - While the reserve alone makes a mirror refuse a busy file, and the mirror has releases in their
-  first day, that file's relief is at least its downloads expected from the end of the copy until the
-  first of those days ends, or the reset if that's sooner. The file's own release counts as one. It's
-  still limited to the whole downloads that the peer can afford.
+  first day, that file's relief is at least its downloads expected from the end of the copy until
+  the first of those days ends, or the reset if that's sooner. The file's own release counts as one.
+  It's still limited to the whole downloads that the peer can afford.
 - A file goes at once to a peer that can carry it until that peer's reset. Otherwise it waits until
   it's about 2 hours from using up its share, or that share can't pay for one more download, and
   goes only to a peer with over twice as much.
@@ -54,18 +56,19 @@ The spec is a brief, so these were decided without the owner.
 - A mirror with no report on a peer's present month still offers it a file, chosen as if that peer
   could afford anything, and the peer's own figures decide. Such a peer comes after those whose
   reports show room, and before any that was silent. Of several, the first in the scenario is asked.
-- A broken copy costs the bytes that it sent, and its receiver keeps them until the file is complete.
-  A later copy to that mirror, from any sender, sends only the rest. That's the move's cost, and all
-  that the sender needs to have left. The receiver still needs room for a whole copy onward.
+- A broken copy costs the bytes that it sent, and its receiver keeps them until the file is
+  complete. A later copy to that mirror, from any sender, sends only the rest. That's the move's
+  cost, and all that the sender needs to have left. The receiver still needs room for a whole copy
+  onward.
 - Each attempt is offered and weighed like any other, and has its own row in the report. A part
   doesn't count under "ends up on".
-- A mirror knows of a peer's part from what it sent itself, and from that peer's reports and answers.
-  If its own crash hid how far a copy got, it chooses its offer as if that peer had every byte. Until
-  it hears, it reserves only by what it knew when the copy began.
+- A mirror knows of a peer's part from what it sent itself, and from that peer's reports and
+  answers. If its own crash hid how far a copy got, it chooses its offer as if that peer had every
+  byte. Until it hears, it reserves only by what it knew when the copy began.
 - Transfers that have started still finish after their mirror deletes the file.
-- If confirmations are lost, two mirrors may hold a file until a report settles which keeps it.
-  The spare copy is listed as deleted, but as moved if it went to the same mirror as the other, or
-  if its mirror was sending the file on. The rest of a copy is listed as deleted too, if its receiver
+- If confirmations are lost, two mirrors may hold a file until a report settles which keeps it. The
+  spare copy is listed as deleted, but as moved if it went to the same mirror as the other, or if
+  its mirror was sending the file on. The rest of a copy is listed as deleted too, if its receiver
   got the file from another mirror and gave it up meanwhile.
 - A crash keeps a mirror's ledger, files, parts and request counts, and what it knew of its peers'
   parts. It loses transfers, handovers and all else that it knew of its peers. A release on a mirror

@@ -74,11 +74,11 @@ They're in src/mirror.stet and src/mirror/, which know nothing of the simulation
 - **Reserve.** It keeps back one copy's worth of each busy file, or the rest of a broken copy if a
   whole one no longer fits.
 - **Trade.** A mirror that expects to run out offers the busy file whose move would gain most. The
-  *relief* is the bytes of that file's downloads that won't fit in its allowance, or that its reserve
-  for new releases shuts out, and that the peer can afford this month. The *cost* is the bytes that
-  the copy has to send. Reports are late, so the peer weighs the offer with its own fresh figures,
-  and the sender does so again before it copies. A peer with no report on its present month is asked
-  too, after those whose reports show room.
+  *relief* is the bytes of that file's downloads that won't fit in its allowance, or that its
+  reserve for new releases shuts out, and that the peer can afford this month. The *cost* is the
+  bytes that the copy has to send. Reports are late, so the peer weighs the offer with its own fresh
+  figures, and the sender does so again before it copies. A peer with no report on its present month
+  is asked too, after those whose reports show room.
 - **Resume.** A receiver keeps the bytes of a broken copy, and a later one sends only the rest.
 - **Keep until confirmed.** Each copy gives its receiver a higher *title* to the file, and a mirror
   deletes a file only on hearing of a higher title. So an old confirmation can't lose a file that
@@ -89,8 +89,8 @@ They're in src/mirror.stet and src/mirror/, which know nothing of the simulation
 - **Handovers can turn away more downloads than they save.** The aim is bytes served this month, so
   a large file can use up a peer that would have served many small ones, above all where the mirrors
   together are short.
-- **A sender's crash can strand a file.** It costs the copy's whole promise, however little was sent.
-  If that leaves less than the rest of the copy, the file stays until its mirror's reset.
+- **A sender's crash can strand a file.** It costs the copy's whole promise, however little was
+  sent. If that leaves less than the rest of the copy, the file stays until its mirror's reset.
 - **Many seldom wanted files can exhaust a mirror without moving,** since only busy files move.
 
 ## What's proved, and what's tested
@@ -106,15 +106,15 @@ Proved of one mirror, for any requests, messages and restarts:
 - **Rule 2.** A copy starts only of a busy file, when the peer that has the open offer accepts it.
   It begins where that peer says its part ends, and its expected relief is above the rest. That
   relief is exactly the lesser of the file's forecast after the time that the rest takes and the
-  sender's shortfall without the other files that are leaving, or the downloads that the reserve shuts
-  out, as NOTES.md gives them, if those are more. It's limited to the whole downloads that the
+  sender's shortfall without the other files that are leaving, or the downloads that the reserve
+  shuts out, as NOTES.md gives them, if those are more. It's limited to the whole downloads that the
   acceptance says the peer can spare beside a whole copy. A mirror accepts and reports with its true
   figures and parts, counting the files that it still expects to receive. How long it expects one is
   only tested. Until a crash, a late report never replaces a newer one.
-- **Rule 3.** It deletes a file only on a message that confirms a higher title. It serves and confirms
-  only complete files, and a message gives it one only by delivering the last byte when it has all
-  those before. A part grows by just the bytes that follow on from it, and is kept, even through a
-  crash, until its file is complete.
+- **Rule 3.** It deletes a file only on a message that confirms a higher title. It serves and
+  confirms only complete files, and a message gives it one only by delivering the last byte when it
+  has all those before. A part grows by just the bytes that follow on from it, and is kept, even
+  through a crash, until its file is complete.
 - **Rules 4 and 5.** A download never takes reserved bytes, and is turned away only if it wouldn't
   fit beside them, with the true reason. It leaves enough for any one copy of a busy file that could
   have been paid for before it, whole or to finish a part that the mirror knows of. What it knows of
@@ -139,10 +139,10 @@ a ticket never names two open transfers, and a file is still somewhere when a do
 Only tested:
 - That the bytes really sent stay within each allowance, and that no file is lost over a whole run.
   The proofs trust what a mirror is told of its allowance, a file's size, a transfer's bytes and
-  when it went down.
-  Three mirrors are tested together while any message may be lost, or replayed weeks later. Runs of
-  generated scenarios are audited as they go: every transfer has its promise, and no ledger counts
-  less than its meter. In a first month without crashes, the two agree to the byte.
+  when it went down. Three mirrors are tested together while any message may be lost, or replayed
+  weeks later. Runs of generated scenarios are audited as they go: every transfer has its promise,
+  and no ledger counts less than its meter. In a first month without crashes, the two agree to the
+  byte.
 - The reset dates and the forecasts. Forecasts are estimates: they start low, and run high for a few
   days after a rush. So a move can turn out not to have been needed, and a peer can decline for days
   a file that it could have carried.
