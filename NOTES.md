@@ -2,34 +2,53 @@
 
 ## Open questions
 The spec is a brief, so these were decided without the owner.
-- **Which rest is reserved, if several peers have parts of a file?** The largest that fits, so that
-  no download rules out a copy that could have been finished. The smallest would refuse fewer.
-- **What if a receiver crashes just as the last byte arrives?** It has a part with every byte, which
-  isn't served or confirmed until a later copy, of 0 B, has been offered and accepted.
-- **How does a mirror know when it went down?** Its host tells it at the restart. A real mirror
-  whose host couldn't would have to save its ledger at each reset, before it sends any more.
+- **Does a peer decline a file with one first mirror that it's expecting from another holder?** No.
+  The other holder is then a spare, left by lost confirmations, and such a scenario has to give the
+  same report as before. With several first mirrors it does decline, even a spare.
+- **Does a mirror remember who holds a file after a crash?** No: like the rest of what it heard, that
+  is lost. It goes by the scenario again until each peer's next report or answer.
+- **Does a release on every mirror count among a mirror's releases in their first day,** in the
+  relief of another file that the reserve shuts out? Yes, like a release that's too large to reserve
+  for. So it can bring forward the end of the time that the relief counts.
 
 ## Rules that must always hold
 1. No donor pays for extra traffic: in each billing month, what a mirror has sent and promised, in
    downloads and copies, is within its allowance, whenever it crashes.
 2. A copy starts only when its expected relief exceeds its cost: the bytes that it has to send.
-3. No file is lost: its old mirror keeps it until another has confirmed every byte. A part of a file
-   is never served or confirmed.
+3. A file is never on fewer mirrors than it started on: a holder keeps its copy until another mirror
+   has confirmed every byte of that copy. A part of a file is never served or confirmed.
 4. Downloads never use up the bytes that a mirror has reserved for sending its busy files away.
-5. A mirror turns away a download of a file that it holds only if rule 1 or rule 4 makes it.
+5. A download is turned away only if every holder is down or has to refuse it. A mirror refuses a
+   file that it holds only if rule 1 or rule 4 makes it.
 6. The report hides nothing: every download asked for and every copy started is in it.
 
 ## Other rules that a user would notice
-- One mirror is responsible for each file, and its downloads are turned away while that mirror is
-  down.
+- Each first mirror has the whole file from the start, or from its release, at no cost, even if it's
+  down. A holder is a mirror, up or down, that has the whole file.
+- `--mirrors-per-file` adds the mirrors that follow a file's first listed one in the scenario's
+  order, wrapping round and skipping any that it has. The run without handovers has them too.
+- With N first mirrors, a file's requests start with the 1st to the Nth of its present holders in
+  rotation, in the scenario's order. One that a holder can't serve goes to the next, wrapping round.
+  A downloader that's turned away by all of them, or cut off, doesn't come back.
+- "Why" gives every holder's reason, in the scenario's order. A new row begins when that changes, or
+  after a download has got through.
+- Each holder forecasts from the requests that reach it. It reserves for its own copy and hands that
+  over, whatever the other holders have left.
+- A file that starts on every mirror is never busy, so it never moves and nothing is reserved for it.
+- A holder doesn't offer its copy to a peer that it knows has another holder's, and drops an offer
+  or a wait for a confirmation on learning so. It goes by the scenario until it has a report or an
+  answer that the peer made since the file appeared, and then by the newest of those.
+- A peer declines a file that it holds, or is expecting from another holder.
+- If two holders' copies reach one mirror all the same, it keeps the first to be complete. The other
+  is listed as deleted, and its sender keeps the file and may offer it elsewhere.
 - Only bytes sent count against an allowance: downloads, and copies to peers. Receiving a copy is
   free, and so are reports and the other small messages.
 - The late reports are those between mirrors. A mirror always knows what it has promised itself, and
   all mirrors and their hosts agree on the time.
 - Relief counts a peer's spare bytes of this month in full, even if they expire before the copy is
   done. A peer that's short next month may send the file straight back.
-- A release always lands on its given mirror. If that has less left than one copy, all the release's
-  downloads are turned away until its reset.
+- A release always lands on its first mirrors. One that has less left than one copy refuses all the
+  release's downloads until its reset.
 - A reset is at midnight UTC. A month too short for the reset day resets on its last day.
 - A transfer that's still sending at a reset counts against both months in the ledger. One that a
   crash cuts off is charged in full to the month in which the mirror went down, and to no later one.
@@ -41,7 +60,7 @@ The spec is a brief, so these were decided without the owner.
   file whenever it's asked for or arrives. In between, the last answer stands.
 - Nothing is reserved by a mirror with no peers. For a file larger than all that it has left, it
   reserves the rest of a broken copy, if that fits. Otherwise it reserves nothing, and the file
-  can't move until the reset.
+  can't move until the reset. If several peers have parts, it reserves the largest rest that fits.
 - While the reserve alone makes a mirror refuse a busy file, and the mirror has releases in their
   first day, that file's relief is at least its downloads expected from the end of the copy until
   the first of those days ends, or the reset if that's sooner. The file's own release counts as one.
@@ -60,20 +79,22 @@ The spec is a brief, so these were decided without the owner.
   complete. A later copy to that mirror, from any sender, sends only the rest. That's the move's
   cost, and all that the sender needs to have left. The receiver still needs room for a whole copy
   onward.
+- A receiver that crashes just as the last byte arrives has a part with every byte. That isn't served
+  or confirmed until a later copy, of 0 B, has been offered and accepted.
 - Each attempt is offered and weighed like any other, and has its own row in the report. A part
   doesn't count under "ends up on".
 - A mirror knows of a peer's part from what it sent itself, and from that peer's reports and
   answers. If its own crash hid how far a copy got, it chooses its offer as if that peer had every
   byte. Until it hears, it reserves only by what it knew when the copy began.
 - Transfers that have started still finish after their mirror deletes the file.
-- If confirmations are lost, two mirrors may hold a file until a report settles which keeps it. The
-  spare copy is listed as deleted, but as moved if it went to the same mirror as the other, or if
+- If confirmations are lost, two mirrors may hold the same copy until a report settles which keeps
+  it. The spare is listed as deleted, but as moved if it went to the same mirror as the other, or if
   its mirror was sending the file on. The rest of a copy is listed as deleted too, if its receiver
   got the file from another mirror and gave it up meanwhile.
 - A crash keeps a mirror's ledger, files, parts and request counts, and what it knew of its peers'
   parts. It loses transfers, handovers and all else that it knew of its peers. A release on a mirror
   that's down is there when it restarts.
-- A downloader tries each mirror in the scenario's order, and doesn't come back if it's turned away.
+- A mirror's host tells it, at a restart, when it went down.
 - Each transfer has the full speed to itself, and loss doesn't affect downloads.
 - `--crashes` adds up to 65,535 crashes, each lasting from a minute to 12 hours. A file may have up
   to a billion downloads a day, or in its rush.
