@@ -42,11 +42,14 @@ pub type Fault = link_lost | sender_down | receiver_down
 
 pub type Reason = exhausted | reserved | down
 
-// A run of requests for one file that were all turned away, by one mirror and for one reason.
+// Why one holder didn't serve a download.
+pub data Refusal { mirror: MirrorId, reason: Reason }
+
+// A run of requests for one file that were all turned away, by the same holders for the same
+// reasons.
 pub data Spell {
   file: FileId,
-  mirror: MirrorId,
-  reason: Reason,
+  refusals: List<Refusal>,  // in the scenario's order
   first: Moment,
   last: Moment,
   downloads: Int = 1,
@@ -54,11 +57,12 @@ pub data Spell {
 
 pub fn History.admit(edit self, file: FileId) { @open_spells.swap_remove(file) }
 
-pub fn History.turn_away(edit self, file: FileId, mirror: MirrorId, reason: Reason, now: Moment) {
+pub fn History.turn_away(edit self, file: FileId, take refusals: List<Refusal>, now: Moment) {
+  refusals.sort_by(refusal => Int(refusal.mirror))
   @tallies[Int(file)].turned_away += 1
   if @open_spells.get(file) is some(index) {
     edit spell = @spells[index]
-    if spell.mirror == mirror and spell.reason == reason {
+    if spell.refusals == refusals {
       spell.last = now
       spell.downloads += 1
       return
@@ -66,7 +70,7 @@ pub fn History.turn_away(edit self, file: FileId, mirror: MirrorId, reason: Reas
   }
 
   @open_spells[file] = @spells.size
-  @spells.push(Spell { file, mirror, reason, first: now, last: now })
+  @spells.push(Spell { file, refusals, first: now, last: now })
 }
 
 // A mirror has deleted a file. Unless it was handing the file on, its copy was one too many.

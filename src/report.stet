@@ -1,7 +1,7 @@
 // Writes a run's history for people to read. All times are in UTC.
 import time
 import unicode { Align }
-import ./history { Fault, History, Outcome, Reason }
+import ./history { Fault, History, Outcome, Reason, Refusal }
 import ./meter { Bill }
 import ./scenario { Scenario }
 import ./units { FileId, MirrorId, size_text }
@@ -127,7 +127,7 @@ fn turned_away(scenario: Scenario, history: History) -> Text {
     moment_text(spell.last),
     file_name(scenario, spell.file),
     spell.downloads.with_commas(),
-    "{mirror_name(scenario, spell.mirror)} {reason_text(spell.reason)}",
+    spell.refusals.map(refusal => refusal_text(scenario, refusal)).join("; "),
   ])
   columns: List<(Str, Align)> = [
     ("first", :left),
@@ -137,6 +137,10 @@ fn turned_away(scenario: Scenario, history: History) -> Text {
     ("why", :left),
   ]
   section("Downloads turned away", columns, rows)
+}
+
+fn refusal_text(scenario: Scenario, refusal: Refusal) -> Text {
+  "{mirror_name(scenario, refusal.mirror)} {reason_text(refusal.reason)}"
 }
 
 table reason_text(reason: Reason) -> Str {

@@ -1,6 +1,6 @@
 // The report of a made-up history, which has every outcome and reason.
 import ./helpers { deal, new_year }
-import ./history { Move, Spell, Tally }
+import ./history { Move, Refusal, Spell, Tally }
 import ./meter { Flow, Meter, Purpose }
 
 const source = """
@@ -49,13 +49,14 @@ fn eventful_history() -> History {
   ]
   spell = Spell {
     file: FileId(1),
-    mirror: ann,
-    reason: :reserved,
+    refusals: [Refusal { mirror: ann, reason: :reserved }],
     first: new_year,
     last: new_year + 1h,
     downloads: 2,
   }
 
+  exhausted = Refusal { mirror: ann, reason: :exhausted }
+  down = Refusal { mirror: bob, reason: :down }
   History {
     meters: meters(),
     tallies: [
@@ -86,8 +87,8 @@ fn eventful_history() -> History {
     }),
     spells: [
       spell,
-      Spell { ..spell, reason: :exhausted, downloads: 6 },
-      Spell { ..spell, file: FileId(0), mirror: bob, reason: :down, downloads: 5 },
+      Spell { ..spell, refusals: [exhausted, down], downloads: 6 },
+      Spell { ..spell, file: FileId(0), refusals: [down], downloads: 5 },
     ],
   }
 }
@@ -122,7 +123,7 @@ test "the report shows every figure of a history in its place" {
     Downloads turned away
       first             last              file  downloads  why
       2027-01-01 00:00  2027-01-01 01:00  new           2  ann was keeping the rest for handovers
-      2027-01-01 00:00  2027-01-01 01:00  new           6  ann had too little allowance left
+      2027-01-01 00:00  2027-01-01 01:00  new           6  ann had too little allowance left; bob was down
       2027-01-01 00:00  2027-01-01 01:00  old           5  bob was down
 
     Files

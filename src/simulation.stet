@@ -4,7 +4,7 @@ part simulation/accounts
 
 import random
 import ./agenda { Agenda }
-import ./history { Fault, History, Move, Reason, Tally }
+import ./history { Fault, History, Move, Reason, Refusal, Tally }
 import ./ledger { Ledger, Ticket }
 import ./messages { Message, Parcel }
 import ./meter { Flow, Meter, Purpose }
@@ -145,29 +145,31 @@ fn World.handle(edit self, event: Event) {
   }
 }
 
-// A downloader tries each mirror in turn, as a package manager does with its list.
+// A downloader tries each holder in turn, as a package manager does with its list.
 fn World.request(edit self, file: FileId) {
   claim requested(@history, file) == requested(old @history, file) + 1
 
   @history.tallies[Int(file)].requested += 1
-  var refusal: (MirrorId, Reason)? = none
+  var refusals = List<Refusal>()
   for index in 0..@servers.size {
     id = MirrorId(index)
-    if not @is_up(id) {
-      if @servers[index].mirror.shelf.files.has(file) { refusal = (id, :down) }
-      continue
+    if not @servers[index].mirror.shelf.files.has(file) { continue }
+    reason: Reason = if not @is_up(id) {
+      :down
+    } else {
+      match @servers[index].mirror.request(file, @now) {
+        :promised(ticket) => return @start_download(id, ticket, file)
+        :exhausted => :exhausted
+        :reserved => :reserved
+        :not_here => panic("a holder has the file")
+      }
     }
 
-    match @servers[index].mirror.request(file, @now) {
-      :promised(ticket) => return @start_download(id, ticket, file)
-      :exhausted => refusal = (id, :exhausted)
-      :reserved => refusal = (id, :reserved)
-      :not_here => {}
-    }
+    refusals.push(Refusal { mirror: id, reason })
   }
 
-  (id, reason) = refusal else panic("no mirror has the file")
-  @history.turn_away(file, id, reason, @now)
+  if refusals.is_empty() { panic("no mirror has the file") }
+  @history.turn_away(file, refusals, @now)
 }
 
 fn World.open_transfer(edit self, from: MirrorId, ticket: Ticket, transfer: Transfer) {

@@ -1,5 +1,6 @@
 import time
 import ./helpers { at }
+import ./history { Spell }
 import ./report
 import ./scenario { Crash, Donor, File, Network, Quantity, Release, Span }
 import ./shelf { Title }
@@ -25,6 +26,10 @@ fn expect_rules(scenario: Scenario, history: History) {
   }
 
   expect history.spells.sum(spell => spell.downloads) == history.turned_away()
+}
+
+fn reasons(spells: [Spell]) -> List<Reason> {
+  spells.flat_map(spell => spell.refusals.map(refusal => refusal.reason))
 }
 
 // A release of 1 GB on a small mirror, with a large one beside it. 100 people come for it.
@@ -107,7 +112,7 @@ test "a copy that is still going at the end is billed for what left" {
 test "a mirror that runs out while its peer is down still has enough to send the file" {
   outage = Crash { mirror: "large", at: at("2027-01-01T11:00"), down_for: Span { length: 10h } }
   history = run(small_and_large([outage]), 1, true)
-  expect history.spells.map(spell => spell.reason) == [Reason.reserved]
+  expect reasons(history.spells) == [Reason.reserved]
   expect history.meters[0].bills()[0].total() == 30_000_000_000
   expect history.tallies[0].holders == [MirrorId(1)]
 }
@@ -177,7 +182,7 @@ test "overlapping crashes keep a mirror down until the last is over" {
   long = Crash { mirror: "small", at: at("2027-01-01T10:00"), down_for: Span { length: 999h } }
   short = Crash { ..long, at: at("2027-01-01T11:00"), down_for: Span { length: 1m } }
   history = run(small_and_large([long, short]), 1, true)
-  expect history.turned_away() == 100 and history.spells.map(spell => spell.reason) == [Reason.down]
+  expect history.turned_away() == 100 and reasons(history.spells) == [Reason.down]
 }
 
 test "in the example, trading turns far fewer of the same requests away" {
@@ -361,8 +366,8 @@ test "no file moves over a link so slow that its copy would outlast the month" {
 test "a release is reserved for from its first request" {
   var plan = three_at_once(1s)
   plan.mirrors[0].allowance = Quantity { bytes: 1_500_000_000 }
-  expect run(plan, 1, true).spells.map(spell => (spell.reason, spell.downloads))
-    == [(Reason.reserved, 3)]
+  spells = run(plan, 1, true).spells
+  expect reasons(spells) == [Reason.reserved] and spells[0].downloads == 3
 }
 
 test "a downloader that one mirror can't serve goes on to another that has the file" {
@@ -417,7 +422,7 @@ test "two outages with downloads between them are two spells" {
   first = Crash { mirror: "small", at: at("2027-01-01T12:00"), down_for: Span { length: 1h } }
   second = Crash { ..first, at: at("2027-01-01T14:00") }
   spells = run(small_and_large([first, second]), 1, false).spells
-  expect spells.map(spell => spell.reason) == [Reason.down, :down, :exhausted]
+  expect reasons(spells) == [Reason.down, :down, :exhausted]
 }
 
 // 60 downloads of 1,000 seconds begin 5 minutes before a reset, and the first crash cuts them off.
