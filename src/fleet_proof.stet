@@ -30,9 +30,9 @@ pub proof fn a_backed_title_stays_backed(
     or any id in 0..shelves.size { id != changed and backs(shelves[id], file, title) }
 }
 
-// Two mirrors with the same file never both yield, and never both keep it once they've heard.
+// Two mirrors with the same copy never both yield, and never both keep it once they've heard.
 pub proof fn one_of_two_titles_wins(a: Title, b: Title) {
-  require a != b
+  require a != b and a.origin == b.origin
 
   claim a.outranks(b) != b.outranks(a)
 }

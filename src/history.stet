@@ -24,6 +24,7 @@ pub data Tally {
 // One copy that was started.
 pub data Move {
   file: FileId,
+  origin: MirrorId,  // the first mirror whose copy this hands on
   from: MirrorId,
   to: MirrorId,
   began: Moment,
@@ -36,7 +37,7 @@ pub type Outcome =
   | broken(sent: Amount, Fault)
   | unconfirmed    // the receiver has the whole file, and the sender still keeps it
   | moved(Moment)  // when the sender let go
-  | surplus        // another mirror got the file too, and the receiver gave way to it
+  | surplus        // the receiver gave way to another mirror, or had another holder's copy
 
 pub type Fault = link_lost | sender_down | receiver_down
 
@@ -73,18 +74,21 @@ pub fn History.turn_away(edit self, file: FileId, take refusals: List<Refusal>, 
   @spells.push(Spell { file, refusals, first: now, last: now })
 }
 
-// A mirror has deleted a file. Unless it was handing the file on, its copy was one too many.
-pub fn History.let_go(edit self, file: FileId, mirror: MirrorId, now: Moment) {
+// A mirror has deleted its copy of a file. Unless it was handing that on, it was one too many.
+pub fn History.let_go(edit self, file: FileId, origin: MirrorId, mirror: MirrorId, now: Moment) {
   var was_handed_on = false
   for edit move in @moves {
-    if move.file != file or move.from != mirror { continue }
+    if move.file != file or move.origin != origin or move.from != mirror { continue }
     if move.outcome is :copying | :unconfirmed { was_handed_on = true }
     if move.outcome is :unconfirmed { move.outcome = :moved(now) }
   }
 
   if was_handed_on { return }
   arrival = @moves.find_last_where(move => {
-    move.file == file and move.to == mirror and move.outcome is :unconfirmed | :moved(_)
+    move.file == file
+      and move.origin == origin
+      and move.to == mirror
+      and move.outcome is :unconfirmed | :moved(_)
   }) else panic("a mirror let go of a file that it had neither sent nor received")
 
   @moves[arrival].outcome = :surplus

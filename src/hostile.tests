@@ -73,7 +73,7 @@ fn Fleet.act(edit self, from: Int, actions: [Action]) {
         copy_to = (Int(shipment.to), shipment.parcel)
         @flows.push(Flow { from, ticket: shipment.ticket, size, copy_to })
       }
-      :let_go(file) => {
+      :let_go(file, _) => {
         @disks[(from, Int(file))] = Set()
         @moves += 1
       }

@@ -3,7 +3,7 @@
 // A handover is an offer, an acceptance, a copy, and last a confirmation that the copy is stored.
 import ./shelf { Title }
 import ./trade { Load, Outlook }
-import ./units { Amount, FileId, Speed }
+import ./units { Amount, FileId, MirrorId, Speed }
 
 pub type Message =
   | report(Report)
@@ -11,7 +11,7 @@ pub type Message =
   | accept(FileId, Usage)
   | decline(FileId, Usage)
   | delivery(Parcel, received: Amount)  // a copy has ended, whole or not
-  | ask(FileId)                         // for a confirmation that hasn't come
+  | ask(FileId, origin: MirrorId)       // for a confirmation that hasn't come
   | stored(FileId, Title)
 
 // `parts` has the bytes that the mirror has kept of each file whose copy broke.
@@ -22,15 +22,16 @@ pub data Report { usage: Usage, titles: Map<FileId, Title> }
 
 pub data Offer {
   file: FileId,
+  origin: MirrorId,
   load: Load,
   copy_speed: Speed,
   outlook: Outlook,
   shut_out_until: Moment? = none,  // if the sender's reserve is making it refuse the file
 }
 
-// A file on its way, with the generation of the title that it will give its receiver. The copy
-// begins at `offset`, since the receiver has the bytes before it.
-pub data Parcel { file: FileId, load: Load, generation: Int, offset: Amount = 0 }
+// A file on its way, with the origin and generation of the title that it will give its receiver.
+// The copy begins at `offset`, since the receiver has the bytes before it.
+pub data Parcel { file: FileId, load: Load, origin: MirrorId, generation: Int, offset: Amount = 0 }
 
 // The title under which the message says that a mirror has a complete copy of the file.
 pub spec fn confirmed(message: Message, file: FileId) -> Title? {

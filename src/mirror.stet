@@ -94,7 +94,7 @@ spec fn Memory.knows_since(self, peer: MirrorId, made: Moment) -> Bool {
 pub type Action =
   | send(to: MirrorId, Message)
   | start_copy(Shipment)
-  | let_go(FileId)  // the mirror has deleted its copy
+  | let_go(FileId, origin: MirrorId)  // the mirror has deleted its copy
 
 pub data Shipment { to: MirrorId, parcel: Parcel, ticket: Ticket, deal: Deal }
 
@@ -108,9 +108,10 @@ spec fn is_backed(action: Action, mirror: Mirror) -> Bool {
       shelf.backs(mirror.shelf, file, title)
     }
     :send(_, :delivery(_, _)) => false  // Only a paid copy may end in one.
-    :send(_, _) | :let_go(_) => true
+    :send(_, _) | :let_go(_, _) => true
     :start_copy(shipment) => mirror.shelf.files.get(shipment.parcel.file) is some(held)
       and held.is_busy
+      and shipment.parcel.origin == held.title.origin
       and shipment.parcel.load.size == held.load.size
       and mirror.ledger.promises.get(shipment.ticket) == held.load.size - shipment.parcel.offset
       and shipment.deal.cost == held.load.size - shipment.parcel.offset
@@ -144,14 +145,14 @@ pub fn Mirror.new(take settings: Settings, take ledger: Ledger) -> Mirror {
   Mirror { settings, ledger }
 }
 
-// Makes this the first mirror of a file.
+// Makes this a first mirror of a file.
 pub fn Mirror.adopt(edit self, file: FileId, size: Amount, now: Moment) {
   claim identical(@ledger, old @ledger)
   claim if not (old @shelf.files).has(file) {
     @shelf.files.get(file) is some(held) and held.load.size == size
   }
 
-  title = Title { generation: 0, holder: @settings.id }
+  title = Title { origin: @settings.id, generation: 0, holder: @settings.id }
   @shelf.store(file, title, Load { size, demand: Demand.new(now) }, now, @ledger.resets)
 }
 
@@ -382,8 +383,8 @@ pub fn Mirror.receive(edit self, from: MirrorId, message: Message, now: Moment) 
       []
     }
     :delivery(parcel, received) => @take_delivery(from, parcel, received, now)
-    :ask(file) => @confirm(from, file)
-    :stored(file, title) => if @let_go(file, title) { [:let_go(file)] } else { [] }
+    :ask(file, origin) => @confirm_or_decline(from, file, origin, now)
+    :stored(file, title) => if @let_go(file, title) { [:let_go(file, title.origin)] } else { [] }
   }
 }
 
@@ -425,7 +426,7 @@ fn Mirror.report_if_due(edit self, now: Moment) -> List<Action> {
 }
 
 fn Mirror.read_report(edit self, from: MirrorId, report: Report) -> List<Action> {
-  claim every action in result { action is :let_go(_) }
+  claim every action in result { action is :let_go(_, _) }
   claim every file, held in @shelf.files {
     (old @shelf.files).get(file) is some(before) and before.title == held.title
   }
@@ -433,7 +434,7 @@ fn Mirror.read_report(edit self, from: MirrorId, report: Report) -> List<Action>
   @note_usage(from, report.usage)
   var actions = List<Action>()
   for file, title in report.titles {
-    if @let_go(file, title) { actions.push(:let_go(file)) }
+    if @let_go(file, title) { actions.push(:let_go(file, title.origin)) }
   }
 
   actions

@@ -69,7 +69,7 @@ fn popular() -> Load { Load { size: 10, demand: steady_demand(10) } }
 
 fn offer_of(file: FileId) -> Message {
   outlook = Outlook { room: 1000, reserve: 10, forecast: 2000, resets: at("2027-01-21T00:00") }
-  :offer(Offer { file, load: popular(), copy_speed: 1, outlook })
+  :offer(Offer { file, origin: ann, load: popular(), copy_speed: 1, outlook })
 }
 
 test "a mirror reports to each peer once an hour" {
@@ -92,23 +92,23 @@ test "two senders aren't given the same spare bytes, until the first goes quiet"
 
 test "only a complete copy is stored and confirmed" {
   var mirror = new_mirror(bob, 3000, [ann])
-  parcel = Parcel { file: iso, load: popular(), generation: 1 }
+  parcel = Parcel { file: iso, load: popular(), origin: ann, generation: 1 }
   expect mirror.receive(ann, :delivery(parcel, 9), new_year).is_empty()
-  expect mirror.receive(ann, :ask(iso), new_year).is_empty()
+  expect mirror.receive(ann, :ask(iso, ann), new_year).is_empty()
   expect mirror.request(iso, new_year) == :not_here
 
   expect mirror.receive(ann, :delivery(parcel, 10), new_year) is [:send(_, :stored(_, _))]
   mirror.restart(new_year, new_year)
-  expect mirror.receive(ann, :ask(iso), new_year) is [:send(_, :stored(_, _))]
+  expect mirror.receive(ann, :ask(iso, ann), new_year) is [:send(_, :stored(_, _))]
   expect mirror.reserve() == 10
 }
 
 test "a report makes up for a lost confirmation" {
   var sender = publisher(100, [bob]), receiver = new_mirror(bob, 3000, [ann])
-  parcel = Parcel { file: iso, load: popular(), generation: 1 }
+  parcel = Parcel { file: iso, load: popular(), origin: ann, generation: 1 }
   _ = receiver.receive(ann, :delivery(parcel, 10), new_year)
   [:send(_, report)] = receiver.tick(new_year) else panic("no report")
-  expect sender.receive(bob, report, new_year + 6h) is [:let_go(_)]
+  expect sender.receive(bob, report, new_year + 6h) is [:let_go(_, _)]
   expect sender.request(iso, new_year + 6h) == :not_here
 }
 
@@ -146,14 +146,14 @@ test "the reserve pays for the copy, and the file stays until it's confirmed" {
 
   question = last_message(pair.ann.tick(new_year + 5m))
   confirmation = last_message(pair.bob.receive(ann, question, new_year + 5m))
-  expect pair.ann.receive(bob, confirmation, new_year + 5m) is [:let_go(_)]
+  expect pair.ann.receive(bob, confirmation, new_year + 5m) is [:let_go(_, _)]
   expect pair.bob.request(iso, new_year + 5m) is :promised(_)
 }
 
 test "a sender asks for its confirmation for an hour" {
   var pair = pair_with_offer()
   pair.ann.end_transfer(pair.start_copy(new_year).ticket, 10, new_year + 10s)
-  expect last_message(pair.ann.tick(new_year + 1h)) is :ask(_)
+  expect last_message(pair.ann.tick(new_year + 1h)) is :ask(_, _)
   expect pair.ann.tick(new_year + 65m).is_empty()
 }
 
@@ -242,7 +242,7 @@ test "a crowd just after a reset can't take the bytes that would send another fi
     0 => {}
     1 => mirror.restart(reset - 1m, reset)
     2 => mirror.end_transfer(0, 0, reset)
-    3 => _ = mirror.receive(bob, :ask(iso), reset)
+    3 => _ = mirror.receive(bob, :ask(iso, ann), reset)
     else => _ = mirror.tick(reset)
   }
 
@@ -290,7 +290,7 @@ test "a file that has stopped being busy since it was offered stays" {
 fn holder_of(files: Int, allowance: Amount) -> Mirror {
   var mirror = new_mirror(ann, allowance, [bob])
   for file in 0..files {
-    parcel = Parcel { file: FileId(file), load: popular(), generation: 1 }
+    parcel = Parcel { file: FileId(file), load: popular(), origin: ann, generation: 1 }
     _ = mirror.receive(bob, :delivery(parcel, 10), new_year)
   }
 
@@ -336,7 +336,7 @@ test "a second move is credited only with the shortfall that the first leaves" {
 test "a file isn't offered if its copy would take until the reset" {
   (size, offers) = each((86_400, 1), (20 * 86_400, 0))  // Ann sends a byte a second.
   var mirror = new_mirror(ann, 2 * size, [bob])
-  parcel = Parcel { file: iso, load: Load { ..popular(), size }, generation: 1 }
+  parcel = Parcel { file: iso, load: Load { ..popular(), size }, origin: ann, generation: 1 }
   _ = mirror.receive(bob, :delivery(parcel, size), new_year)
   _ = mirror.receive(bob, report_of(idle_usage(1000 * size, new_year)), new_year)
   expect mirror.offers(new_year).size == offers
@@ -403,10 +403,10 @@ test "a copy that breaks halfway is offered again at once, and another copy goes
 
 test "one report can settle several files" {
   var mirror = holder_of(2, 100)
-  title = Title { generation: 2, holder: bob }
+  title = Title { origin: ann, generation: 2, holder: bob }
   titles = Map.of_pairs([(iso, title), (archive, title)])
   report = Report { usage: idle_usage(0, new_year), titles }
-  expect mirror.receive(bob, :report(report), new_year) is [:let_go(_), :let_go(_)]
+  expect mirror.receive(bob, :report(report), new_year) is [:let_go(_, _), :let_go(_, _)]
 }
 
 test "a mirror that is offered a file that it has confirms it, and no second copy is made" {
@@ -418,7 +418,7 @@ test "a mirror that is offered a file that it has confirms it, and no second cop
 // The offer of a popular file that takes this many seconds to copy, by a sender that can just pay.
 fn offer_of_size(size: Amount) -> Message {
   outlook = Outlook { room: size, reserve: size, forecast: 200 * size, resets: reset }
-  :offer(Offer { file: iso, load: Load { ..popular(), size }, copy_speed: 1, outlook })
+  :offer(Offer { file: iso, origin: ann, load: Load { ..popular(), size }, copy_speed: 1, outlook })
 }
 
 test "a file that's coming is counted for as long as its copy takes, and once when it's here" {
@@ -427,7 +427,11 @@ test "a file that's coming is counted for as long as its copy takes, and once wh
   _ = mirror.receive(ann, offer_of_size(load.size), new_year)
   _ = mirror.tick(new_year + 2h)
   expect mirror.usage(new_year + 2h).outlook.reserve == 7200
-  _ = mirror.receive(ann, :delivery(Parcel { file: iso, load, generation: 1 }, 7200), new_year + 2h)
+  _ = mirror.receive(
+    ann,
+    :delivery(Parcel { file: iso, load, origin: ann, generation: 1 }, 7200),
+    new_year + 2h,
+  )
   expect mirror.usage(new_year + 2h).outlook.reserve == 7200
 }
 
@@ -437,7 +441,10 @@ test "an offer is declined if its copy would take until the sender's reset" {
   expect mirror.receive(ann, offer_of_size(size), new_year) is [:send(_, :decline(_, _))]
 
   // With half of it here, the rest takes half as long.
-  mirror.keep_part(Parcel { file: iso, load: Load { ..popular(), size }, generation: 1 }, size / 2)
+  mirror.keep_part(
+    Parcel { file: iso, load: Load { ..popular(), size }, origin: ann, generation: 1 },
+    size / 2,
+  )
   expect mirror.receive(ann, offer_of_size(size), new_year) is [:send(_, :accept(_, _))]
 }
 
@@ -446,7 +453,7 @@ test "the file that gains most after its copy is offered first" {
   (allowance, best) = each((100, archive), (5780, iso))
   var mirror = holder_of(0, allowance)
   for (file, size) in each([(iso, 10), (archive, 20)], [(archive, 20), (iso, 10)]) {
-    parcel = Parcel { file, load: Load { ..popular(), size }, generation: 1 }
+    parcel = Parcel { file, load: Load { ..popular(), size }, origin: ann, generation: 1 }
     _ = mirror.receive(bob, :delivery(parcel, size), new_year)
   }
 
@@ -534,7 +541,13 @@ test "a file that the reserve shuts out counts its downloads until the first rel
 test "that relief stops at the reset, and at the whole downloads that the peer can afford" {
   settings = Settings { id: ann, peers: [bob], copy_speed: 1 }
   var mirror = Mirror.new(settings, Ledger.new(10_000, 2, 0, new_year))
-  parcel = Parcel { file: iso, load: Load { size: 10, demand: steady_demand(240) }, generation: 1 }
+  parcel = Parcel {
+    file: iso,
+    load: Load { size: 10, demand: steady_demand(240) },
+    origin: ann,
+    generation: 1,
+  }
+
   _ = mirror.receive(bob, :delivery(parcel, 10), new_year)
   noon = new_year + 12h
   mirror.publish(archive, 9990, noon)
@@ -547,7 +560,11 @@ test "that relief stops at the reset, and at the whole downloads that the peer c
 test "a file stays if the reserve has stopped shutting it out since it was offered" {
   var mirror = with_releases([(9990, new_year), (5, new_year)])
   expect mirror.offers(new_year) == [iso]
-  _ = mirror.receive(bob, :stored(archive, Title { generation: 1, holder: bob }), new_year)
+  _ = mirror.receive(
+    bob,
+    :stored(archive, Title { origin: ann, generation: 1, holder: bob }),
+    new_year,
+  )
   expect mirror.relief_on(iso, idle_usage(100_000, new_year)) is none
 }
 
@@ -558,7 +575,7 @@ test "a reserve with no release in its first day adds nothing to a relief" {
 }
 
 fn piece(offset: Amount, received: Amount) -> Message {
-  :delivery(Parcel { file: iso, load: popular(), generation: 1, offset }, received)
+  :delivery(Parcel { file: iso, load: popular(), origin: ann, generation: 1, offset }, received)
 }
 
 test "a part outlasts a crash, and is neither served nor confirmed until the rest has come" {
@@ -569,7 +586,7 @@ test "a part outlasts a crash, and is neither served nor confirmed until the res
 
   mirror.restart(new_year, new_year)
   expect mirror.request(iso, new_year) == :not_here
-  expect mirror.receive(ann, :ask(iso), new_year).is_empty()
+  expect mirror.receive(ann, :ask(iso, ann), new_year).is_empty()
   :report(report) = last_message(mirror.tick(new_year)) else panic("no report")
   expect report.titles.is_empty() and report.usage.parts.get(iso) == 7
 
@@ -631,4 +648,17 @@ test "a sender that crashed in a copy asks its receiver once how far it got" {
   expect mirror.asks(new_year + 5m) == bob
   expect mirror.relief_on(iso, with_part(4, new_year + 5m)) is none
   expect mirror.asks(new_year + 10m) is none
+}
+
+test "a mirror with another holder's copy confirms nothing, and says so" {
+  var mirror = holder_of(1, 100_000)
+  :offer(offer) = offer_of(iso) else panic("it's an offer")
+  parcel = Parcel { file: iso, load: popular(), origin: cat, generation: 9 }
+  message = each(
+    Message.delivery(parcel, 10),
+    Message.ask(iso, cat),
+    Message.offer(Offer { ..offer, origin: cat }),
+  )
+  expect mirror.receive(cat, message, new_year) is [:send(_, :decline(_, _))]
+  expect mirror.shelf.files[iso].title == Title { origin: ann, generation: 1, holder: ann }
 }

@@ -1,7 +1,7 @@
 import ./helpers { new_year }
 import ./messages { Report, Usage }
 import ./trade { Outlook }
-import ./units { FileId }
+import ./units { FileId, MirrorId }
 
 fn links_losing(loss_percent: scenario.Percent) -> Links {
   Links.new(Network { loss_percent }, random.new(1))
@@ -13,7 +13,7 @@ test "only usage reports are held back by the report delay" {
   report = Message.report(Report { usage: Usage { outlook, made: new_year }, titles: Map() })
   for _ in 0..100 {
     expect links.delay(report) is some(delay) and 1h <= delay <= 1h + 2s
-    expect links.delay(:ask(FileId(0))) is some(delay) and 0s <= delay <= 2s
+    expect links.delay(:ask(FileId(0), MirrorId(0))) is some(delay) and 0s <= delay <= 2s
     expect links.copy_lasts(1m) == 1m
   }
 }
@@ -21,7 +21,7 @@ test "only usage reports are held back by the report delay" {
 test "the given share of messages is lost, and of copies is broken" {
   var links = links_losing(25), lost = 0, broken = 0
   for _ in 0..4000 {
-    if links.delay(:ask(FileId(0))) is none { lost += 1 }
+    if links.delay(:ask(FileId(0), MirrorId(0))) is none { lost += 1 }
     if links.copy_lasts(1m) < 1m { broken += 1 }
   }
 

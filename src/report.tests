@@ -79,6 +79,7 @@ fn eventful_history() -> History {
     ],
     moves: outcomes.map(outcome => Move {
       file: FileId(1),
+      origin: ann,
       from: ann,
       to: bob,
       began: new_year,

@@ -13,10 +13,15 @@ const release_watch = 24h
 // A mirror's right to serve a file. Each handover makes a title of the next generation, and a
 // mirror yields only to a title that outranks its own. So the highest title is never given up, and
 // a confirmation that arrives after the file has come back does no harm.
-pub data Title { generation: Int, holder: MirrorId }
+//
+// `origin` is the first mirror whose copy has been handed down to this one. Titles of different
+// origins never outrank each other, and a mirror has only one title to a file. So each first
+// mirror's copy lives on, on a mirror of its own.
+pub data Title { origin: MirrorId, generation: Int, holder: MirrorId }
 
 // If a sender gives up on a silent peer and tries another, both may get the same generation.
 pub fn Title.outranks(self, other: Title) -> Bool {
+  if @origin != other.origin { return false }
   @generation > other.generation
     or (@generation == other.generation and Int(@holder) > Int(other.holder))
 }
@@ -97,7 +102,14 @@ pub fn Shelf.new() -> Shelf { Shelf {} }
 
 // Whether the shelf has the file, under this title or a higher one.
 pub spec fn backs(shelf: Shelf, file: FileId, title: Title) -> Bool {
-  shelf.files.get(file) is some(held) and not title.outranks(held.title)
+  shelf.files.get(file) is some(held)
+    and held.title.origin == title.origin
+    and not title.outranks(held.title)
+}
+
+// Whether the shelf has the copy of the file that began on `origin`.
+pub fn Shelf.has_copy(self, file: FileId, origin: MirrorId) -> Bool {
+  @files.get(file) is some(held) and held.title.origin == origin
 }
 
 pub spec fn keeps_all(before: Shelf, after: Shelf) -> Bool {
@@ -143,9 +155,10 @@ pub fn Shelf.first_day_ends(self, now: Moment) -> Moment? {
   first
 }
 
-// Stores a complete file. If it's here already, it keeps the higher title.
+// Stores a complete file. If it's here already, it keeps its title unless this one outranks it.
 pub fn Shelf.store(edit self, file: FileId, title: Title, load: Load, now: Moment, resets: Moment) {
   claim backs(self, file, title)
+    or ((old @files).get(file) is some(before) and before.title.origin != title.origin)
 
   arrival = Holding { title, load, watched_until: now, reviewed: proof_only(now) }
   edit held = @files.get_or_insert(file, arrival)

@@ -3,7 +3,9 @@ import ./helpers { new_year, steady_demand }
 const iso = FileId(0)
 const month_end = new_year + 24h * 20
 
-fn title(generation: Int, holder: Int) -> Title { Title { generation, holder: MirrorId(holder) } }
+fn title(generation: Int, holder: Int) -> Title {
+  Title { origin: MirrorId(0), generation, holder: MirrorId(holder) }
+}
 
 fn shelf_with(title: Title, demand: Demand = Demand.new(new_year)) -> Shelf {
   var shelf = Shelf {}
@@ -16,6 +18,14 @@ test "a file is given up only to a higher title" {
   expect not shelf.yield_to(iso, title(1, 5)) and not shelf.yield_to(iso, title(2, 1))
   expect shelf.files.has(iso)
   expect shelf.yield_to(iso, title(3, 0)) and not shelf.files.has(iso)
+}
+
+test "a title to another holder's copy neither takes a file away nor replaces its title" {
+  var shelf = shelf_with(title(2, 1))
+  other = Title { ..title(9, 5), origin: MirrorId(1) }
+  expect not shelf.yield_to(iso, other)
+  shelf.store(iso, other, shelf.files[iso].load, new_year, month_end)
+  expect shelf.files[iso].title == title(2, 1)
 }
 
 test "of two mirrors with the same generation, just one yields" {

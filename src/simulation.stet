@@ -193,7 +193,16 @@ fn World.start_copy(edit self, from: MirrorId, shipment: Shipment) {
   speed = @scenario.network.copy_speed.bytes
   flow = Flow { purpose: :copy_to_peer, size, began: @now, speed }
   cargo = Cargo.parcel(shipment.parcel, @history.moves.size)
-  @history.moves.push(Move { file, from, to: shipment.to, began: @now, deal: shipment.deal })
+  origin = shipment.parcel.origin
+  @history.moves.push(Move {
+    file,
+    origin,
+    from,
+    to: shipment.to,
+    began: @now,
+    deal: shipment.deal,
+  })
+
   @open_transfer(from, shipment.ticket, Transfer { flow, cargo })
   if not @is_up(shipment.to) { return @stop_transfer(from, shipment.ticket, :receiver_down) }
   stops = @now + @links.copy_lasts(flow.ends() - @now)
@@ -207,7 +216,7 @@ fn World.carry_out(edit self, id: MirrorId, take actions: List<Action>) {
         @agenda.add(@now + delay, :arrival(id, to, message))
       }
       :start_copy(shipment) => @start_copy(id, shipment)
-      :let_go(file) => @history.let_go(file, id, @now)
+      :let_go(file, origin) => @history.let_go(file, origin, id, @now)
     }
   }
 }
@@ -236,9 +245,9 @@ fn World.stop_transfer(edit self, from: MirrorId, ticket: Ticket, fault: Fault) 
       @deliver(from, to, :delivery(parcel, sent))
       @history.moves[move].outcome = if not is_whole or not @is_up(to) {
         :broken(sent, fault)
-      } else if not @servers[Int(to)].mirror.shelf.files.has(parcel.file) {
-        :surplus  // Another copy finished the receiver's part, and it has since given way.
-      } else if @servers[Int(from)].mirror.shelf.files.has(parcel.file) {
+      } else if not @servers[Int(to)].mirror.shelf.has_copy(parcel.file, parcel.origin) {
+        :surplus  // Another copy got there first. It's another holder's, or has since given way.
+      } else if @servers[Int(from)].mirror.shelf.has_copy(parcel.file, parcel.origin) {
         :unconfirmed
       } else {
         :moved(@now)  // The sender gave way to another mirror while this copy was on its way.

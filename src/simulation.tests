@@ -393,7 +393,7 @@ test "a copy still arrives if its sender gives way to another mirror meanwhile" 
   world.deliver(
     MirrorId(1),
     MirrorId(0),
-    :stored(FileId(0), Title { generation: 1, holder: MirrorId(1) }),
+    :stored(FileId(0), Title { origin: MirrorId(0), generation: 1, holder: MirrorId(1) }),
   )
   done = world.now + 50s
   while world.agenda.next_before(done + 1us) is some((at, event)) {
@@ -556,7 +556,7 @@ test "the rest of a copy is surplus if its receiver has deleted the start meanwh
   _ = receiver.receive(MirrorId(2), :delivery(parcel, transfer.flow.size), world.now)
   _ = receiver.receive(
     MirrorId(2),
-    :stored(FileId(0), Title { generation: 9, holder: from }),
+    :stored(FileId(0), Title { origin: MirrorId(0), generation: 9, holder: from }),
     world.now,
   )
   world.now = transfer.flow.ends()

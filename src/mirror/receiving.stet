@@ -66,7 +66,8 @@ fn Mirror.answer_offer(edit self, from: MirrorId, offer: Offer, now: Moment) -> 
   cost = Cost(offer.load.size, @parts.get(offer.file) else 0, offer.copy_speed)
   deal = trade.appraise(offer.load, cost, offer.outlook, usage.outlook, now, offer.shut_out_until)
   if deal is none or @shelf.files.has(offer.file) {
-    return @confirm(from, offer.file) + [Action.send(from, :decline(offer.file, usage))]
+    return @confirm(from, offer.file, offer.origin)
+      + [Action.send(from, :decline(offer.file, usage))]
   }
 
   until = now + cost.time + patience
@@ -74,7 +75,8 @@ fn Mirror.answer_offer(edit self, from: MirrorId, offer: Offer, now: Moment) -> 
   [:send(from, :accept(offer.file, usage))]
 }
 
-// A copy is kept even if a crash made the mirror forget the offer, since it's been paid for.
+// A copy is kept even if a crash made the mirror forget the offer, since it's been paid for. But
+// if another holder's copy got here first, this one is dropped, and its sender keeps the file.
 fn Mirror.take_delivery(
   edit self,
   from: MirrorId,
@@ -82,7 +84,7 @@ fn Mirror.take_delivery(
   received: Amount,
   now: Moment,
 ) -> List<Action> {
-  claim every action in result { action is :send(_, :stored(_, _)) }
+  claim every action in result { action is :send(_, :stored(_, _) | :decline(_, _)) }
 
   @memory.incoming.swap_remove(parcel.file)
   if parcel.offset + received != parcel.load.size or not @has_start_of(parcel) {
@@ -91,9 +93,9 @@ fn Mirror.take_delivery(
   }
 
   @parts.swap_remove(parcel.file)
-  title = Title { generation: parcel.generation, holder: @settings.id }
+  title = Title { origin: parcel.origin, generation: parcel.generation, holder: @settings.id }
   @shelf.store(parcel.file, title, parcel.load, now, @ledger.resets)
-  @confirm(from, parcel.file)
+  @confirm_or_decline(from, parcel.file, parcel.origin, now)
 }
 
 // Whether the bytes before the copy's first are still here. They aren't if another sender has
@@ -137,7 +139,22 @@ spec fn keeps_delivered(before: Mirror, after: Mirror, parcel: Parcel, received:
   }
 }
 
-fn Mirror.confirm(self, to: MirrorId, file: FileId) -> List<Action> {
-  held = @shelf.files.get(file) else return []
-  [:send(to, :stored(file, held.title))]
+fn Mirror.confirm(self, to: MirrorId, file: FileId, origin: MirrorId) -> List<Action> {
+  if not @shelf.has_copy(file, origin) { return [] }
+  [:send(to, :stored(file, @shelf.files[file].title))]
+}
+
+// A sender that's waiting for a confirmation is told if another holder's copy is here instead.
+fn Mirror.confirm_or_decline(
+  self,
+  to: MirrorId,
+  file: FileId,
+  origin: MirrorId,
+  now: Moment,
+) -> List<Action> {
+  if @shelf.files.has(file) and not @shelf.has_copy(file, origin) {
+    return [:send(to, :decline(file, @usage(now)))]
+  }
+
+  @confirm(to, file, origin)
 }

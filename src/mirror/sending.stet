@@ -15,7 +15,7 @@ type Stage = offered | copying(Ticket) | confirming
 // Repeats whatever a peer hasn't answered, and gives up on one that stays silent. Giving up is
 // always safe, because the file is still here.
 fn Mirror.chase_handovers(edit self, now: Moment) -> List<Action> {
-  claim every action in result { action is :send(_, :ask(_) | :offer(_)) }
+  claim every action in result { action is :send(_, :ask(_, _) | :offer(_)) }
 
   var actions = List<Action>()
   for file, handover in copy @memory.handovers {
@@ -25,7 +25,7 @@ fn Mirror.chase_handovers(edit self, now: Moment) -> List<Action> {
       @memory.abandon(file, handover.to, now)
       @memory.timed_out[handover.to] = now
     } else if handover.stage is :confirming {
-      actions.push(:send(handover.to, :ask(file)))
+      actions.push(:send(handover.to, :ask(file, @shelf.files[file].title.origin)))
     } else {
       actions.push(:send(handover.to, :offer(@offer(file, now))))
     }
@@ -125,6 +125,7 @@ fn shut_out_until(size: Amount, outlook: Outlook, first_day_ends: Moment?) -> Mo
 // justify several moves.
 fn Mirror.offer(self, file: FileId, now: Moment) -> Offer {
   claim @shelf.files.get(file) is some(held) and identical(result.load, held.load)
+  claim @shelf.has_copy(file, result.origin)
   claim result.copy_speed == @settings.copy_speed
   claim result.outlook.room == @ledger.room() and result.outlook.resets == @ledger.resets
   claim result.outlook.forecast == forecast_keeping(file, self, now)
@@ -133,7 +134,8 @@ fn Mirror.offer(self, file: FileId, now: Moment) -> Offer {
   load = @shelf.files[file].load
   outlook = @outlook(now, other => other != file and @memory.handovers.has(other))
   until = shut_out_until(load.size, outlook, @shelf.first_day_ends(now))
-  Offer { file, load, copy_speed: @settings.copy_speed, outlook, shut_out_until: until }
+  origin = @shelf.files[file].title.origin
+  Offer { file, origin, load, copy_speed: @settings.copy_speed, outlook, shut_out_until: until }
 }
 
 // The downloads that the mirror expects if it keeps this file, and the others on their way out go.
@@ -240,7 +242,7 @@ fn Mirror.read_acceptance(
   prove @shelf.first_day_ends(now) == weighed.shelf.first_day_ends(now)
   prove if offer.load.size <= room { reserve_at(self, room) == reserve_at(weighed, room) }
   generation = @shelf.files[file].title.generation + 1
-  parcel = Parcel { file, load: offer.load, generation, offset }
+  parcel = Parcel { file, load: offer.load, origin: offer.origin, generation, offset }
   [:start_copy(Shipment { to: from, parcel, ticket, deal })]
 }
 
