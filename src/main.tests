@@ -100,3 +100,21 @@ test "a copy that a lossy link breaks turns no more downloads away" with scenari
     expect output.contains("Downloads turned away: 19 of 100.") and output.contains("cost 1.0 GB.")
   })
 }
+
+test "a file's requests go to its holders in rotation, and on to the next" with scenarios {
+  expect_case("two-first-mirrors")
+}
+
+test "a download is turned away only if no holder can serve it, with each one's reason"
+    with scenarios {
+  expect_case("holders-down", "--no-handovers")
+}
+
+test "a file that lists a mirror twice exits with 2" with scenarios {
+  with_tool(() => {
+    listed = `"mirrors": ["small", "large", "small"]`
+    write_file("bad.json", two_mirrors.replace(`"mirror": "small"`, listed))
+    expect run_command("bad.json")
+      == CommandResult { exit_code: 2, stderr: "mirrors: two mirrors of new.iso are named small\n" }
+  })
+}

@@ -33,7 +33,8 @@ fn releases_and_crashes(scenario: Scenario) -> Text {
   var events = List<(Moment, Text)>()
   for file in scenario.files {
     release = file.release else continue
-    events.push((release.at, "{file.name} is released on {file.mirror}"))
+    mirrors = mirror_names(scenario, scenario.first_mirrors(file))
+    events.push((release.at, "{file.name} is released on {mirrors}"))
   }
 
   for crash in scenario.crashes {
@@ -155,7 +156,7 @@ fn files(scenario: Scenario, history: History) -> Text {
     file = scenario.files[index]
     counts = [tally.requested, tally.served, tally.turned_away, tally.cut_off, tally.under_way]
     labels: List<Text> = [file.name, size_text(file.size.bytes)]
-    holders = tally.holders.map(id => mirror_name(scenario, id)).join(", ")
+    holders = mirror_names(scenario, tally.holders)
     rows.push(labels + counts.map(count => count.with_commas()) + [holders])
   }
 
@@ -196,6 +197,10 @@ fn section(title: Str, columns: [(Str, Align)], rows: [List<Text>]) -> Text {
 
 fn file_name(scenario: Scenario, id: FileId) -> Text { scenario.files[Int(id)].name }
 fn mirror_name(scenario: Scenario, id: MirrorId) -> Text { scenario.mirrors[Int(id)].name }
+
+fn mirror_names(scenario: Scenario, ids: [MirrorId]) -> Text {
+  ids.map(id => mirror_name(scenario, id)).join(", ")
+}
 
 fn moment_text(at: Moment) -> Text {
   clock = time.time_of_day(at)

@@ -74,13 +74,22 @@ pub data Donor {
   used: Quantity = Quantity { bytes: 0 },
 } where used.bytes <= allowance.bytes, "has used more than its allowance"
 
+// It has one of `mirror` and `mirrors`.
 pub data File {
   name: Name,
   size: Positive,
-  mirror: Name,
+  mirror: Name? = none,
+  mirrors: List<Name>? = none,
   per_day: DailyDownloads = 0.0,
   release: Release? = none,
 }
+
+fn File.listed_mirrors(self) -> List<Name> {
+  if @mirror is some(name) { [name] } else { @mirrors else [] }
+}
+
+// How many mirrors the file starts on.
+pub fn File.mirror_count(self) -> Int { @mirrors?.size else 1 }
 
 pub data Release { at: Moment, downloads: Downloads, half_life: Span }
 pub data Crash { mirror: Name, at: Moment, down_for: Span }
@@ -103,6 +112,11 @@ pub fn Scenario.ends(self) -> Moment { @begins() + 24h * @days }
 
 pub fn Scenario.mirror_named(self, name: Str) -> MirrorId {
   MirrorId(@mirrors.find_where(donor => donor.name == name) else panic("parse checks the names"))
+}
+
+// The mirrors that a file starts on, in the scenario's order.
+pub fn Scenario.first_mirrors(self, file: File) -> List<MirrorId> {
+  file.listed_mirrors().map(name => @mirror_named(name)).sorted_by(id => Int(id))
 }
 
 // Adds crashes at random, each of which keeps a mirror down for between a minute and 12 hours.
@@ -138,9 +152,20 @@ fn Scenario.check_names(self) {
   if @mirrors.is_empty() { fail Invalid { reason: "there are no mirrors" } }
   mirrors = distinct_names(@mirrors.map(donor => donor.name), "mirrors")
   _ = distinct_names(@files.map(file => file.name), "files")
-  for name in @files.map(file => file.mirror) + @crashes.map(crash => crash.mirror) {
+  for file in @files { file.check_mirrors() }
+  for name in @files.flat_map(file => file.listed_mirrors()) + @crashes.map(crash => crash.mirror) {
     if not mirrors.has(name) { fail Invalid { reason: "no mirror is named {name}" } }
   }
+}
+
+fn File.check_mirrors(self) {
+  if @mirror is not none and @mirrors is not none {
+    fail Invalid { reason: "{@name} has both mirror and mirrors" }
+  }
+
+  listed = @listed_mirrors()
+  if listed.is_empty() { fail Invalid { reason: "{@name} has no mirror" } }
+  _ = distinct_names(listed, "mirrors of {@name}")
 }
 
 fn distinct_names(names: [Name], kind: Str) -> Set<Text> {

@@ -38,6 +38,20 @@ test "names have to be distinct and known" {
   }
 }
 
+test "a file gives one mirror or a list of distinct ones" {
+  (fields, expected) = each(
+    (`"mirrors": ["fir"],`, "accepted"),
+    (`"mirrors": ["fir", "alder"],`, "accepted"),
+    (`"mirror": "fir", "mirrors": ["fir"],`, "source.tar.xz has both mirror and mirrors"),
+    (`"mirror": "fir", "mirrors": [],`, "source.tar.xz has both mirror and mirrors"),
+    ("", "source.tar.xz has no mirror"),
+    (`"mirrors": [],`, "source.tar.xz has no mirror"),
+    (`"mirrors": ["fir", "elm", "fir"],`, "two mirrors of source.tar.xz are named fir"),
+    (`"mirrors": ["fir", "oak"],`, "no mirror is named oak"),
+  )
+  expect refusal(`"mirror": "fir",`, fields) == expected
+}
+
 test "everything has to happen within the run" {
   expect refusal(`"days": 45`, `"days": 0`) == "days must be at least 1"
   expect refusal(`"days": 45`, `"days": 11`) == "the release of desktop-10.iso is outside the run"

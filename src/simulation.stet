@@ -108,7 +108,9 @@ fn World.plan_file(edit self, id: FileId, seed: Int) {
     rng = random.stream(seed, 2 * Int(id) + 2)
     @plan_request(id, traffic.rush(rng, appears, release.downloads, release.half_life.length))
   } else {
-    @servers[Int(@scenario.mirror_named(file.mirror))].mirror.adopt(id, file.size.bytes, @now)
+    for first in @scenario.first_mirrors(file) {
+      @servers[Int(first)].mirror.adopt(id, file.size.bytes, @now)
+    }
   }
 
   @plan_request(id, traffic.steady(random.stream(seed, 2 * Int(id) + 1), appears, file.per_day))
@@ -124,7 +126,9 @@ fn World.handle(edit self, event: Event) {
   match event {
     :release(id) => {
       file = @scenario.files[Int(id)]
-      @servers[Int(@scenario.mirror_named(file.mirror))].mirror.publish(id, file.size.bytes, @now)
+      for first in @scenario.first_mirrors(file) {
+        @servers[Int(first)].mirror.publish(id, file.size.bytes, @now)
+      }
     }
     :request(file, stream) => {
       @request(file)
@@ -145,13 +149,17 @@ fn World.handle(edit self, event: Event) {
   }
 }
 
-// A downloader tries each holder in turn, as a package manager does with its list.
+// A downloader tries each holder in turn, as a package manager does with its list. A file's
+// requests start with as many different holders as it had first mirrors, in rotation.
 fn World.request(edit self, file: FileId) {
   claim requested(@history, file) == requested(old @history, file) + 1
 
+  turn = @history.tallies[Int(file)].requested % @scenario.files[Int(file)].mirror_count()
+  start = @find_holder(file, turn)
   @history.tallies[Int(file)].requested += 1
   var refusals = List<Refusal>()
-  for index in 0..@servers.size {
+  for step in 0..@servers.size {
+    index = if start + step < @servers.size { start + step } else { start + step - @servers.size }
     id = MirrorId(index)
     if not @servers[index].mirror.shelf.files.has(file) { continue }
     reason: Reason = if not @is_up(id) {
@@ -168,8 +176,19 @@ fn World.request(edit self, file: FileId) {
     refusals.push(Refusal { mirror: id, reason })
   }
 
-  if refusals.is_empty() { panic("no mirror has the file") }
   @history.turn_away(file, refusals, @now)
+}
+
+// The place among the servers of the file's holder that has `skipped` others before it.
+fn World.find_holder(self, file: FileId, skipped: Int) -> Int {
+  var seen = 0
+  for index, server in @servers {
+    if not server.mirror.shelf.files.has(file) { continue }
+    if seen == skipped { return index }
+    seen += 1
+  }
+
+  panic("a file is on fewer mirrors than it started on")
 }
 
 fn World.open_transfer(edit self, from: MirrorId, ticket: Ticket, transfer: Transfer) {

@@ -381,6 +381,34 @@ test "a downloader that one mirror can't serve goes on to another that has the f
   expect world.history.spells.is_empty() and world.transfers.keys() == [(MirrorId(1), 0)]
 }
 
+// The small and the large mirror, and more like the large one. The release starts on `first`.
+fn fleet_of(mirrors: Int, first: [Int]) -> Scenario {
+  var plan = small_and_large()
+  for index in 2..mirrors {
+    plan.mirrors.push(Donor { ..plan.mirrors[1], name: "large {index}" })
+  }
+
+  plan.files[0].mirror = none
+  plan.files[0].mirrors = first.map(index => plan.mirrors[index].name)
+  plan
+}
+
+test "requests rotate among as many holders as the file started on, and wrap round" {
+  (down, servers) = each(
+    ([2], [0, 1, 3, 0, 1, 3]),
+    ([0], [1, 1, 3, 1, 1, 3]),
+    ([3], [0, 1, 4, 0, 1, 4]),
+    ([1, 3, 4], [0, 0, 0, 0, 0, 0]),
+  )
+  plan = fleet_of(5, [4, 0, 3])
+  var world = World.new(plan, 1, true)
+  world.handle(:release(FileId(0)))
+  world.servers[1].mirror.publish(FileId(0), 1_000_000_000, world.now)  // This one is a spare.
+  for id in down { world.crash(MirrorId(id), 1h) }
+  for _ in servers { world.request(FileId(0)) }
+  expect world.transfers.keys().map(key => Int(key.0)) == servers
+}
+
 test "a copy still arrives if its sender gives way to another mirror meanwhile" {
   plan = small_and_large()
   var world = World.new(plan, 1, true)
