@@ -118,3 +118,7 @@ test "a file that lists a mirror twice exits with 2" with scenarios {
       == CommandResult { exit_code: 2, stderr: "mirrors: two mirrors of new.iso are named small\n" }
   })
 }
+
+test "nothing is reserved for a file that starts on every mirror" with scenarios {
+  expect_case("on-every-mirror")
+}

@@ -20,6 +20,14 @@ pub data Settings {
   id: MirrorId,
   peers: List<MirrorId>,  // empty if this mirror doesn't trade
   copy_speed: Speed,
+  placements: Frozen<Map<FileId, Placement>> = Frozen.of(Map()),
+}
+
+// Where and when a file starts, if that's on several mirrors. Every mirror knows this.
+pub data Placement { mirrors: Set<MirrorId>, appears: Moment }
+
+fn Settings.starts_everywhere(self, file: FileId) -> Bool {
+  @placements.get(file) is some(placement) and placement.mirrors.size > @peers.size
 }
 
 // The ledger, the shelf and the parts are on disk. A change to them is saved before the mirror acts
@@ -59,10 +67,13 @@ pub type Mirror {
 
   claim every method except [receive, take_delivery, keep_part] { identical(@parts, old @parts) }
 
-  // Promises go by a file's size, so that never changes. Nor does the end of a release's first day.
+  // Promises go by a file's size, so that never changes. Nor does its being pinned, or the end of a
+  // release's first day.
   claim every method {
     every file, held in @shelf.files {
-      if (old @shelf.files).get(file) is some(before) { held.load.size == before.load.size }
+      if (old @shelf.files).get(file) is some(before) {
+        held.load.size == before.load.size and held.is_pinned == before.is_pinned
+      }
     }
   }
 
@@ -149,11 +160,15 @@ pub fn Mirror.new(take settings: Settings, take ledger: Ledger) -> Mirror {
 pub fn Mirror.adopt(edit self, file: FileId, size: Amount, now: Moment) {
   claim identical(@ledger, old @ledger)
   claim if not (old @shelf.files).has(file) {
-    @shelf.files.get(file) is some(held) and held.load.size == size
+    @shelf.files.get(file) is some(held)
+      and held.load.size == size
+      and held.title == Title { origin: @settings.id, generation: 0, holder: @settings.id }
+      and held.is_pinned == @settings.starts_everywhere(file)
   }
 
   title = Title { origin: @settings.id, generation: 0, holder: @settings.id }
-  @shelf.store(file, title, Load { size, demand: Demand.new(now) }, now, @ledger.resets)
+  load = Load { size, demand: Demand.new(now) }
+  @shelf.store(file, title, load, now, @ledger.resets, is_pinned: @settings.starts_everywhere(file))
 }
 
 // The same, for a release that may be about to draw a crowd.

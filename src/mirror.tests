@@ -360,6 +360,7 @@ test "a report counts the files that are here and those that are coming" {
 }
 
 const cat = MirrorId(2)
+const dan = MirrorId(3)
 
 test "only the peer that has the open offer can start a copy, and only one" {
   var mirror = holder_of(1, 100)
@@ -489,7 +490,6 @@ fn Mirror.asks(edit self, now: Moment) -> MirrorId? {
 }
 
 test "a peer with no report on its month is asked after one with room, and before a silent one" {
-  dan = MirrorId(3)
   var mirror = publisher(100, [dan, cat, bob])
   _ = mirror.crowd(50, new_year)
   _ = mirror.receive(bob, report_of(idle_usage(100, new_year)), new_year)
@@ -661,4 +661,32 @@ test "a mirror with another holder's copy confirms nothing, and says so" {
   )
   expect mirror.receive(cat, message, new_year) is [:send(_, :decline(_, _))]
   expect mirror.shelf.files[iso].title == Title { origin: ann, generation: 1, holder: ann }
+}
+
+// One of Ann, Bob, Cat and Dan. The release starts on `first`, at the new year.
+fn one_of_four(id: MirrorId, allowance: Amount, first: [MirrorId]) -> Mirror {
+  placement = Placement { mirrors: Set.of(first), appears: new_year }
+  settings = Settings {
+    id,
+    peers: [ann, bob, cat, dan].filter(peer => peer != id),
+    copy_speed: 1,
+    placements: Frozen.of(Map.of_pairs([(iso, placement)])),
+  }
+
+  var mirror = Mirror.new(settings, Ledger.new(allowance, 21, 0, new_year))
+  if first.has(id) { mirror.publish(iso, 10, new_year) }
+  mirror
+}
+
+test "a file is neither reserved for nor offered if it starts on every mirror, and only then" {
+  (mirrors, served, offers) = each((4, 10, 0), (3, 9, 1))
+  var mirror = one_of_four(ann, 100, [ann, bob, cat, dan][..mirrors])
+  expect mirror.crowd(50, new_year) == served and mirror.offers(new_year).size == offers
+}
+
+test "a file on every mirror counts in the forecast, and leaves another file's reserve alone" {
+  var mirror = one_of_four(ann, 100, [ann, bob, cat, dan])
+  mirror.publish(archive, 30, new_year)
+  expect mirror.crowd(50, new_year) == 7 and mirror.request(iso, new_year) == :reserved
+  expect mirror.usage(new_year).outlook.forecast > 100
 }

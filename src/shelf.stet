@@ -26,11 +26,13 @@ pub fn Title.outranks(self, other: Title) -> Bool {
     or (@generation == other.generation and Int(@holder) > Int(other.holder))
 }
 
-// `is_busy` is as of `reviewed`.
+// `is_busy` is as of `reviewed`. A file is pinned if it started on every mirror. It has nowhere to
+// go, so it's never busy.
 pub data Holding {
   title: Title,
   load: Load,
   watched_until: Moment,
+  is_pinned: Bool,
   is_busy: Bool = false,
   reviewed: ProofOnly<Moment>,
   peer_parts: Map<MirrorId, Part> = Map(),
@@ -79,12 +81,14 @@ fn Holding.largest_rest(self, room: Int) -> Int {
 }
 
 fn Holding.review(edit self, now: Moment, resets: Moment) {
-  @is_busy = now < @watched_until or @load.demand.expected(now, now, resets) >= busy_downloads
+  @is_busy = not @is_pinned
+    and (now < @watched_until or @load.demand.expected(now, now, resets) >= busy_downloads)
   @reviewed = proof_only(now)
 }
 
 // Whether the file is marked as NOTES.md says, for a month that ends at `resets`.
 pub spec fn is_marked_rightly(held: Holding, resets: Moment) -> Bool {
+  if held.is_pinned { return not held.is_busy }
   if held.reviewed < held.watched_until { return held.is_busy }
   if held.load.demand.expected(held.reviewed, held.reviewed, resets) returns downloads {
     held.is_busy == (downloads >= 5)
@@ -156,11 +160,19 @@ pub fn Shelf.first_day_ends(self, now: Moment) -> Moment? {
 }
 
 // Stores a complete file. If it's here already, it keeps its title unless this one outranks it.
-pub fn Shelf.store(edit self, file: FileId, title: Title, load: Load, now: Moment, resets: Moment) {
+pub fn Shelf.store(
+  edit self,
+  file: FileId,
+  title: Title,
+  load: Load,
+  now: Moment,
+  resets: Moment,
+  is_pinned: Bool = false,
+) {
   claim backs(self, file, title)
     or ((old @files).get(file) is some(before) and before.title.origin != title.origin)
 
-  arrival = Holding { title, load, watched_until: now, reviewed: proof_only(now) }
+  arrival = Holding { title, load, watched_until: now, is_pinned, reviewed: proof_only(now) }
   edit held = @files.get_or_insert(file, arrival)
   if title.outranks(held.title) { held.title = title }
   held.review(now, resets)

@@ -8,7 +8,7 @@ import ./history { Fault, History, Move, Reason, Refusal, Tally }
 import ./ledger { Ledger, Ticket }
 import ./messages { Message, Parcel }
 import ./meter { Flow, Meter, Purpose }
-import ./mirror { Action, Mirror, Settings, Shipment }
+import ./mirror { Action, Mirror, Placement, Settings, Shipment }
 import ./network { Links }
 import ./scenario { Scenario }
 import ./traffic { Stream }
@@ -74,10 +74,12 @@ fn World.new(scenario: Scenario, seed: Int, with_handovers: Bool) -> World {
 
   now = scenario.begins()
   ids = List.filled_by(scenario.mirrors.size, index => MirrorId(index))
+  placements = Frozen.of(placements_of(scenario))
   var servers = List<Server>(), meters = List<Meter>()
   for index, donor in scenario.mirrors {
     peers = ids.filter(id => with_handovers and id != ids[index])
-    settings = Settings { id: ids[index], peers, copy_speed: scenario.network.copy_speed.bytes }
+    copy_speed = scenario.network.copy_speed.bytes
+    settings = Settings { id: ids[index], peers, copy_speed, placements }
     account = Ledger.new(donor.allowance.bytes, donor.reset_day, donor.used.bytes, now)
     servers.push(Server { mirror: Mirror.new(settings, account) })
     meters.push(Meter.new(now, scenario.days, donor.reset_day, donor.used.bytes))
@@ -97,6 +99,18 @@ fn World.new(scenario: Scenario, seed: Int, with_handovers: Bool) -> World {
   }
 
   world
+}
+
+fn placements_of(scenario: Scenario) -> Map<FileId, Placement> {
+  var placements = Map<FileId, Placement>()
+  for index, file in scenario.files {
+    if file.mirror_count() == 1 { continue }
+    mirrors = Set.of(scenario.first_mirrors(file))
+    appears = file.release?.at else scenario.begins()
+    placements[FileId(index)] = Placement { mirrors, appears }
+  }
+
+  placements
 }
 
 fn World.plan_file(edit self, id: FileId, seed: Int) {
