@@ -122,3 +122,11 @@ test "a file that lists a mirror twice exits with 2" with scenarios {
 test "nothing is reserved for a file that starts on every mirror" with scenarios {
   expect_case("on-every-mirror")
 }
+
+test "a holder hands over its own copy, to a peer that has no other" with scenarios {
+  expect_case("holder-moves")
+}
+
+test "another holder finishes a broken copy, and pays only for the rest" with scenarios {
+  expect_case("other-holder-finishes")
+}

@@ -14,8 +14,14 @@ pub type Message =
   | ask(FileId, origin: MirrorId)       // for a confirmation that hasn't come
   | stored(FileId, Title)
 
-// `parts` has the bytes that the mirror has kept of each file whose copy broke.
-pub data Usage { outlook: Outlook, parts: Map<FileId, Amount> = Map(), made: Moment }
+// `parts` has the bytes that the mirror has kept of each file whose copy broke. `origins` says
+// whose copy it holds, of each file that started on several mirrors.
+pub data Usage {
+  outlook: Outlook,
+  parts: Map<FileId, Amount> = Map(),
+  origins: Frozen<Map<FileId, MirrorId>> = Frozen.of(Map()),
+  made: Moment,
+}
 
 // The titles confirm every file that the mirror holds, so a lost `stored` is made up for in time.
 pub data Report { usage: Usage, titles: Map<FileId, Title> }

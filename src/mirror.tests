@@ -690,3 +690,73 @@ test "a file on every mirror counts in the forecast, and leaves another file's r
   expect mirror.crowd(50, new_year) == 7 and mirror.request(iso, new_year) == :reserved
   expect mirror.usage(new_year).outlook.forecast > 100
 }
+
+// A peer with plenty to spare, and the copy of the release that began on `origin`, if any.
+fn holding(origin: MirrorId?, made: Moment) -> Usage {
+  var origins = Map<FileId, MirrorId>()
+  if origin is some(first) { origins[iso] = first }
+  Usage { ..idle_usage(100_000, made), origins: Frozen.of(origins) }
+}
+
+// Ann, who shares the release with Bob, and has had a crowd.
+fn crowded_holder() -> Mirror {
+  var mirror = one_of_four(ann, 100, [ann, bob])
+  _ = mirror.crowd(50, new_year)
+  mirror
+}
+
+test "a first mirror gets no offer until it has said, since the release, that its copy has gone" {
+  var mirror = crowded_holder()
+  (usage, asked) = each(
+    (holding(none, new_year - 1us), cat),
+    (holding(bob, new_year), cat),
+    (holding(none, new_year), bob),
+    (holding(ann, new_year), bob),  // That's her own copy, and an offer would settle who keeps it.
+  )
+  _ = mirror.receive(bob, each(report_of(usage), Message.decline(iso, usage)), new_year)
+  expect mirror.asks(new_year) == asked
+}
+
+test "a peer's newest word says whether it has another holder's copy, until a crash" {
+  var mirror = crowded_holder()
+  earlier = report_of(holding(none, new_year))
+  later = report_of(holding(bob, new_year + 1s))
+  for message in each([earlier, later], [later, earlier]) {
+    _ = mirror.receive(cat, message, new_year + 1m)
+  }
+
+  has_crashed = each(false, true)
+  if has_crashed { mirror.restart(new_year + 1m, new_year + 1m) }
+  expect mirror.asks(new_year + 1m) == if has_crashed { cat } else { dan }
+}
+
+test "a new holder goes by the scenario, and by what it heard before the file came" {
+  var mirror = one_of_four(cat, 100, [ann, bob])
+  var holder = one_of_four(dan, 100_000, [ann, bob])
+  parcel = Parcel { file: iso, load: popular(), origin: ann, generation: 1 }
+  _ = holder.receive(ann, :delivery(parcel, 10), new_year)
+  _ = mirror.receive(dan, last_message(holder.tick(new_year)), new_year)
+  _ = mirror.receive(bob, :delivery(Parcel { ..parcel, origin: bob }, 10), new_year)
+  expect mirror.asks(new_year) == bob
+}
+
+test "an offer isn't repeated to a peer that has since reported another holder's copy" {
+  var mirror = crowded_holder()
+  expect mirror.asks(new_year) == cat
+  _ = mirror.receive(cat, report_of(holding(bob, new_year + 1m)), new_year + 1m)
+  expect mirror.offers(new_year + 5m) == [iso] and mirror.memory.handovers[iso].to == dan
+}
+
+test "a sender whose copy came second keeps the file, and offers it elsewhere at its next tick" {
+  var sender = crowded_holder(), receiver = one_of_four(cat, 100_000, [ann, bob])
+  sender.end_transfer(0, 0, new_year)  // This leaves her enough for two copies.
+  answer = last_message(receiver.receive(ann, last_message(sender.tick(new_year)), new_year))
+  [:start_copy(shipment)] = sender.receive(cat, answer, new_year) else panic("no copy started")
+
+  done = new_year + 10s
+  _ = receiver.receive(bob, :delivery(Parcel { ..shipment.parcel, origin: bob }, 10), done)
+  sender.end_transfer(shipment.ticket, 10, done)
+  refusal = last_message(receiver.receive(ann, :delivery(shipment.parcel, 10), done))
+  expect sender.receive(cat, refusal, done).is_empty()
+  expect sender.asks(new_year + 5m) == dan
+}

@@ -15,7 +15,16 @@ fn Mirror.usage(self, now: Moment) -> Usage {
     outlook.forecast += incoming.load.expected_bytes(now, now, outlook.resets)
   }
 
-  Usage { outlook, parts: @parts, made: now }
+  Usage { outlook, parts: @parts, origins: Frozen.of(@origins()), made: now }
+}
+
+fn Mirror.origins(self) -> Map<FileId, MirrorId> {
+  var origins = Map<FileId, MirrorId>()
+  for file, held in @shelf.files {
+    if @settings.placements.has(file) { origins[file] = held.title.origin }
+  }
+
+  origins
 }
 
 // Whether these are the mirror's figures at this moment, with all that it has agreed to take. An

@@ -12,8 +12,8 @@ const confirmation_patience = 1h
 type Handover { to: MirrorId, stage: Stage, since: Moment }
 type Stage = offered | copying(Ticket) | confirming
 
-// Repeats whatever a peer hasn't answered, and gives up on one that stays silent. Giving up is
-// always safe, because the file is still here.
+// Repeats whatever a peer hasn't answered, and gives up on one that stays silent, or turns out to
+// have another holder's copy. Giving up is always safe, because the file is still here.
 fn Mirror.chase_handovers(edit self, now: Moment) -> List<Action> {
   claim every action in result { action is :send(_, :ask(_, _) | :offer(_)) }
 
@@ -21,7 +21,9 @@ fn Mirror.chase_handovers(edit self, now: Moment) -> List<Action> {
   for file, handover in copy @memory.handovers {
     if handover.stage is :copying(_) { continue }
     limit = if handover.stage is :confirming { confirmation_patience } else { patience }
-    if now >= handover.since + limit {
+    if @has_other_copy(handover.to, file) {
+      @memory.handovers.swap_remove(file)
+    } else if now >= handover.since + limit {
       @memory.abandon(file, handover.to, now)
       @memory.timed_out[handover.to] = now
     } else if handover.stage is :confirming {
@@ -32,6 +34,18 @@ fn Mirror.chase_handovers(edit self, now: Moment) -> List<Action> {
   }
 
   actions
+}
+
+// Whether a peer has another holder's copy of a file that's here, as far as this mirror knows. What
+// the peer said before the file appeared tells nothing about it, however late that arrives.
+fn Mirror.has_other_copy(self, peer: MirrorId, file: FileId) -> Bool {
+  placement = @settings.placements.get(file) else return false
+  own = @shelf.files[file].title.origin
+  if @memory.usage.get(peer) is some(usage) and usage.made >= placement.appears {
+    return usage.origins.get(file) is some(origin) and origin != own
+  }
+
+  placement.mirrors.has(peer) and peer != own
 }
 
 fn Memory.abandon(edit self, file: FileId, peer: MirrorId, now: Moment) {
@@ -95,6 +109,7 @@ fn Mirror.propose_handover(edit self, now: Moment) -> List<Action> {
     if held.load.size > outlook.room and held.peer_parts.is_empty() { continue }
     until = shut_out_until(held.load.size, outlook, first_day_ends)
     for candidate in candidates {
+      if @has_other_copy(candidate.peer, file) { continue }
       cost = Cost(held.load.size, held.most_kept_by(candidate.peer), @settings.copy_speed)
       if cost.bytes > outlook.room { continue }
       (gain, peer_spare) = if candidate.outlook is some(figures) {

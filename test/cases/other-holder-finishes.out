@@ -1,0 +1,28 @@
+3 mirrors and 1 file, for 2 days from 2027-01-01.
+Usage reports are 1h late, and 0% of messages and copies are lost.
+
+Releases and crashes
+  time              event
+  2027-01-01 12:04  new.iso is released on a, b
+  2027-01-01 12:05  a is down for 48h
+
+Allowances
+  mirror  month from  allowance  earlier  downloads    copies    left  used, day by day
+  a       2027-01-01    30.0 GB      0 B    20.0 GB  400.0 MB  9.6 GB  ▆▆·····························
+  b       2027-01-01    30.0 GB      0 B    20.0 GB  600.0 MB  9.4 GB  ▆▆·····························
+  c       2027-01-01     5.0 TB      0 B        0 B       0 B  5.0 TB  ▁▁·····························
+
+Handovers
+  copy began        file     from  to      cost  expected relief  outcome
+  2027-01-01 12:05  new.iso  a     c     1.0 GB         293.0 GB  failed after 400.0 MB: sender crashed
+  2027-01-01 12:06  new.iso  b     c   600.0 MB         290.0 GB  moved in 30s
+
+Downloads turned away
+  none
+
+Files
+  file       size  requested  served  turned away  cut off  under way  ends up on
+  new.iso  1.0 GB         40      40            0        0          0  a, c
+
+Downloads turned away: 0 of 40. Without handovers it would be 0.
+Handovers completed: 1 of 2. Copies cost 1.0 GB.
