@@ -130,3 +130,7 @@ test "a holder hands over its own copy, to a peer that has no other" with scenar
 test "another holder finishes a broken copy, and pays only for the rest" with scenarios {
   expect_case("other-holder-finishes")
 }
+
+test "two holders that choose the same peer end up on different ones" with scenarios {
+  expect_case("two-holders-move")
+}

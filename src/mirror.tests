@@ -760,3 +760,31 @@ test "a sender whose copy came second keeps the file, and offers it elsewhere at
   expect sender.receive(cat, refusal, done).is_empty()
   expect sender.asks(new_year + 5m) == dan
 }
+
+// Whether the mirror accepts a first mirror's offer of its own copy.
+fn Mirror.accepts_from(edit self, holder: MirrorId, now: Moment) -> Bool {
+  :offer(offer) = offer_of(iso) else panic("it's an offer")
+  @receive(holder, :offer(Offer { ..offer, origin: holder }), now) is [:send(_, :accept(_, _))]
+}
+
+test "a peer declines a second holder until the first one's copy breaks or is overdue" {
+  var mirror = one_of_four(cat, 100_000, [ann, bob])
+  expect mirror.accepts_from(ann, new_year) and not mirror.accepts_from(bob, new_year)
+  expect mirror.usage(new_year).outlook.reserve == 10
+
+  // The end of an earlier copy of Bob's says nothing about Ann's.
+  parcel = Parcel { file: iso, load: popular(), origin: bob, generation: 1 }
+  _ = mirror.receive(bob, :delivery(parcel, 2), new_year)
+  expect not mirror.accepts_from(bob, new_year) and mirror.accepts_from(ann, new_year)
+
+  later = new_year + 20m
+  _ = if each(true, false) { mirror.receive(ann, piece(2, 4), later) } else { mirror.tick(later) }
+  expect mirror.accepts_from(bob, later)
+}
+
+test "a file with one first mirror is accepted from a spare's holder too" {
+  var mirror = new_mirror(cat, 100_000, [ann, bob])
+  for sender in [ann, bob] {
+    expect mirror.receive(sender, offer_of(iso), new_year) is [:send(_, :accept(_, _))]
+  }
+}

@@ -606,3 +606,25 @@ test "after its own crash a sender resumes at once if the rest fits, and is stra
   moves = audited_run(plan, 1).moves.map(move => (move.began, Int(move.deal.cost)))
   expect moves == [(began, 1_000_000_000), (began + 5m, 600_000_000)][..attempts]
 }
+
+// The large mirror accepts the first holder's offer, and forgets it in a crash before the copy
+// starts. So it accepts the second holder's too.
+test "of two holders' copies that reach one mirror, the second is surplus and goes elsewhere" {
+  var plan = fleet_of(4, [0, 2])
+  plan.mirrors[2].allowance = plan.mirrors[0].allowance
+  plan.mirrors[3].allowance.bytes = 4_000_000_000_000
+  plan.network.copy_speed.bytes = 1_000_000
+  plan.files[0].release = Release {
+    at: at("2027-01-01T12:04"),
+    downloads: 40,
+    half_life: Span { length: 0s },
+  }
+
+  began = run(plan, 1, true).moves[0].began
+  plan.crashes.push(Crash { mirror: "large", at: began - 1us, down_for: Span { length: 0s } })
+
+  history = audited_run(plan, 1)
+  expect history.moves.map(move => (Int(move.from), Int(move.to))) == [(0, 1), (2, 1), (2, 3)]
+  expect history.moves.map(move => move.outcome) is [:moved(_), :surplus, :moved(_)]
+  expect history.tallies[0].holders == [MirrorId(1), MirrorId(3)]
+}

@@ -2,7 +2,14 @@
 part of mirror
 
 // A file that this mirror has agreed to take, and stops expecting at `until`.
-type Incoming { load: Load, until: Moment }
+type Incoming { from: MirrorId, load: Load, until: Moment }
+
+// A file with one first mirror has only one copy to hand on, whichever mirror sends it.
+fn Mirror.expects_from_another(self, file: FileId, sender: MirrorId) -> Bool {
+  @settings.placements.has(file)
+    and @memory.incoming.get(file) is some(incoming)
+    and incoming.from != sender
+}
 
 // What the mirror tells its peers. It counts the files that it has agreed to take, so that several
 // senders can't all be given the same spare bytes.
@@ -69,6 +76,10 @@ fn Mirror.answer_offer(edit self, from: MirrorId, offer: Offer, now: Moment) -> 
     action is :send(_, _) and accepts_truly(action, self, offer, now)
   }
 
+  if @expects_from_another(offer.file, from) {
+    return [:send(from, :decline(offer.file, @usage(now)))]
+  }
+
   // If the offer is a repeat, its file mustn't be counted twice.
   @memory.incoming.swap_remove(offer.file)
   usage = @usage(now)
@@ -80,7 +91,7 @@ fn Mirror.answer_offer(edit self, from: MirrorId, offer: Offer, now: Moment) -> 
   }
 
   until = now + cost.time + patience
-  @memory.incoming[offer.file] = Incoming { load: offer.load, until }
+  @memory.incoming[offer.file] = Incoming { from, load: offer.load, until }
   [:send(from, :accept(offer.file, usage))]
 }
 
@@ -95,12 +106,13 @@ fn Mirror.take_delivery(
 ) -> List<Action> {
   claim every action in result { action is :send(_, :stored(_, _) | :decline(_, _)) }
 
-  @memory.incoming.swap_remove(parcel.file)
   if parcel.offset + received != parcel.load.size or not @has_start_of(parcel) {
+    if not @expects_from_another(parcel.file, from) { @memory.incoming.swap_remove(parcel.file) }
     @keep_part(parcel, received)
     return []
   }
 
+  @memory.incoming.swap_remove(parcel.file)
   @parts.swap_remove(parcel.file)
   title = Title { origin: parcel.origin, generation: parcel.generation, holder: @settings.id }
   @shelf.store(parcel.file, title, parcel.load, now, @ledger.resets)
