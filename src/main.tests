@@ -134,3 +134,20 @@ test "another holder finishes a broken copy, and pays only for the rest" with sc
 test "two holders that choose the same peer end up on different ones" with scenarios {
   expect_case("two-holders-move")
 }
+
+test "--mirrors-per-file adds the mirrors that follow a file's first listed one" with scenarios {
+  expect_case("topped-up", "--mirrors-per-file 3 --no-handovers")
+}
+
+test "--mirrors-per-file goes from 1 to the number of mirrors" with scenarios {
+  with_tool(() => {
+    expect run_command("two.json --mirrors-per-file 1") == run_command("two.json")
+    expect run_command("two.json --mirrors-per-file 0").exit_code == 2
+    stderr = "mirrors: --mirrors-per-file is more than the scenario's 2 mirrors\n"
+    expect run_command("two.json --mirrors-per-file 3") == CommandResult { exit_code: 2, stderr }
+
+    // The run without handovers has the large mirror too.
+    output = run_command("two.json --mirrors-per-file 2").stdout
+    expect output.contains("Downloads turned away: 18 of 100. Without handovers it would be 18.")
+  })
+}

@@ -119,6 +119,24 @@ pub fn Scenario.first_mirrors(self, file: File) -> List<MirrorId> {
   file.listed_mirrors().map(name => @mirror_named(name)).sorted_by(id => Int(id))
 }
 
+// Gives each file at least this many first mirrors, from those that follow its first listed one.
+pub fn Scenario.top_up_mirrors(edit self, count: Int) {
+  require count <= @mirrors.size
+
+  for index in 0..@files.size {
+    if @files[index].mirror_count() >= count { continue }
+    var names = @files[index].listed_mirrors()
+    var next = Int(@mirror_named(names[0]))
+    while names.size < count {
+      next = (next + 1) % @mirrors.size
+      names.push_unique(@mirrors[next].name)
+    }
+
+    @files[index].mirror = none
+    @files[index].mirrors = names
+  }
+}
+
 // Adds crashes at random, each of which keeps a mirror down for between a minute and 12 hours.
 pub fn Scenario.add_crashes(edit self, count: Size, seed: Int) {
   var rng = random.stream(seed, -1)  // The simulation's own streams count up from 0.

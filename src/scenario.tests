@@ -79,3 +79,11 @@ test "random crashes hit every mirror, within the run, for a minute to 12 hours"
   expect scenario.crashes.all(crash => 1m <= crash.down_for.length <= 12h)
   expect scenario.mirrors.all(donor => scenario.crashes.any(crash => crash.mirror == donor.name))
 }
+
+test "topping up wraps round, skips the mirrors that a file has, and takes none away" {
+  (count, mirrors) = each((1, [3, 4]), (2, [3, 4]), (3, [0, 3, 4]), (5, [0, 1, 2, 3, 4]))
+  var scenario = parse(example.replace(`"mirror": "fir"`, `"mirrors": ["elm", "fir"]`))
+  scenario.top_up_mirrors(count)
+  expect scenario.first_mirrors(scenario.files[3]).map(id => Int(id)) == mirrors
+  expect scenario.files[0].mirror_count() == count
+}
