@@ -5,7 +5,7 @@ import time
 import ./helpers { new_year }
 import ./ledger { Ledger, Ticket }
 import ./messages { Message, Parcel }
-import ./mirror { Action, Mirror, Settings }
+import ./mirror { Action, Mirror, Placement, Settings }
 import ./units { Amount, FileId, MirrorId }
 
 const allowances: [Amount; 3] = [300, 2000, 5000]
@@ -25,6 +25,7 @@ data Flow {
 type Fleet {
   rng: random.Rng,
   mirrors: List<Mirror>,
+  copies: Int,
   now: Moment = new_year,
   fresh: List<Letter> = [],
   stale: List<Letter> = [],
@@ -35,18 +36,35 @@ type Fleet {
   resumed: Int = 0,
 }
 
-fn new_fleet(seed: Int) -> Fleet {
+// Each file starts on the first `copies` mirrors.
+fn new_fleet(seed: Int, copies: Int) -> Fleet {
+  first = List.filled_by(copies, id => MirrorId(id))
+  var placements = Map<FileId, Placement>()
+  for file, _ in sizes {
+    if copies > 1 {
+      placements[FileId(file)] = Placement { mirrors: Set.of(first), appears: new_year }
+    }
+  }
+
   var mirrors = List<Mirror>()
   for id in 0..3 {
     peers = [MirrorId((id + 1) % 3), MirrorId((id + 2) % 3)]
-    settings = Settings { id: MirrorId(id), peers: copy peers, copy_speed: 1 }
+    settings = Settings {
+      id: MirrorId(id),
+      peers: copy peers,
+      copy_speed: 1,
+      placements: Frozen.of(placements),
+    }
+
     mirrors.push(Mirror.new(settings, Ledger.new(allowances[id], reset_days[id], 0, new_year)))
   }
 
-  var fleet = Fleet { rng: random.new(seed), mirrors }
+  var fleet = Fleet { rng: random.new(seed), mirrors, copies }
   for file, size in sizes {
-    fleet.mirrors[0].publish(FileId(file), size, new_year)
-    fleet.write(0, file, 0, size)
+    for id in 0..copies {
+      fleet.mirrors[id].publish(FileId(file), size, new_year)
+      fleet.write(id, file, 0, size)
+    }
   }
 
   fleet
@@ -153,7 +171,7 @@ fn Fleet.run(edit self) {
   for _ in 0..2000 {
     @step()
     for file, size in sizes {
-      expect @mirrors.any(mirror => mirror.shelf.files.has(FileId(file)))
+      expect @mirrors.count(mirror => mirror.shelf.files.has(FileId(file))) >= @copies
       for id, mirror in @mirrors {
         if mirror.shelf.files.has(FileId(file)) { expect @disks[(id, file)].size == size }
       }
@@ -167,14 +185,20 @@ fn Fleet.run(edit self) {
 }
 
 test "no file is lost and no bill passes its allowance, whatever the network does" (seed: u32) {
-  var fleet = new_fleet(seed)
+  var fleet = new_fleet(seed, 1)
+  fleet.run()
+}
+
+test "a file on two mirrors is never on fewer, whatever the network does" (seed: u32) {
+  var fleet = new_fleet(seed, 2)
   fleet.run()
 }
 
 test "files do move in those runs, and more than once" {
+  copies = each(1, 2)
   var moves = 0, resumed = 0
   for seed in 0..20 {
-    var fleet = new_fleet(seed)
+    var fleet = new_fleet(seed, copies)
     fleet.run()
     moves += fleet.moves
     resumed += fleet.resumed

@@ -20,9 +20,13 @@ fn expect_rules(scenario: Scenario, history: History) {
     if move.outcome is :broken(sent, _) { part += sent }
   }
 
-  for tally in history.tallies {
-    expect not tally.holders.is_empty()
+  for index, tally in history.tallies {
+    expect tally.holders.size >= scenario.files[index].mirror_count()
     expect tally.requested == tally.served + tally.under_way + tally.cut_off + tally.turned_away
+  }
+
+  for spell in history.spells {
+    expect spell.refusals.size >= scenario.files[Int(spell.file)].mirror_count()
   }
 
   expect history.spells.sum(spell => spell.downloads) == history.turned_away()
@@ -293,12 +297,25 @@ fn expect_books_agree(world: World, id: MirrorId) {
   }
 }
 
+fn holder_count(world: World, file: Int) -> Int {
+  world.servers.count(server => server.mirror.shelf.files.has(FileId(file)))
+}
+
+// A release lands first of all that happens at its moment.
+fn expect_enough_holders(world: World) {
+  for index, file in world.scenario.files {
+    if file.release is some(release) and world.now <= release.at { continue }
+    expect holder_count(world, index) >= file.mirror_count()
+  }
+}
+
 fn audited_run(plan: Scenario, seed: Int) -> History {
   var world = World.new(plan, seed, true), next_audit = plan.begins()
   while world.agenda.next_before(plan.ends()) is some((at, event)) {
     is_due = at >= next_audit or event is :crash(_, _) | :restart(_)
     world.now = at
     world.handle(event)
+    expect_enough_holders(world)
     if not is_due { continue }
     for index, _ in plan.mirrors { expect_books_agree(world, MirrorId(index)) }
     next_audit = at + 3h
@@ -627,4 +644,94 @@ test "of two holders' copies that reach one mirror, the second is surplus and go
   expect history.moves.map(move => (Int(move.from), Int(move.to))) == [(0, 1), (2, 1), (2, 3)]
   expect history.moves.map(move => move.outcome) is [:moved(_), :surplus, :moved(_)]
   expect history.tallies[0].holders == [MirrorId(1), MirrorId(3)]
+}
+
+// Files that start on any number of mirrors, and whose crowds make several holders hand over at
+// once. Slow messages and short crashes make their copies meet.
+fn contested_scenario(seed: Int) -> Scenario {
+  var rng = random.new(seed), plan = fleet_of(rng.between(3, 7), [0])
+  plan.days = 2
+  plan.network = Network {
+    latency: Span { length: pick(edit rng, [0s, 2s, 5m, 5m]) },
+    report_delay: Span { length: pick(edit rng, [0s, 1h, 12h]) },
+    loss_percent: pick(edit rng, [0, 10, 50]),
+    copy_speed: Quantity { bytes: pick(edit rng, [1_000_000, 20_000_000]) },
+  }
+
+  for edit donor in plan.mirrors {
+    donor.allowance.bytes = 1_000_000_000 * pick(edit rng, [30, 60, 60, 300, 5000])
+    donor.reset_day = rng.between(2, 20)
+  }
+
+  plan.files.clear()
+  for index in 0..rng.between(1, 3) {
+    var names = plan.mirrors.map(donor => donor.name)
+    rng.shuffle(edit names)
+    names.truncate(pick(edit rng, [1, 2, 2, 3, names.size]))
+    plan.files.push(File {
+      name: "file {index}",
+      size: Quantity { bytes: 1_000_000_000 },
+      mirrors: names,
+      release: Release {
+        at: at("2027-01-01T12:00"),
+        downloads: 200,
+        half_life: Span { length: 1h },
+      },
+    })
+  }
+
+  // Crashes that come only as the first offers are answered leave the copies unbroken.
+  (crashes, period) = pick(edit rng, [(0, 2h), (10, 2h), (60, 2h), (3, 15m), (6, 15m)])
+  for _ in 0..crashes {
+    plan.crashes.push(Crash {
+      mirror: plan.mirrors[rng.below(plan.mirrors.size)].name,
+      at: at("2027-01-01T12:00") + 1s * rng.below(period.seconds()),
+      down_for: Span { length: pick(edit rng, [0s, 0s, 1s, 1m, 10m]) },
+    })
+  }
+
+  plan
+}
+
+test "the rules hold while several holders hand over at once" (seed: u32) {
+  plan = contested_scenario(seed)
+  history = audited_run(plan, seed)
+  expect_rules(plan, history)
+  for move in history.moves {
+    expect plan.files[Int(move.file)].mirror_count() < plan.mirrors.size
+  }
+}
+
+test "the rules hold in odd scenarios with several mirrors for each file" (seed: u32) {
+  var plan = odd_scenario(seed)
+  plan.top_up_mirrors(min(2, plan.mirrors.size))
+  expect_rules(plan, audited_run(plan, seed))
+}
+
+test "once reports get through, a file is on as many mirrors as it started on" {
+  var spares = 0, surplus = 0
+  for seed in 0..1000 {
+    plan = contested_scenario(seed)
+    var world = World.new(plan, seed, true)
+    calm = at("2027-01-01T14:10")  // The last crash is over.
+    while world.agenda.next_before(calm) is some((when, event)) {
+      world.now = when
+      world.handle(event)
+    }
+
+    // Every mirror reports to every other.
+    for index, file in plan.files { spares += holder_count(world, index) - file.mirror_count() }
+    world.now = calm + 1h
+    for from in 0..plan.mirrors.size {
+      for action in world.servers[from].mirror.tick(world.now) {
+        :send(to, :report(report)) = action else continue
+        world.deliver(MirrorId(from), to, :report(report))
+      }
+    }
+
+    for index, file in plan.files { expect holder_count(world, index) == file.mirror_count() }
+    surplus += world.history.moves.count(move => move.outcome is :surplus)
+  }
+
+  expect spares >= 5 and surplus >= 5
 }
