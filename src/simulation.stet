@@ -18,7 +18,8 @@ type Event =
   | release(FileId)
   | request(FileId, Stream)
   | tick(MirrorId)
-  | arrival(from: MirrorId, to: MirrorId, Message)
+  // boxed, to keep the agenda's entries small
+  | arrival(from: MirrorId, to: MirrorId, Box<Message>)
   | transfer_stops(MirrorId, Ticket)
   | crash(MirrorId, down_for: Duration)
   | restart(MirrorId)
@@ -152,7 +153,7 @@ fn World.handle(edit self, event: Event) {
       if @is_up(id) { @carry_out(id, @servers[Int(id)].mirror.tick(@now)) }
       @agenda.add(@now + mirror.tick_period, :tick(id))
     }
-    :arrival(from, to, message) => @deliver(from, to, message)
+    :arrival(from, to, message) => @deliver(from, to, message.value)
     :transfer_stops(id, ticket) => @stop_transfer(id, ticket, :link_lost)
     :crash(id, down_for) => @crash(id, down_for)
     :restart(id) => {
@@ -246,7 +247,7 @@ fn World.carry_out(edit self, id: MirrorId, take actions: List<Action>) {
   for action in take actions {
     match take action {
       :send(to, message) => if @links.delay(message) is some(delay) {
-        @agenda.add(@now + delay, :arrival(id, to, message))
+        @agenda.add(@now + delay, :arrival(id, to, Box.of(message)))
       }
       :start_copy(shipment) => @start_copy(id, shipment)
       :let_go(file, origin) => @history.let_go(file, origin, id, @now)
