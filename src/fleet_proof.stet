@@ -1,9 +1,10 @@
-// Why no file is ever lost, given the claims on one mirror.
+// Why a file is never on fewer mirrors than it started on, given the claims on one mirror.
 //
 // Call a title *backed* if some mirror has its file under that title or a higher one. A mirror
-// confirms only its own titles, so each confirmation is backed when it's sent. The lemma here shows
-// that what is backed stays backed. So a confirmation is still backed whenever it arrives, however
-// late or often, and so is the title of each file's first mirror.
+// confirms only its own titles, so each confirmation is backed when it's sent. The first lemma
+// shows that what is backed stays backed. So a confirmation is still backed whenever it arrives,
+// however late or often, and so is the title of each of a file's first mirrors. Those have
+// different origins, and the second lemma shows that each then has a holder of its own.
 import ./messages { Message }
 import ./mirror
 import ./shelf { Shelf, Title, backs }
@@ -28,6 +29,22 @@ pub proof fn a_backed_title_stays_backed(
   require any id in 0..shelves.size { backs(shelves[id], file, title) }
   claim backs(after, file, title)
     or any id in 0..shelves.size { id != changed and backs(shelves[id], file, title) }
+}
+
+pub proof fn each_origin_has_its_own_holder(shelves: [Shelf], file: FileId, titles: [Title]) {
+  require titles.all_distinct(title => title.origin)
+  require every title in titles {
+    any id in 0..shelves.size { backs(shelves[id], file, title) }
+  }
+
+  claim shelves.count(held => held.files.has(file)) >= titles.size
+
+  origins = shelves.filter(held => held.files.has(file)).map(held => origin_on(held, file))
+  pigeonhole(titles, title => Int(title.origin), origins)
+}
+
+spec fn origin_on(holder: Shelf, file: FileId) -> Int {
+  if holder.files.get(file) is some(held) { Int(held.title.origin) } else { -1 }
 }
 
 // Two mirrors with the same copy never both yield, and never both keep it once they've heard.

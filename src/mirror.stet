@@ -130,6 +130,17 @@ spec fn is_backed(action: Action, mirror: Mirror) -> Bool {
   }
 }
 
+// Whether the action is anything but an offer to a peer that's known to have another holder's copy.
+spec fn is_well_aimed(action: Action, mirror: Mirror) -> Bool {
+  :send(peer, :offer(offer)) = action else return true
+  placement = mirror.settings.placements.get(offer.file) else return true
+  if mirror.memory.usage.get(peer) is some(usage) and usage.made >= placement.appears {
+    (usage.origins.get(offer.file) else offer.origin) == offer.origin
+  } else {
+    peer == offer.origin or not placement.mirrors.has(peer)
+  }
+}
+
 spec fn bytes_to_copy(actions: [Action]) -> Int {
   actions.sum(action => if action is :start_copy(shipment) {
     shipment.parcel.load.size - shipment.parcel.offset
@@ -216,6 +227,12 @@ fn Mirror.advance(edit self, now: Moment) {
   @shelf.review(now, @ledger.resets)
 }
 
+// Whether a download of the file would take more than the mirror has left beside its reserve.
+pub spec fn has_to_refuse(mirror: Mirror, file: FileId) -> Bool {
+  room = mirror.ledger.room()
+  mirror.shelf.files.get(file) is some(held) and room - held.load.size < reserve_at(mirror, room)
+}
+
 // Someone asks to download a file.
 pub fn Mirror.request(edit self, file: FileId, now: Moment) -> Answer {
   claim (result == :not_here) == not (old @shelf.files).has(file)
@@ -260,9 +277,7 @@ pub fn Mirror.request(edit self, file: FileId, now: Moment) -> Answer {
 
   // Nobody is turned away who could have been served.
   claim if result is :exhausted | :reserved {
-    @ledger.promised == old @ledger.promised
-      and @shelf.files.get(file) is some(held)
-      and @ledger.room() - held.load.size < reserve_at(self, @ledger.room())
+    @ledger.promised == old @ledger.promised and has_to_refuse(self, file)
   }
 
   // The reason that it gives is the true one.
@@ -315,6 +330,8 @@ pub fn Mirror.tick(edit self, now: Moment) -> List<Action> {
       and if message is :report(report) { is_true_usage(report.usage, self, 0, 0, now) }
   }
 
+  claim every action in result { is_well_aimed(action, self) }
+
   @ledger.advance(now)
   @shelf.review(now, @ledger.resets)
   @memory.incoming.retain((_, incoming) => now < incoming.until)
@@ -363,6 +380,12 @@ pub fn Mirror.receive(edit self, from: MirrorId, message: Message, now: Moment) 
     if action is :send(_, :accept(_, _)) {
       message is :offer(offer) and accepts_truly(action, self, offer, now)
     }
+  }
+
+  // It accepts no file that it holds. Nor one with several first mirrors that's coming from
+  // another.
+  claim every action in result {
+    if action is :send(_, :accept(file, _)) { may_accept(old self, file, from) }
   }
 
   // A mirror gains a file, or a higher title to it, only from a copy that gives it the last byte,

@@ -168,12 +168,21 @@ fn World.handle(edit self, event: Event) {
 // requests start with as many different holders as it had first mirrors, in rotation.
 fn World.request(edit self, file: FileId) {
   claim requested(@history, file) == requested(old @history, file) + 1
+  claim if turned_away(@history, file) != turned_away(old @history, file) {
+    every server in @servers { cannot_serve(server, file) }
+  }
 
   turn = @history.tallies[Int(file)].requested % @scenario.files[Int(file)].mirror_count()
   start = @find_holder(file, turn)
   @history.tallies[Int(file)].requested += 1
   var refusals = List<Refusal>()
   for step in 0..@servers.size {
+    invariant every tried in 0..@servers.size {
+      if start <= tried < start + step or tried < start + step - @servers.size {
+        cannot_serve(@servers[tried], file)
+      }
+    }
+
     index = if start + step < @servers.size { start + step } else { start + step - @servers.size }
     id = MirrorId(index)
     if not @servers[index].mirror.shelf.files.has(file) { continue }
@@ -196,6 +205,8 @@ fn World.request(edit self, file: FileId) {
 
 // The place among the servers of the file's holder that has `skipped` others before it.
 fn World.find_holder(self, file: FileId, skipped: Int) -> Int {
+  claim 0 <= result < @servers.size
+
   var seen = 0
   for index, server in @servers {
     if not server.mirror.shelf.files.has(file) { continue }

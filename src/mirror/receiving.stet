@@ -11,6 +11,12 @@ fn Mirror.expects_from_another(self, file: FileId, sender: MirrorId) -> Bool {
     and incoming.from != sender
 }
 
+spec fn may_accept(mirror: Mirror, file: FileId, sender: MirrorId) -> Bool {
+  if mirror.shelf.files.has(file) { return false }
+  incoming = mirror.memory.incoming.get(file) else return true
+  incoming.from == sender or not mirror.settings.placements.has(file)
+}
+
 // What the mirror tells its peers. It counts the files that it has agreed to take, so that several
 // senders can't all be given the same spare bytes.
 fn Mirror.usage(self, now: Moment) -> Usage {
@@ -26,12 +32,21 @@ fn Mirror.usage(self, now: Moment) -> Usage {
 }
 
 fn Mirror.origins(self) -> Map<FileId, MirrorId> {
+  claim are_true_origins(result, self)
+
   var origins = Map<FileId, MirrorId>()
   for file, held in @shelf.files {
     if @settings.placements.has(file) { origins[file] = held.title.origin }
   }
 
   origins
+}
+
+spec fn are_true_origins(origins: Map<FileId, MirrorId>, mirror: Mirror) -> Bool {
+  (every file, origin in origins { mirror.shelf.has_copy(file, origin) })
+    and every file, _ in mirror.shelf.files {
+      origins.has(file) == mirror.settings.placements.has(file)
+    }
 }
 
 // Whether these are the mirror's figures at this moment, with all that it has agreed to take. An
@@ -54,6 +69,7 @@ spec fn is_true_usage(
 
   usage.made == now
     and identical(usage.parts, mirror.parts)
+    and are_true_origins(usage.origins.value, mirror)
     and usage.outlook.room == room
     and usage.outlook.resets == resets
     and usage.outlook.reserve + copy_left_out == reserve_at(mirror, room) + copies
@@ -74,6 +90,10 @@ spec fn accepts_truly(action: Action, mirror: Mirror, offer: Offer, now: Moment)
 fn Mirror.answer_offer(edit self, from: MirrorId, offer: Offer, now: Moment) -> List<Action> {
   claim every action in result {
     action is :send(_, _) and accepts_truly(action, self, offer, now)
+  }
+
+  claim every action in result {
+    if action is :send(_, :accept(file, _)) { may_accept(old self, file, from) }
   }
 
   if @expects_from_another(offer.file, from) {

@@ -16,6 +16,7 @@ type Stage = offered | copying(Ticket) | confirming
 // have another holder's copy. Giving up is always safe, because the file is still here.
 fn Mirror.chase_handovers(edit self, now: Moment) -> List<Action> {
   claim every action in result { action is :send(_, :ask(_, _) | :offer(_)) }
+  claim every action in result { is_well_aimed(action, self) }
 
   var actions = List<Action>()
   for file, handover in copy @memory.handovers {
@@ -98,6 +99,7 @@ type Proposal {
 // next one allows for it.
 fn Mirror.propose_handover(edit self, now: Moment) -> List<Action> {
   claim every action in result { action is :send(_, :offer(_)) }
+  claim every action in result { is_well_aimed(action, self) }
 
   outlook = @outlook(now, file => @memory.handovers.has(file))
   if outlook.spare() >= 0 { return [] }
@@ -105,10 +107,14 @@ fn Mirror.propose_handover(edit self, now: Moment) -> List<Action> {
   first_day_ends = @shelf.first_day_ends(now)
   var proposals = List<Proposal>()
   for file, held in @shelf.files {
+    invariant every proposal in proposals { not @has_other_copy(proposal.to, proposal.file) }
+
     if not held.is_busy or @memory.handovers.has(file) { continue }
     if held.load.size > outlook.room and held.peer_parts.is_empty() { continue }
     until = shut_out_until(held.load.size, outlook, first_day_ends)
     for candidate in candidates {
+      invariant every proposal in proposals { not @has_other_copy(proposal.to, proposal.file) }
+
       if @has_other_copy(candidate.peer, file) { continue }
       cost = Cost(held.load.size, held.most_kept_by(candidate.peer), @settings.copy_speed)
       if cost.bytes > outlook.room { continue }
@@ -140,7 +146,7 @@ fn shut_out_until(size: Amount, outlook: Outlook, first_day_ends: Moment?) -> Mo
 // justify several moves.
 fn Mirror.offer(self, file: FileId, now: Moment) -> Offer {
   claim @shelf.files.get(file) is some(held) and identical(result.load, held.load)
-  claim @shelf.has_copy(file, result.origin)
+  claim result.file == file and @shelf.has_copy(file, result.origin)
   claim result.copy_speed == @settings.copy_speed
   claim result.outlook.room == @ledger.room() and result.outlook.resets == @ledger.resets
   claim result.outlook.forecast == forecast_keeping(file, self, now)

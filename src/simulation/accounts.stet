@@ -27,6 +27,17 @@ spec fn requested(history: History, file: FileId) -> Int {
   tally.requested
 }
 
+spec fn turned_away(history: History, file: FileId) -> Int {
+  tally = history.tallies.get(Int(file)) else return 0
+  tally.turned_away
+}
+
+spec fn cannot_serve(server: Server, file: FileId) -> Bool {
+  server.outages != 0
+    or not server.mirror.shelf.files.has(file)
+    or mirror.has_to_refuse(server.mirror, file)
+}
+
 // The requests for a file that have neither an outcome nor an open transfer.
 spec fn missing(world: World, file: FileId) -> Int {
   unsettled(world.history, file) - downloading(world.transfers.entry_list(), file)
