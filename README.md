@@ -11,6 +11,7 @@ them. The network delays usage reports, loses messages and breaks copies, and mi
     out/mirrors                    # five mirrors and a release day: examples/release-day.json
     out/mirrors --no-handovers     # the same requests, with every file left where it starts
     out/mirrors --seed 7 --report-delay 12h --loss 40 --crashes 20
+    out/mirrors --crashes 20 --mirrors-per-file 2
     out/mirrors examples/two-mirrors.json
 
 The same options always give the same run. It exits with 2 for a bad option or scenario, and with 3
@@ -50,6 +51,34 @@ The allowances come from a meter of the bytes that really left, which the mirror
 *Earlier* is what the month had used before the run, and a dot is a day outside the run. A download
 is *cut off* if its mirror crashes, and *under way* if the run ends first.
 
+## Several mirrors for one file
+
+A file that starts on several mirrors outlasts one of them being down or out of allowance. Give it
+`"mirrors": ["small", "medium"]` in place of `"mirror"`, as examples/shared-release.json does. There
+the release lands while medium is down. Small serves it and hands its own copy on, and medium keeps
+the other. This is part of the report:
+
+    Releases and crashes
+      time              event
+      2027-01-01 11:00  medium is down for 6h
+      2027-01-01 12:00  new.iso is released on small, medium
+
+    Handovers
+      copy began        file     from   to       cost  expected relief  outcome
+      2027-01-01 12:15  new.iso  small  large  1.0 GB           2.0 GB  moved in 52s
+
+    Files
+      file       size  requested  served  turned away  cut off  under way  ends up on
+      new.iso  1.0 GB        100     100            0        0          0  medium, large
+
+Requests take turns among the file's *holders*, and go on to the next if one is down or refuses. If
+none can serve a download, "why" gives each one's reason, as in `a was down; c had too little
+allowance left`.
+
+`--mirrors-per-file N` tops up every file to at least N first mirrors, with those that follow its
+first listed one in the scenario. With `--crashes 20`, the built-in example turns away 214
+downloads. Add `--mirrors-per-file 2`, and it turns away none.
+
 ## Scenarios
 
 A scenario is a JSON file like those in examples/. Sizes are like `"1.5GB"`, up to 1 PB, and lengths
@@ -59,7 +88,7 @@ of time are like `"90m"` or `"2d"`. Dates and billing months are in UTC.
 |-|-|
 | `start`, `days` | The first date, and how long to run. |
 | `mirrors` | Each has a `name`, an `allowance`, a `reset_day` from 1 to 31, and optionally what it has already `used`. |
-| `files` | Each has a `name`, a `size`, its first `mirror`, and optionally an average of downloads `per_day` and a `release`. |
+| `files` | Each has a `name`, a `size`, its first `mirror` or a list of distinct `mirrors`, and optionally an average of downloads `per_day` and a `release`. |
 | `release` | The file appears `at` this time, and draws a rush of `downloads`, half of them in each `half_life`. |
 | `crashes` | Optional. Each has a `mirror`, a time `at`, and how long it's `down_for`. |
 | `network` | Optional: the most `latency` of a message (2s), the extra `report_delay` (1h), `loss_percent` (0), and each transfer's `download_speed` (5MB) and `copy_speed` (20MB) a second. |
@@ -83,6 +112,10 @@ They're in src/mirror.stet and src/mirror/, which know nothing of the simulation
 - **Keep until confirmed.** Each copy gives its receiver a higher *title* to the file, and a mirror
   deletes a file only on hearing of a higher title. So an old confirmation can't lose a file that
   has since come back.
+- **One copy each.** Each holder forecasts, reserves and trades for its own copy. A title names the
+  first mirror that its copy comes from, its *origin*, and is higher only than titles of that origin.
+  A mirror holds one copy of a file at most. So it declines a second, and drops one that arrives all
+  the same without confirming it. A file that starts on every mirror stays there, with no reserve.
 
 ## Where it falls short
 
@@ -92,6 +125,8 @@ They're in src/mirror.stet and src/mirror/, which know nothing of the simulation
 - **A sender's crash can strand a file.** It costs the copy's whole promise, however little was
   sent. If that leaves less than the rest of the copy, the file stays until its mirror's reset.
 - **Many seldom wanted files can exhaust a mirror without moving,** since only busy files move.
+- **A holder ignores what the others have left.** It may pay to move its copy, or refuse a download
+  for its reserve's sake, though another holder could have served every request.
 
 ## What's proved, and what's tested
 
@@ -109,12 +144,16 @@ Proved of one mirror, for any requests, messages and restarts:
   sender's shortfall without the other files that are leaving, or the downloads that the reserve
   shuts out, as NOTES.md gives them, if those are more. It's limited to the whole downloads that the
   acceptance says the peer can spare beside a whole copy. A mirror accepts and reports with its true
-  figures and parts, counting the files that it still expects to receive. How long it expects one is
-  only tested. Until a crash, a late report never replaces a newer one.
-- **Rule 3.** It deletes a file only on a message that confirms a higher title. It serves and
-  confirms only complete files, and a message gives it one only by delivering the last byte when it
-  has all those before. A part grows by just the bytes that follow on from it, and is kept, even
-  through a crash, until its file is complete.
+  figures, parts and copies, counting the files that it still expects to receive. How long it expects
+  one is only tested. Until a crash, a late report never replaces a newer one.
+- **Several holders.** At a tick, it offers no copy to a peer that has another holder's, going by the
+  newest figures that the peer made since the file appeared, or else by the scenario. It accepts no
+  file that it holds, nor one with several first mirrors that it's expecting from another holder. A
+  file that it's told starts on every mirror is never busy, so it's neither reserved for nor copied.
+- **Rule 3.** It deletes a file only on a message that confirms a higher title to its own copy. It
+  serves and confirms only complete files, and a message gives it one only by delivering the last
+  byte when it has all those before. A part grows by just the bytes that follow on from it, and is
+  kept, even through a crash, until its file is complete.
 - **Rules 4 and 5.** A download never takes reserved bytes, and is turned away only if it wouldn't
   fit beside them, with the true reason. It leaves enough for any one copy of a busy file that could
   have been paid for before it, whole or to finish a part that the mirror knows of. What it knows of
@@ -122,33 +161,37 @@ Proved of one mirror, for any requests, messages and restarts:
   marked busy or not as NOTES.md says, for the ledger's present month and as of its last review.
   Every tick and restart reviews all the files, and every request its own.
 
-Proved of the mirrors together: if some mirror has a file, some mirror still has it after any one
-mirror's step, given that each confirmation came from a real copy.
+Proved of the mirrors together: if some mirror has a first mirror's copy of a file, some mirror still
+has it after any one mirror's step, given that each confirmation came from a real copy. And while
+each of those copies is somewhere, the file is on at least as many mirrors as it started on.
 
 Proved of the simulation:
 - No event loses a byte, and nor does the end of the run: whatever a transfer has sent goes on its
   mirror's meter, once, whether it finishes, breaks, is cut off or is still going. The bills add up
   to what's on the meter. A transfer's size, speed and purpose, and which day and month each byte
   falls in, are only tested.
+- **Rule 5.** A download is turned away only if every holder is down, or has too little left beside
+  its reserve. The order in which they're tried is only tested.
 - **Rule 6.** Each file's count of requests is the sum of those served, cut off, turned away and
   still under way. That the scenario's requests all reach that count is only tested.
 
 Checked during every run, which panics otherwise: no transfer is settled for more than was promised,
-a ticket never names two open transfers, and a file is still somewhere when a download is refused.
+a ticket never names two open transfers, and each request finds the holder whose turn it is.
 
 Only tested:
-- That the bytes really sent stay within each allowance, and that no file is lost over a whole run.
-  The proofs trust what a mirror is told of its allowance, a file's size, a transfer's bytes and
-  when it went down. Three mirrors are tested together while any message may be lost, or replayed
-  weeks later. Runs of generated scenarios are audited as they go: every transfer has its promise,
-  and no ledger counts less than its meter. In a first month without crashes, the two agree to the
-  byte.
+- That the bytes really sent stay within each allowance, and that no file is on too few mirrors over
+  a whole run. The proofs trust what a mirror is told of its allowance, a file's size and first
+  mirrors, a transfer's bytes and when it went down. Three mirrors are tested together while any
+  message may be lost, or replayed weeks later. Runs of generated scenarios are audited as they go:
+  every file has enough holders, every transfer has its promise, and no ledger counts less than its
+  meter. In a first month without crashes, the two agree to the byte.
 - The reset dates and the forecasts. Forecasts are estimates: they start low, and run high for a few
   days after a rush. So a move can turn out not to have been needed, and a peer can decline for days
   a file that it could have carried.
 - That worthwhile moves do happen, even when some peers are down or haven't reported, which file and
-  peer are chosen, how long a mirror waits, and that only one mirror keeps a file in the end.
+  peer are chosen, how long a mirror waits, and that spare copies are deleted in the end.
 - That a broken copy does resume with no byte sent twice, and that a receiver that crashes is left
   with the bytes that had reached it.
-- Reading scenarios, generating requests, the simulated network, and that mirrors get their ticks.
+- Reading scenarios, topping up first mirrors, generating requests, the simulated network, and that
+  mirrors get their ticks.
 - That every copy and its outcome are listed, and that the report prints each figure in its place.

@@ -151,3 +151,17 @@ test "--mirrors-per-file goes from 1 to the number of mirrors" with scenarios {
     expect output.contains("Downloads turned away: 18 of 100. Without handovers it would be 18.")
   })
 }
+
+const shared_release: [u8] = embed "../examples/shared-release.json"
+const shared_release_report: [u8] = embed "../test/shared-release.out"
+
+test "README.md's examples of several mirrors turn nobody away" with scenarios {
+  with_tool(() => {
+    write_file("shared.json", shared_release)
+    expect run_command("shared.json")
+      == CommandResult { stdout: shared_release_report.utf8_lossy() }
+    expect run_command("--crashes 20").stdout.contains("turned away: 214 of 8,109.")
+    expect run_command("--crashes 20 --mirrors-per-file 2").stdout
+      .contains("turned away: 0 of 8,109.")
+  })
+}
