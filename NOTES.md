@@ -5,8 +5,8 @@ The spec is a brief, so these were decided without the owner.
 - **Does a peer decline a file with one first mirror that it's expecting from another holder?** No.
   The other holder is then a spare, left by lost confirmations, and such a scenario has to give the
   same report as before. With several first mirrors it does decline, even a spare.
-- **Does a mirror remember who holds a file after a crash?** No: like the rest of what it heard, that
-  is lost. It goes by the scenario again until each peer's next report or answer.
+- **Does a mirror remember who holds a file after a crash?** No: like the rest of what it heard,
+  that is lost. It goes by the scenario again until each peer's next report or answer.
 - **Does a release on every mirror count among a mirror's releases in their first day,** in the
   relief of another file that the reserve shuts out? Yes, like a release that's too large to reserve
   for. So it can bring forward the end of the time that the relief counts.
@@ -34,7 +34,8 @@ The spec is a brief, so these were decided without the owner.
   after a download has got through.
 - Each holder forecasts from the requests that reach it. It reserves for its own copy and hands that
   over, whatever the other holders have left.
-- A file that starts on every mirror is never busy, so it never moves and nothing is reserved for it.
+- A file that starts on every mirror is never busy, so it never moves and nothing is reserved for
+  it.
 - A holder doesn't offer its copy to a peer that it knows has another holder's, and drops an offer
   or a wait for a confirmation on learning so. It goes by the scenario until it has a report or an
   answer that the peer made since the file appeared, and then by the newest of those.
@@ -79,8 +80,8 @@ The spec is a brief, so these were decided without the owner.
   complete. A later copy to that mirror, from any sender, sends only the rest. That's the move's
   cost, and all that the sender needs to have left. The receiver still needs room for a whole copy
   onward.
-- A receiver that crashes just as the last byte arrives has a part with every byte. That isn't served
-  or confirmed until a later copy, of 0 B, has been offered and accepted.
+- A receiver that crashes just as the last byte arrives has a part with every byte. That isn't
+  served or confirmed until a later copy, of 0 B, has been offered and accepted.
 - Each attempt is offered and weighed like any other, and has its own row in the report. A part
   doesn't count under "ends up on".
 - A mirror knows of a peer's part from what it sent itself, and from that peer's reports and

@@ -113,9 +113,10 @@ They're in src/mirror.stet and src/mirror/, which know nothing of the simulation
   deletes a file only on hearing of a higher title. So an old confirmation can't lose a file that
   has since come back.
 - **One copy each.** Each holder forecasts, reserves and trades for its own copy. A title names the
-  first mirror that its copy comes from, its *origin*, and is higher only than titles of that origin.
-  A mirror holds one copy of a file at most. So it declines a second, and drops one that arrives all
-  the same without confirming it. A file that starts on every mirror stays there, with no reserve.
+  first mirror that its copy comes from, its *origin*, and is higher only than titles of that
+  origin. A mirror holds one copy of a file at most. So it declines a second, and drops one that
+  arrives all the same without confirming it. A file that starts on every mirror stays there, with
+  no reserve.
 
 ## Where it falls short
 
@@ -125,8 +126,8 @@ They're in src/mirror.stet and src/mirror/, which know nothing of the simulation
 - **A sender's crash can strand a file.** It costs the copy's whole promise, however little was
   sent. If that leaves less than the rest of the copy, the file stays until its mirror's reset.
 - **Many seldom wanted files can exhaust a mirror without moving,** since only busy files move.
-- **A holder ignores what the others have left.** It may pay to move its copy, or refuse a download
-  for its reserve's sake, though another holder could have served every request.
+- **A holder ignores what the others have left.** It may pay to move its copy, though another
+  holder could have served every request.
 
 ## What's proved, and what's tested
 
@@ -144,12 +145,13 @@ Proved of one mirror, for any requests, messages and restarts:
   sender's shortfall without the other files that are leaving, or the downloads that the reserve
   shuts out, as NOTES.md gives them, if those are more. It's limited to the whole downloads that the
   acceptance says the peer can spare beside a whole copy. A mirror accepts and reports with its true
-  figures, parts and copies, counting the files that it still expects to receive. How long it expects
-  one is only tested. Until a crash, a late report never replaces a newer one.
-- **Several holders.** At a tick, it offers no copy to a peer that has another holder's, going by the
-  newest figures that the peer made since the file appeared, or else by the scenario. It accepts no
-  file that it holds, nor one with several first mirrors that it's expecting from another holder. A
-  file that it's told starts on every mirror is never busy, so it's neither reserved for nor copied.
+  figures, parts and copies, counting the files that it still expects to receive. How long it
+  expects one is only tested. Until a crash, a late report never replaces a newer one.
+- **Several holders.** At a tick, it offers no copy to a peer that has another holder's, going by
+  the newest figures that the peer made since the file appeared, or else by the scenario. It accepts
+  no file that it holds, nor one with several first mirrors that it's expecting from another holder.
+  A file that it's told starts on every mirror is never busy, so it's neither reserved for nor
+  copied.
 - **Rule 3.** It deletes a file only on a message that confirms a higher title to its own copy. It
   serves and confirms only complete files, and a message gives it one only by delivering the last
   byte when it has all those before. A part grows by just the bytes that follow on from it, and is
@@ -161,9 +163,9 @@ Proved of one mirror, for any requests, messages and restarts:
   marked busy or not as NOTES.md says, for the ledger's present month and as of its last review.
   Every tick and restart reviews all the files, and every request its own.
 
-Proved of the mirrors together: if some mirror has a first mirror's copy of a file, some mirror still
-has it after any one mirror's step, given that each confirmation came from a real copy. And while
-each of those copies is somewhere, the file is on at least as many mirrors as it started on.
+Proved of the mirrors together: if some mirror has a first mirror's copy of a file, some mirror
+still has it after any one mirror's step, given that each confirmation came from a real copy. And
+while each of those copies is somewhere, the file is on at least as many mirrors as it started on.
 
 Proved of the simulation:
 - No event loses a byte, and nor does the end of the run: whatever a transfer has sent goes on its

@@ -28,7 +28,7 @@ if grep -E ' -[0-9.]+ [kMGTP]?B' out; then exit 1; fi
 grep '^Downloads turned away: ' out | tr -d ',.' |
   awk '{ print; saved_most = $4 * 2 < $NF } END { exit !saved_most }'
 
-# With three mirrors for each file, none is overdrawn either, and every file ends up on three or more.
+# With three mirrors for each file, none is overdrawn, and every file ends up on three or more.
 "$PROGRAM" large.json --report-delay 6h --loss 20 --crashes 100 --mirrors-per-file 3 > out
 if grep -E ' -[0-9.]+ [kMGTP]?B' out; then exit 1; fi
 [ "$(grep -cE '^  f[0-9]+ .* m[0-9]+(, m[0-9]+){2,}$' out)" = 200 ]
