@@ -2,14 +2,15 @@
 
 ## Open questions
 The spec is a brief, so these were decided without the owner.
-- **Does a peer decline a file with one first mirror that it's expecting from another holder?** No.
-  The other holder is then a spare, left by lost confirmations, and such a scenario has to give the
-  same report as before. With several first mirrors it does decline, even a spare.
-- **Does a mirror remember who holds a file after a crash?** No: like the rest of what it heard,
-  that is lost. It goes by the scenario again until each peer's next report or answer.
-- **Does a release on every mirror count among a mirror's releases in their first day,** in the
-  relief of another file that the reserve shuts out? Yes, like a release that's too large to reserve
-  for. So it can bring forward the end of the time that the relief counts.
+- **What if a donor cuts an allowance below what the month has already sent and promised?** The
+  ticket says that the new size replaces the old, but that would break rule 1, so the rule wins. The
+  allowance falls only as far as those bytes. Transfers that have started finish, nothing more is
+  promised, and whatever a broken one frees goes back to the donor. The next month has the new size,
+  or what's still promised if that's more. "Allowances" shows the higher figure, going by the meter,
+  and the change's own row shows what the donor asked for.
+- **May a cut take the bytes that are reserved for handovers?** Yes. Rule 4 keeps them from
+  downloads, and not from the donor. So a deep cut can leave a busy file on a mirror that can
+  neither serve it nor send it away, until a reset or a raise gives it enough.
 
 ## Rules that must always hold
 1. No donor pays for extra traffic: in each billing month, what a mirror has sent and promised, in
@@ -39,7 +40,8 @@ The spec is a brief, so these were decided without the owner.
 - A holder doesn't offer its copy to a peer that it knows has another holder's, and drops an offer
   or a wait for a confirmation on learning so. It goes by the scenario until it has a report or an
   answer that the peer made since the file appeared, and then by the newest of those.
-- A peer declines a file that it holds, or is expecting from another holder.
+- A peer declines a file that it holds. It also declines one that it's expecting from another
+  holder, even a spare, unless the file has just one first mirror.
 - If two holders' copies reach one mirror all the same, it keeps the first to be complete. The other
   is listed as deleted, and its sender keeps the file and may offer it elsewhere.
 - Only bytes sent count against an allowance: downloads, and copies to peers. Receiving a copy is
@@ -51,6 +53,9 @@ The spec is a brief, so these were decided without the owner.
 - A release always lands on its first mirrors. One that has less left than one copy refuses all the
   release's downloads until its reset.
 - A reset is at midnight UTC. A month too short for the reset day resets on its last day.
+- A change of allowance comes before all else that happens at its moment. It sends no report and
+  starts no move by itself: those wait for their usual times. A handover that's been accepted goes
+  ahead though its receiver's allowance is then cut, if the sender can still pay for the copy.
 - A transfer that's still sending at a reset counts against both months in the ledger. One that a
   crash cuts off is charged in full to the month in which the mirror went down, and to no later one.
   Midnight belongs to the new month. So a mirror may refuse downloads while the meter shows bytes
@@ -64,8 +69,9 @@ The spec is a brief, so these were decided without the owner.
   can't move until the reset. If several peers have parts, it reserves the largest rest that fits.
 - While the reserve alone makes a mirror refuse a busy file, and the mirror has releases in their
   first day, that file's relief is at least its downloads expected from the end of the copy until
-  the first of those days ends, or the reset if that's sooner. The file's own release counts as one.
-  It's still limited to the whole downloads that the peer can afford.
+  the first of those days ends, or the reset if that's sooner. The file's own release counts as one,
+  and so does one that's on every mirror or too large to reserve for. It's still limited to the
+  whole downloads that the peer can afford.
 - A file goes at once to a peer that can carry it until that peer's reset. Otherwise it waits until
   it's about 2 hours from using up its share, or that share can't pay for one more download, and
   goes only to a peer with over twice as much.
@@ -93,8 +99,8 @@ The spec is a brief, so these were decided without the owner.
   its mirror was sending the file on. The rest of a copy is listed as deleted too, if its receiver
   got the file from another mirror and gave it up meanwhile.
 - A crash keeps a mirror's ledger, files, parts and request counts, and what it knew of its peers'
-  parts. It loses transfers, handovers and all else that it knew of its peers. A release on a mirror
-  that's down is there when it restarts.
+  parts. It loses transfers, handovers and all else that it knew of its peers, so it goes by the
+  scenario again for who holds a file. A release on a mirror that's down is there when it restarts.
 - A mirror's host tells it, at a restart, when it went down.
 - Each transfer has the full speed to itself, and loss doesn't affect downloads.
 - `--crashes` adds up to 65,535 crashes, each lasting from a minute to 12 hours. A file may have up
