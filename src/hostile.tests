@@ -26,6 +26,8 @@ type Fleet {
   rng: random.Rng,
   mirrors: List<Mirror>,
   copies: Int,
+  wanted: [Amount; 3] = allowances,
+  has_changes: Bool = false,
   now: Moment = new_year,
   fresh: List<Letter> = [],
   stale: List<Letter> = [],
@@ -167,8 +169,24 @@ fn Fleet.step(edit self) {
   }
 }
 
+// The mirror's present bill, once its open transfers have finished.
+fn Fleet.owed(self, id: Int) -> Int {
+  unsent = @flows.sum(flow => if flow.from == id { flow.size - flow.sent } else { 0 })
+  (@bills.get(@bill(id)) else 0) + unsent
+}
+
+fn Fleet.change_an_allowance(edit self) {
+  id = @rng.below(3)
+  @wanted[id] = if @rng.chance(0.5) { @rng.below(2 * @owed(id) + 1) } else { allowances[id] }
+  @mirrors[id].change_allowance(@wanted[id])
+}
+
 fn Fleet.run(edit self) {
   for _ in 0..2000 {
+    if @has_changes and @rng.chance(0.02) { @change_an_allowance() }
+
+    // Only a cut can leave a mirror owing more than its donor wants, and then it takes on no more.
+    limits = List.filled_by(3, id => max(@wanted[id], @owed(id)))
     @step()
     for file, size in sizes {
       expect @mirrors.count(mirror => mirror.shelf.files.has(FileId(file))) >= @copies
@@ -177,10 +195,7 @@ fn Fleet.run(edit self) {
       }
     }
 
-    for id, allowance in allowances {
-      unsent = @flows.sum(flow => if flow.from == id { flow.size - flow.sent } else { 0 })
-      expect (@bills.get(@bill(id)) else 0) + unsent <= allowance
-    }
+    for id, limit in limits { expect @owed(id) <= limit }
   }
 }
 
@@ -191,6 +206,12 @@ test "no file is lost and no bill passes its allowance, whatever the network doe
 
 test "a file on two mirrors is never on fewer, whatever the network does" (seed: u32) {
   var fleet = new_fleet(seed, 2)
+  fleet.run()
+}
+
+test "no file is lost and no bill grows past what its donor wants, as that changes" (seed: u32) {
+  var fleet = new_fleet(seed, each(1, 2))
+  fleet.has_changes = true
   fleet.run()
 }
 

@@ -6,7 +6,10 @@ import ./units { Amount }
 // Names one promise of one mirror. A number is never used twice.
 pub type Ticket = Int
 
+// `wanted` is what the donor wants to give in a month. The allowance is more only after a cut, for
+// bytes that were already spent or promised.
 pub type Ledger {
+  pub readonly wanted: Amount,
   pub readonly allowance: Amount,
   pub readonly reset_day: ResetDay,
   pub readonly resets: Moment,
@@ -16,15 +19,32 @@ pub type Ledger {
   next_ticket: Ticket = 0,
 }
   claim @spent + @promised <= @allowance
+  claim @allowance == max(@wanted, @spent + @promised)
   claim @promised == @promises.values().sum()
   claim every ticket, _ in @promises { ticket < @next_ticket }
+
+  // Only the donor can raise the allowance.
+  claim every method except [change_allowance] {
+    @wanted == old @wanted and @allowance <= old @allowance
+  }
 
 // `spent` is what this billing month has already used.
 pub fn Ledger.new(allowance: Amount, reset_day: ResetDay, spent: Amount, now: Moment) -> Ledger {
   require spent <= allowance
   claim result.allowance == allowance and result.spent == spent and result.promised == 0
+  claim result.wanted == allowance
 
-  Ledger { allowance, reset_day, resets: billing.month_at(now, reset_day).ends, spent }
+  resets = billing.month_at(now, reset_day).ends
+  Ledger { wanted: allowance, allowance, reset_day, resets, spent }
+}
+
+// A cut can't take back bytes that are spent or promised. It takes the rest at once, and those as
+// they're freed.
+pub fn Ledger.change_allowance(edit self, wanted: Amount) {
+  claim identical(self, Ledger { ..old self, wanted, allowance: @allowance })
+
+  @wanted = wanted
+  @allowance = max(wanted, @spent + @promised)
 }
 
 // The bytes that can still be promised this month.
@@ -44,10 +64,16 @@ pub spec fn resets_at(ledger: Ledger, now: Moment) -> Moment {
 pub fn Ledger.advance(edit self, now: Moment) {
   claim @spent == if now < old @resets { old @spent } else { 0 }
   claim @resets == resets_at(old self, now)
-  claim identical(self, Ledger { ..old self, spent: @spent, resets: @resets })
+  claim identical(self, Ledger {
+    ..old self,
+    allowance: @allowance,
+    spent: @spent,
+    resets: @resets,
+  })
 
   if now < @resets { return }
   @spent = 0
+  @allowance = max(@wanted, @promised)
   @resets = billing.month_at(now, @reset_day).ends
 }
 
@@ -84,6 +110,7 @@ pub fn Ledger.settle(edit self, ticket: Ticket, sent: Amount) {
   bytes = @promises.swap_remove(ticket) else return
   @promised -= bytes
   @spent += sent
+  @allowance = max(@wanted, @spent + @promised)
 }
 
 // After a crash nobody knows how far the open transfers got. So they are charged in full, to the

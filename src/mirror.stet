@@ -44,8 +44,15 @@ pub type Mirror {
   claim every _, held in @shelf.files { shelf.is_marked_rightly(held, @ledger.resets) }
 
   claim every method { identical(@settings, old @settings) }
-  claim every method { @ledger.allowance == old @ledger.allowance }
   claim every method { @ledger.reset_day == old @ledger.reset_day }
+
+  // Only the donor changes what it wants to give. No step takes the month's bytes above that, or
+  // any further above it after a cut.
+  claim every method except [change_allowance] { @ledger.wanted == old @ledger.wanted }
+  claim every method {
+    @ledger.spent + @ledger.promised
+      <= max(@ledger.wanted, old @ledger.spent + old @ledger.promised)
+  }
 
   // What has been spent is forgotten only when a later month begins.
   claim every method {
@@ -194,6 +201,17 @@ pub fn Mirror.publish(edit self, file: FileId, size: Amount, now: Moment) {
 
   @adopt(file, size, now)
   @shelf.watch_release(file, now, @ledger.resets)
+}
+
+// The donor wants to give this much in each month from now on. The reserve, offers and reports all
+// go by the ledger, so they follow at the mirror's next step.
+pub fn Mirror.change_allowance(edit self, wanted: Amount) {
+  claim @ledger.wanted == wanted and @ledger.resets == old @ledger.resets
+  claim @ledger.spent == old @ledger.spent and @ledger.promised == old @ledger.promised
+  claim identical(self, Mirror { ..old self, ledger: @ledger })
+  claim @ledger.room() == max(wanted - @ledger.spent - @ledger.promised, 0)
+
+  @ledger.change_allowance(wanted)
 }
 
 // A mirror with no peers has nobody to send a file to.

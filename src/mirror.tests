@@ -788,3 +788,35 @@ test "a file with one first mirror is accepted from a spare's holder too" {
     expect mirror.receive(sender, offer_of(iso), new_year) is [:send(_, :accept(_, _))]
   }
 }
+
+test "the reserve follows a change of allowance, and a deep cut takes it too" {
+  (wanted, served, then) = each((200, 14, Answer.reserved), (60, 0, :reserved), (59, 0, :exhausted))
+  var mirror = publisher(100, [bob])
+  expect mirror.crowd(5, new_year) == 5
+  mirror.change_allowance(wanted)
+  expect mirror.crowd(50, new_year) == served and mirror.request(iso, new_year) == then
+}
+
+test "peers learn of a change from the next report that's due" {
+  var mirror = publisher(100, [bob])
+  _ = mirror.tick(new_year)
+  mirror.change_allowance(500)
+  expect mirror.tick(new_year + 55m).is_empty()
+  expect last_message(mirror.tick(new_year + 1h)) is :report(report)
+    and report.usage.outlook.room == 500
+}
+
+test "a peer whose allowance was cut since its report declines" {
+  var pair = pair_with_offer()
+  pair.bob.change_allowance(20)
+  expect last_message(pair.bob.receive(ann, pair.offer, new_year)) is :decline(_, _)
+}
+
+test "an accepted copy starts only if a cut has left its sender enough" {
+  (wanted, copies) = each((100, 1), (99, 0))
+  var pair = pair_with_offer()
+  answer = last_message(pair.bob.receive(ann, pair.offer, new_year))
+  pair.bob.change_allowance(0)
+  pair.ann.change_allowance(wanted)
+  expect pair.ann.receive(bob, answer, new_year).size == copies and pair.ann.shelf.files.has(iso)
+}
