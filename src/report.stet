@@ -41,6 +41,11 @@ fn releases_and_crashes(scenario: Scenario) -> Text {
     events.push((crash.at, "{crash.mirror} is down for {span_text(crash.down_for.length)}"))
   }
 
+  for change in scenario.allowance_changes {
+    size = size_text(change.allowance.bytes)
+    events.push((change.at, "{change.mirror}'s allowance changes to {size}"))
+  }
+
   rows: List<List<Text>> =
     events.sorted_by(event => event.0).map(((at, what)) => [moment_text(at), what])
   section("Releases and crashes", [("time", :left), ("event", :left)], rows)

@@ -57,6 +57,7 @@ pub data Scenario {
   mirrors: List<Donor>,
   files: List<File>,
   crashes: List<Crash> = [],
+  allowance_changes: List<AllowanceChange> = [],
 }
 
 pub data Network {
@@ -94,6 +95,9 @@ pub fn File.mirror_count(self) -> Int { @mirrors?.size else 1 }
 pub data Release { at: Moment, downloads: Downloads, half_life: Span }
 pub data Crash { mirror: Name, at: Moment, down_for: Span }
 
+// From `at` on, the mirror's donor wants to give this much in each billing month.
+pub data AllowanceChange { mirror: Name, at: Moment, allowance: Quantity }
+
 Scenario is Json
 
 pub data Invalid { reason: Text }
@@ -104,6 +108,7 @@ pub fn parse(source: [u8]) -> Scenario {
   scenario = json.decode_strict<Scenario>(source) catch e { fail Invalid { reason: "{e}" } }
   scenario.check_dates()
   scenario.check_names()
+  scenario.check_changes()
   scenario
 }
 
@@ -171,8 +176,23 @@ fn Scenario.check_names(self) {
   mirrors = distinct_names(@mirrors.map(donor => donor.name), "mirrors")
   _ = distinct_names(@files.map(file => file.name), "files")
   for file in @files { file.check_mirrors() }
-  for name in @files.flat_map(file => file.listed_mirrors()) + @crashes.map(crash => crash.mirror) {
+  named = @files.flat_map(file => file.listed_mirrors())
+    + @crashes.map(crash => crash.mirror)
+    + @allowance_changes.map(change => change.mirror)
+  for name in named {
     if not mirrors.has(name) { fail Invalid { reason: "no mirror is named {name}" } }
+  }
+}
+
+fn Scenario.check_changes(self) {
+  var seen = Set<(Text, Moment)>()
+  for change in @allowance_changes {
+    @check_moment(change.at, "a change of {change.mirror}'s allowance")
+    if seen.has((change.mirror, change.at)) {
+      fail Invalid { reason: "{change.mirror}'s allowance changes twice at {change.at}" }
+    }
+
+    seen.add((change.mirror, change.at))
   }
 }
 

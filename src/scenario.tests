@@ -87,3 +87,24 @@ test "topping up wraps round, skips the mirrors that a file has, and takes none 
   expect scenario.first_mirrors(scenario.files[3]).map(id => Int(id)) == mirrors
   expect scenario.files[0].mirror_count() == count
 }
+
+test "a change of allowance needs a known mirror, and a moment of its own within the run" {
+  (mirror, when, expected) = each(
+    ("fir", "01-01T00:00:00Z", "accepted"),
+    ("fir", "02-14T23:59:59Z", "accepted"),
+    ("elm", "01-10T12:00:00Z", "accepted"),
+    ("oak", "01-10T12:00:00Z", "no mirror is named oak"),
+    ("fir", "01-01T00:00:00+00:01", "a change of fir's allowance is outside the run"),
+    ("fir", "02-15T00:00:00Z", "a change of fir's allowance is outside the run"),
+    ("fir", "01-10T12:00:00Z", "fir's allowance changes twice at 2027-01-10T12:00:00.000Z"),
+    ("fir", "01-10T13:00:00+01:00", "fir's allowance changes twice at 2027-01-10T12:00:00.000Z"),
+  )
+  changes = """
+    "allowance_changes": [
+      \{ "mirror": "fir", "at": "2027-01-10T12:00:00Z", "allowance": "2TB" },
+      \{ "mirror": "cedar", "at": "2027-01-02T12:00:00Z", "allowance": "1PB" },
+      \{ "mirror": "{mirror}", "at": "2027-{when}", "allowance": 0 }
+    ],
+    """
+  expect refusal(`"days": 45,`, `"days": 45,` + changes) == expected
+}

@@ -12,7 +12,7 @@ import ./mirror { Action, Mirror, Placement, Settings, Shipment }
 import ./network { Links }
 import ./scenario { Scenario }
 import ./traffic { Stream }
-import ./units { FileId, MirrorId }
+import ./units { Amount, FileId, MirrorId }
 
 type Event =
   | release(FileId)
@@ -23,6 +23,7 @@ type Event =
   | transfer_stops(MirrorId, Ticket)
   | crash(MirrorId, down_for: Duration)
   | restart(MirrorId)
+  | allowance_change(MirrorId, Amount)
 
 // `outages` counts the crashes that are keeping it down, since they may overlap. `went_down` is
 // when the first of them came.
@@ -89,6 +90,13 @@ fn World.new(scenario: Scenario, seed: Int, with_handovers: Bool) -> World {
   links = Links.new(scenario.network, random.stream(seed, 0))
   record = History { meters, tallies: List.filled(scenario.files.size, Tally {}) }
   var world = World { scenario, now, links, servers, history: record }
+
+  // These are added first, so that each comes before all else at its moment.
+  for change in scenario.allowance_changes {
+    id = scenario.mirror_named(change.mirror)
+    world.agenda.add(change.at, :allowance_change(id, change.allowance.bytes))
+  }
+
   for index, _ in scenario.files { world.plan_file(FileId(index), seed) }
   for crash in scenario.crashes {
     world.agenda.add(crash.at, :crash(scenario.mirror_named(crash.mirror), crash.down_for.length))
@@ -161,6 +169,8 @@ fn World.handle(edit self, event: Event) {
       server.outages -= 1
       if server.outages == 0 { server.mirror.restart(server.went_down, @now) }
     }
+    // A mirror that's down does nothing with it until its restart.
+    :allowance_change(id, wanted) => @servers[Int(id)].mirror.change_allowance(wanted)
   }
 }
 

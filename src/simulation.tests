@@ -2,7 +2,7 @@ import time
 import ./helpers { at }
 import ./history { Spell }
 import ./report
-import ./scenario { Crash, Donor, File, Network, Quantity, Release, Span }
+import ./scenario { AllowanceChange, Crash, Donor, File, Network, Quantity, Release, Span }
 import ./shelf { Title }
 
 // The rules of NOTES.md that can be seen in a run's history.
@@ -734,4 +734,47 @@ test "once reports get through, a file is on as many mirrors as it started on" {
   }
 
   expect spares >= 5 and surplus >= 5
+}
+
+fn change_small(when: Moment, gigabytes: Int) -> AllowanceChange {
+  allowance = Quantity { bytes: 1_000_000_000 * gigabytes }
+  AllowanceChange { mirror: "small", at: when, allowance }
+}
+
+test "a change comes before the requests of its moment" {
+  (offset, gigabytes, served) = each((0s, 1, 1), (1us, 1, 2), (0s, 3, 3), (1us, 3, 2))
+  var plan = three_at_once(1h)
+  plan.mirrors[0].allowance.bytes = 2_000_000_000
+  plan.allowance_changes = [change_small(plan.ends() - 1h + offset, gigabytes)]
+  expect run(plan, 1, false).tallies[0].served == served
+}
+
+test "a mirror that was down restarts with the latest change, in whatever order they're listed" {
+  var plan = three_at_once(1h)
+  down = plan.ends() - 5h
+  plan.crashes.push(Crash { mirror: "small", at: down, down_for: Span { length: 3h } })
+  plan.allowance_changes = [change_small(down + each(1h, 3h), 2), change_small(down, 0)]
+  expect run(plan, 1, false).tallies[0].served == 2
+}
+
+test "a change after a reset doesn't move a crash's charge into the new month" {
+  var plan = three_at_once(24h + 1m)
+  reset = plan.ends() - 24h
+  plan.mirrors[0].reset_day = 5
+  plan.crashes.push(Crash { mirror: "small", at: reset - 1s, down_for: Span { length: 1h } })
+  plan.allowance_changes = [change_small(reset + 1m, 5)]
+  crowd = Release { at: reset + 2h, downloads: 9, half_life: Span { length: 0s } }
+  plan.files.push(File { ..plan.files[0], name: "later", release: crowd })
+  tallies = run(plan, 1, false).tallies
+  expect tallies[0].cut_off == 3 and tallies[1].served == 5
+}
+
+test "a cut strands a busy file if it takes the reserve, and a raise lets it move" {
+  var plan = small_and_large()
+  plan.allowance_changes = [change_small(at("2027-01-01T12:00"), 0)]
+  expect run(plan, 1, true).turned_away() == 100
+  plan.allowance_changes.push(change_small(at("2027-01-01T13:00"), 1))
+  history = run(plan, 1, true)
+  expect history.tallies[0].holders == [MirrorId(1)]
+  expect history.spells.all(spell => spell.last < at("2027-01-01T13:06"))
 }
