@@ -165,3 +165,35 @@ test "README.md's examples of several mirrors turn nobody away" with scenarios {
       .contains("turned away: 0 of 8,109.")
   })
 }
+
+test "a change replaces the allowance, from the month that it's in" with scenarios {
+  expect_case(each("allowances-change", "change-at-reset", "changes-while-down"), "--no-handovers")
+}
+
+test "a cut makes a file move, and a raise lets it stay" with scenarios {
+  expect_case(each("cut-moves-file", "raise-keeps-file"))
+}
+
+test "a bad change of allowance exits with 2, and names its mirror" with scenarios {
+  (changes, reason) = each(
+    ([("walnut", "01T12")], "no mirror is named walnut"),
+    ([("large", "06T00")], "a change of large's allowance is outside the run"),
+    (
+      [("large", "01T12"), ("small", "01T12"), ("large", "01T12")],
+      "large's allowance changes twice at 2027-01-01T12:00:00.000Z",
+    ),
+  )
+  list = changes.map(((mirror, when)) => {
+    "\{\"mirror\": \"{mirror}\", \"at\": \"2027-01-{when}:00:00Z\", \"allowance\": \"20GB\"}"
+  })
+
+  with_tool(() => {
+    field = "\"allowance_changes\": [{list.join(", ")}],"
+    write_file("bad.json", two_mirrors.replace(`"days": 5,`, `"days": 5,` + field))
+    expect run_command("bad.json") == CommandResult { exit_code: 2, stderr: "mirrors: {reason}\n" }
+  })
+}
+
+test "a cut takes a month's allowance no lower than what was sent and promised" with scenarios {
+  expect_case("deep-cuts", "--no-handovers")
+}

@@ -22,8 +22,9 @@ pub spec fn sent_by(flow: Flow, now: Moment) -> Int {
   if now <= flow.began { 0 } else { min(flow.size, (now - flow.began).seconds() * flow.speed) }
 }
 
-// The bytes that left on one day.
-data Day { downloads: Int = 0, copies: Int = 0 }
+// The bytes that left on one day. `unsent` is what open flows still had to send as it ended, and
+// `last_began` is when the newest of its flows began.
+data Day { downloads: Int = 0, copies: Int = 0, unsent: Int = 0, last_began: Moment? = none }
 
 // `earlier` is what the first billing month had used before the run began.
 pub type Meter { begins: Moment, reset_day: ResetDay, earlier: Amount, days: List<Day> }
@@ -56,7 +57,8 @@ pub fn Meter.record(edit self, flow: Flow, stopped: Moment) {
         == (old self).total(purpose) + if purpose == flow.purpose { sent_by(flow, from) } else { 0 }
     }
 
-    until = min(from.round_down(24h) + 24h, stopped)
+    midnight = from.round_down(24h) + 24h
+    until = min(midnight, stopped)
     bytes = flow.sent_by(until) - flow.sent_by(from)
     edit day = @days[(from - @begins) / 24h]
     match flow.purpose {
@@ -64,6 +66,8 @@ pub fn Meter.record(edit self, flow: Flow, stopped: Moment) {
       :copy_to_peer => day.copies += bytes
     }
 
+    if until == midnight { day.unsent += flow.size - flow.sent_by(until) }
+    day.last_began = max(day.last_began else flow.began, flow.began)
     from = until
   }
 }
@@ -74,9 +78,19 @@ pub data Bill {
   downloads: Int = 0,
   copies: Int = 0,
   daily_totals: List<Int> = [],  // the total at the end of each of its days within the run
+  unsent: Int = 0,               // what open flows still had to send as the month or the run ended
+  last_began: Moment? = none,    // when the newest of its flows began
 }
 
 pub fn Bill.total(self) -> Int { @earlier + @downloads + @copies }
+
+// The allowance that the month ended with, if the donor's last change before then was to `wanted`.
+// A cut can't take back what was already sent or promised. But that's no excuse for a mirror that
+// has begun a transfer since, so its overdraft would still show.
+pub fn Bill.allowance_after(self, changed: Moment, wanted: Amount) -> Int {
+  if @last_began is some(began) and began >= changed { return wanted }
+  max(wanted, @total() + @unsent)
+}
 
 // One bill for each billing month that the run touches.
 pub fn Meter.bills(self) -> List<Bill> {
@@ -102,6 +116,8 @@ pub fn Meter.bills(self) -> List<Bill> {
     bill.downloads += day.downloads
     bill.copies += day.copies
     bill.daily_totals.push(bill.total())
+    bill.unsent = day.unsent
+    if day.last_began is some(began) { bill.last_began = max(bill.last_began else began, began) }
   }
 
   bills.push(bill)

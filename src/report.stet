@@ -3,7 +3,7 @@ import time
 import unicode { Align }
 import ./history { Fault, History, Outcome, Reason, Refusal }
 import ./meter { Bill }
-import ./scenario { Scenario }
+import ./scenario { AllowanceChange, Donor, Scenario }
 import ./units { FileId, MirrorId, size_text }
 
 // `baseline` is the same run without handovers, to compare with.
@@ -54,8 +54,9 @@ fn releases_and_crashes(scenario: Scenario) -> Text {
 fn allowances(scenario: Scenario, history: History) -> Text {
   var rows = List<List<Text>>()
   for index, donor in scenario.mirrors {
-    allowance = donor.allowance.bytes
+    changes = scenario.allowance_changes.filter(change => change.mirror == donor.name)
     for bill in history.meters[index].bills() {
+      allowance = closing_allowance(donor, changes, bill)
       amounts = [allowance, bill.earlier, bill.downloads, bill.copies, allowance - bill.total()]
       labels: List<Text> = [donor.name, "{time.date(bill.month.begins)}"]
       rows.push(labels + amounts.map(size_text) + [chart(bill, allowance, scenario.begins())])
@@ -73,6 +74,13 @@ fn allowances(scenario: Scenario, history: History) -> Text {
     ("used, day by day", :left),
   ]
   section("Allowances", columns, rows)
+}
+
+// The allowance that a month ended with, or had when the run ended. `changes` are the donor's own.
+pub fn closing_allowance(donor: Donor, changes: [AllowanceChange], bill: Bill) -> Int {
+  made = changes.filter(change => change.at < bill.month.ends)
+  last = made.max_by(change => change.at) else return donor.allowance.bytes
+  bill.allowance_after(last.at, last.allowance.bytes)
 }
 
 const bars: [Str; 8] = ["▁", "▂", "▃", "▄", "▅", "▆", "▇", "█"]
