@@ -1,14 +1,27 @@
 import time
+import ./billing { Month }
 import ./helpers { at }
 import ./history { Spell }
 import ./report
 import ./scenario { AllowanceChange, Crash, Donor, File, Network, Quantity, Release, Span }
 import ./shelf { Title }
 
+fn changes_of(scenario: Scenario, index: Int) -> List<AllowanceChange> {
+  scenario.allowance_changes.filter(change => change.mirror == scenario.mirrors[index].name)
+}
+
+fn largest_allowance(scenario: Scenario, index: Int) -> Int {
+  later = changes_of(scenario, index).map(change => change.allowance.bytes)
+  max(scenario.mirrors[index].allowance.bytes, later.max() else 0)
+}
+
 // The rules of NOTES.md that can be seen in a run's history.
 fn expect_rules(scenario: Scenario, history: History) {
   for index, meter in history.meters {
-    expect meter.bills().all(bill => bill.total() <= scenario.mirrors[index].allowance.bytes)
+    for bill in meter.bills() {
+      shown = report.closing_allowance(scenario.mirrors[index], changes_of(scenario, index), bill)
+      expect bill.total() <= shown <= largest_allowance(scenario, index)
+    }
   }
 
   // A copy costs less than its file only by what earlier ones to that mirror have brought.
@@ -264,15 +277,26 @@ test "the rules hold in odd scenarios, and the report has a row for everything" 
   expect rows == plan.files.size + releases + history.moves.size + history.spells.size
 }
 
+// A mirror's present month, and its bill for that once its open transfers have finished.
+fn month_and_owed(world: World, id: MirrorId) -> (Month, Int) {
+  var meter = copy world.history.meters[Int(id)], unsent = 0
+  for (from, _), transfer in world.transfers {
+    if from != id { continue }
+    unsent += transfer.flow.size - transfer.flow.sent_by(world.now)
+    meter.record(transfer.flow, world.now)
+  }
+
+  bill = meter.bills().first_where(bill => world.now < bill.month.ends) else panic("no bill")
+  (bill.month, bill.total() + unsent)
+}
+
 // Sets a mirror's own ledger beside what its host sees, in the middle of a run.
 fn expect_books_agree(world: World, id: MirrorId) {
   account = world.servers[Int(id)].mirror.ledger
-  var meter = copy world.history.meters[Int(id)], open = Map<Ticket, Int>(), unsent = 0
+  var open = Map<Ticket, Int>()
   for (from, ticket), transfer in world.transfers {
     if from != id { continue }
     open[ticket] = transfer.flow.size
-    unsent += transfer.flow.size - transfer.flow.sent_by(world.now)
-    meter.record(transfer.flow, world.now)
     if transfer.cargo is :parcel(_, move) { expect world.is_up(world.history.moves[move].to) }
   }
 
@@ -285,14 +309,13 @@ fn expect_books_agree(world: World, id: MirrorId) {
   expect open.size == account.promises.size
   expect open.all((ticket, size) => account.promises.get(ticket) == size)
 
-  bill = meter.bills().first_where(bill => world.now < bill.month.ends) else panic("no bill")
-  owed = bill.total() + unsent
-  expect owed <= world.scenario.mirrors[Int(id)].allowance.bytes
+  (month, owed) = month_and_owed(world, id)
+  expect owed <= largest_allowance(world.scenario, Int(id))
   if world.now >= account.resets { return }  // It starts the new month at its next step.
-  expect account.resets == bill.month.ends and owed <= account.spent + account.promised
+  expect account.resets == month.ends and owed <= account.spent + account.promised
 
   // Only a crash or a reset makes the ledger count bytes that the host doesn't.
-  if world.scenario.crashes.is_empty() and bill.month.begins <= world.scenario.begins() {
+  if world.scenario.crashes.is_empty() and month.begins <= world.scenario.begins() {
     expect owed == account.spent + account.promised
   }
 }
@@ -777,4 +800,82 @@ test "a cut strands a busy file if it takes the reserve, and a raise lets it mov
   history = run(plan, 1, true)
   expect history.tallies[0].holders == [MirrorId(1)]
   expect history.spells.all(spell => spell.last < at("2027-01-01T13:06"))
+}
+
+// An odd or a contested scenario, whose donors change their minds. Many do so around a release, a
+// crash or a midnight.
+fn changing_scenario(seed: Int) -> Scenario {
+  var rng = random.stream(seed, -2)
+  var plan = if rng.chance(0.5) { odd_scenario(seed) } else { contested_scenario(seed) }
+  moments = [plan.begins() + 24h * rng.below(plan.days), plan.begins()]
+    + plan.files.filter_map(file => file.release?.at)
+    + plan.crashes.first_items(3).map(crash => crash.at)
+  for _ in 0..rng.between(1, 12) {
+    donor = plan.mirrors[rng.below(plan.mirrors.size)]
+    when =
+      pick(edit rng, moments) + pick(edit rng, [0s, 1us, 6m, 1m * rng.below(24 * 60 * plan.days)])
+    is_taken = plan.allowance_changes.any(other => other.mirror == donor.name and other.at == when)
+    if is_taken or when >= plan.ends() { continue }
+    bytes = max(donor.allowance.bytes, 100) / 10 * pick(edit rng, [0, 1, 5, 10, 30])
+    allowance = Quantity { bytes: min(bytes, units.max_amount) }
+    plan.allowance_changes.push(AllowanceChange { mirror: donor.name, at: when, allowance })
+  }
+
+  plan
+}
+
+test "the rules hold while donors change their allowances" (seed: u32) {
+  plan = changing_scenario(seed)
+  expect_rules(plan, audited_run(plan, seed))
+}
+
+test "no transfer starts that would cost its donor more than it then wants to give" (seed: u32) {
+  plan = changing_scenario(seed)
+  var world = World.new(plan, seed, each(true, false))
+  while world.agenda.next_before(plan.ends()) is some((when, event)) {
+    were_open = world.transfers.size
+    world.now = when
+    world.handle(event)
+    if world.transfers.size <= were_open { continue }
+    some(newest) = world.transfers.entry_list().last() else panic("a transfer has begun")
+    if newest.value.flow.size == 0 { continue }
+    id = newest.key.0
+    made = changes_of(plan, Int(id)).filter(change => change.at <= when)
+    wanted = made.max_by(change => change.at)?.allowance else plan.mirrors[Int(id)].allowance
+    expect month_and_owed(world, id).1 <= wanted.bytes
+  }
+}
+
+// The run's history, and each mirror's ledger, just before `end`.
+fn run_until(plan: Scenario, seed: Int, end: Moment) -> (History, List<Ledger>) {
+  var world = World.new(plan, seed, true)
+  while world.agenda.next_before(end) is some((when, event)) {
+    world.now = when
+    world.handle(event)
+  }
+
+  (world.history, world.servers.map(server => server.mirror.ledger))
+}
+
+test "a change makes no difference to what happens before its time" (seed: u32) {
+  plan = changing_scenario(seed)
+  var without = copy plan
+  change = without.allowance_changes.pop() else return
+  expect run_until(plan, seed, change.at) == run_until(without, seed, change.at)
+}
+
+test "those scenarios have cuts below what was sent, and files that move all the same" {
+  var deep_cuts = 0, moves = 0
+  for seed in 0..40 {
+    plan = changing_scenario(seed)
+    history = run(plan, seed, true)
+    moves += history.moves.size
+    for change in plan.allowance_changes {
+      id = Int(plan.mirror_named(change.mirror))
+      ledgers = run_until(plan, seed, change.at + 1us).1
+      if ledgers[id].allowance > change.allowance.bytes { deep_cuts += 1 }
+    }
+  }
+
+  expect deep_cuts >= 20 and moves >= 20
 }
