@@ -54,6 +54,11 @@ pub type Mirror {
       <= max(@ledger.wanted, old @ledger.spent + old @ledger.promised)
   }
 
+  // Bytes are promised only within what the donor wants, even in a step that begins a new month.
+  claim every method {
+    @ledger.promised <= old @ledger.promised or @ledger.spent + @ledger.promised <= @ledger.wanted
+  }
+
   // What has been spent is forgotten only when a later month begins.
   claim every method {
     @ledger.resets > old @ledger.resets or @ledger.spent >= old @ledger.spent
