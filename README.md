@@ -79,6 +79,40 @@ allowance left`.
 first listed one in the scenario. With `--crashes 20`, the built-in example turns away 214
 downloads. Add `--mirrors-per-file 2`, and it turns away none.
 
+## Changing an allowance
+
+A donor may change its plan, or give more for a release. In examples/changing-plans.json, small
+gives 200 GB for the month of a release, and goes back to 30 GB at its next reset:
+
+    "allowance_changes": [
+      { "mirror": "small", "at": "2027-01-28T09:00:00Z", "allowance": "200GB" },
+      { "mirror": "small", "at": "2027-02-01T00:00:00Z", "allowance": "30GB" }
+    ]
+
+This is part of the report. Each month shows the allowance that it ended with, or had when the run
+ended, and "left" and the whole chart go by that.
+
+    Releases and crashes
+      time              event
+      2027-01-28 09:00  small's allowance changes to 200.0 GB
+      2027-01-28 12:00  new.iso is released on small
+      2027-02-01 00:00  small's allowance changes to 30.0 GB
+
+    Allowances
+      mirror  month from  allowance  earlier  downloads  copies      left  used, day by day
+      small   2027-01-01   200.0 GB      0 B   100.0 GB     0 B  100.0 GB  ···························▄▄▅▅
+      small   2027-02-01    30.0 GB      0 B        0 B     0 B   30.0 GB  ▁▁▁·························
+
+The new size may be larger, smaller or 0. It holds from the month that `at` is in, and the midnight
+of a reset belongs to the new month. What the month has used still counts, and the reset day stays.
+The mirror acts on a change from that moment, or from its restart if it's down, and its peers learn
+of it from the usual reports and answers. The run without handovers has the same changes.
+
+**A cut can't take back what's already sent or promised.** If small went back to 30 GB a day sooner,
+January would show an allowance of 100.0 GB, with 0 B left, and small would serve nothing more until
+February. Transfers that have started still finish, so any bytes that they have yet to send as the
+month or the run ends are in its allowance too, and show as left.
+
 ## Scenarios
 
 A scenario is a JSON file like those in examples/. Sizes are like `"1.5GB"`, up to 1 PB, and lengths
@@ -91,6 +125,7 @@ of time are like `"90m"` or `"2d"`. Dates and billing months are in UTC.
 | `files` | Each has a `name`, a `size`, its first `mirror` or a list of distinct `mirrors`, and optionally an average of downloads `per_day` and a `release`. |
 | `release` | The file appears `at` this time, and draws a rush of `downloads`, half of them in each `half_life`. |
 | `crashes` | Optional. Each has a `mirror`, a time `at`, and how long it's `down_for`. |
+| `allowance_changes` | Optional, in any order. Each has a `mirror`, a time `at` within the run, and its new `allowance`. A mirror can't have two at the same moment. |
 | `network` | Optional: the most `latency` of a message (2s), the extra `report_delay` (1h), `loss_percent` (0), and each transfer's `download_speed` (5MB) and `copy_speed` (20MB) a second. |
 
 ## The rules that a mirror follows
@@ -125,6 +160,8 @@ They're in src/mirror.stet and src/mirror/, which know nothing of the simulation
   together are short.
 - **A sender's crash can strand a file.** It costs the copy's whole promise, however little was
   sent. If that leaves less than the rest of the copy, the file stays until its mirror's reset.
+- **So can a cut.** One that leaves less than a copy takes the reserve too, and the file can be
+  neither served nor moved until a reset or a raise gives its mirror enough.
 - **Many seldom wanted files can exhaust a mirror without moving,** since only busy files move.
 - **A holder ignores what the others have left.** It may pay to move its copy, though another
   holder could have served every request.
@@ -134,11 +171,14 @@ They're in src/mirror.stet and src/mirror/, which know nothing of the simulation
 The rules are numbered as in NOTES.md. Each proof is about the steps that finish: one that panics
 stops the run. The claims take the calendar's reset dates and each file's forecast as given.
 
-Proved of one mirror, for any requests, messages and restarts:
+Proved of one mirror, for any requests, messages, restarts and changes of allowance:
 - **Rule 1.** What its ledger has spent and promised never exceeds its allowance. Every download and
   copy has its own promise, for all that it has to send. A promise stands until it's settled or a
   restart charges it in full, to the month in which the mirror went down and no later one. Spending
   is forgotten only once the month's reset has come.
+- **Changes.** Its allowance is what it was last told that the donor wants to give, or what's spent
+  and promised if a cut has left that higher. Bytes are promised only if the month's total then fits
+  in what the donor wants. A change leaves spending, promises and the reset as they were.
 - **Rule 2.** A copy starts only of a busy file, when the peer that has the open offer accepts it.
   It begins where that peer says its part ends, and its expected relief is above the rest. That
   relief is exactly the lesser of the file's forecast after the time that the rest takes and the
@@ -187,6 +227,8 @@ Only tested:
   message may be lost, or replayed weeks later. Runs of generated scenarios are audited as they go:
   every file has enough holders, every transfer has its promise, and no ledger counts less than its
   meter. In a first month without crashes, the two agree to the byte.
+- That a change reaches its mirror at the right moment and makes no difference before it, and which
+  allowance the report shows for each month.
 - The reset dates and the forecasts. Forecasts are estimates: they start low, and run high for a few
   days after a rush. So a move can turn out not to have been needed, and a peer can decline for days
   a file that it could have carried.

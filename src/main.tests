@@ -197,3 +197,16 @@ test "a bad change of allowance exits with 2, and names its mirror" with scenari
 test "a cut takes a month's allowance no lower than what was sent and promised" with scenarios {
   expect_case("deep-cuts", "--no-handovers")
 }
+
+const changing_plans: [u8] = embed "../examples/changing-plans.json"
+const changing_plans_report: [u8] = embed "../test/changing-plans.out"
+
+test "README.md's example of a raise turns nobody away, with or without handovers" with scenarios {
+  with_tool(() => {
+    write_file("plans.json", changing_plans)
+    expect run_command("plans.json") == CommandResult { stdout: changing_plans_report.utf8_lossy() }
+    write_file("sooner.json", changing_plans.replace("02-01T00", "01-31T00"))
+    expect run_command("sooner.json").stdout
+      .contains("2027-01-01   100.0 GB      0 B   100.0 GB     0 B      0 B")
+  })
+}
