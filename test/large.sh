@@ -32,3 +32,17 @@ grep '^Downloads turned away: ' out | tr -d ',.' |
 "$PROGRAM" large.json --report-delay 6h --loss 20 --crashes 100 --mirrors-per-file 3 > out
 if grep -E ' -[0-9.]+ [kMGTP]?B' out; then exit 1; fi
 [ "$(grep -cE '^  f[0-9]+ .* m[0-9]+(, m[0-9]+){2,}$' out)" = 200 ]
+
+# Every donor changes its allowance every few hours, often to less than it has used. Each change
+# has its row, and none leaves a month overdrawn.
+awk '{
+  printf "{\"allowance_changes\": ["
+  for (c = 0; c < 13440; c++)
+    printf "%s{\"mirror\": \"m%d\", \"at\": \"2027-%02d-%02dT%02d:00:00Z\", \"allowance\": \"%dGB\"}",
+      c ? "," : "", c % 20, 1 + int(c / 20) % 3, 1 + int(c / 60) % 28, 3 * int(c / 1680), c * 37 % 11 * 500
+  print "], " substr($0, 2)
+}' large.json > changing.json
+
+"$PROGRAM" changing.json --report-delay 6h --loss 20 --crashes 100 > out
+if grep -E ' -[0-9.]+ [kMGTP]?B' out; then exit 1; fi
+[ "$(grep -c 'allowance changes to' out)" = 13440 ]
