@@ -168,74 +168,77 @@ They're in src/mirror.stet and src/mirror/, which know nothing of the simulation
 
 ## What's proved, and what's tested
 
-The rules are numbered as in NOTES.md. Each proof is about the steps that finish: one that panics
-stops the run. The claims take the calendar's reset dates and each file's forecast as given.
+The rules are numbered as in NOTES.md. The proofs cover steps that finish, since a panic stops the
+run. They take some things as given, which are only tested:
+- The reset dates and the forecasts.
+- Which files count as new releases, and which as starting on every mirror.
+- What a mirror is told of its allowance, a file's size and first mirrors, the bytes that a transfer
+  sent, and when it went down.
+- What a mirror has noted of its peers' files and parts, and how long it goes on expecting a file
+  that it has accepted.
 
 Proved of one mirror, for any requests, messages, restarts and changes of allowance:
-- **Rule 1.** What its ledger has spent and promised never exceeds its allowance. Every download and
-  copy has its own promise, for all that it has to send. A promise stands until it's settled or a
-  restart charges it in full, to the month in which the mirror went down and no later one. Spending
-  is forgotten only once the month's reset has come.
-- **Changes.** Its allowance is what it was last told that the donor wants to give, or what's spent
-  and promised if a cut has left that higher. Bytes are promised only if the month's total then fits
-  in what the donor wants. A change leaves spending, promises and the reset as they were.
-- **Rule 2.** A copy starts only of a busy file, when the peer that has the open offer accepts it.
-  It begins where that peer says its part ends, and its expected relief is above the rest. That
-  relief is exactly the lesser of the file's forecast after the time that the rest takes and the
-  sender's shortfall without the other files that are leaving, or the downloads that the reserve
-  shuts out, as NOTES.md gives them, if those are more. It's limited to the whole downloads that the
-  acceptance says the peer can spare beside a whole copy. A mirror accepts and reports with its true
-  figures, parts and copies, counting the files that it still expects to receive. How long it
-  expects one is only tested. Until a crash, a late report never replaces a newer one.
-- **Several holders.** At a tick, it offers no copy to a peer that has another holder's, going by
-  the newest figures that the peer made since the file appeared, or else by the scenario. It accepts
-  no file that it holds, nor one with several first mirrors that it's expecting from another holder.
-  A file that it's told starts on every mirror is never busy, so it's neither reserved for nor
-  copied.
-- **Rule 3.** It deletes a file only on a message that confirms a higher title to its own copy. It
-  serves and confirms only complete files, and a message gives it one only by delivering the last
-  byte when it has all those before. A part grows by just the bytes that follow on from it, and is
-  kept, even through a crash, until its file is complete.
-- **Rules 4 and 5.** A download never takes reserved bytes, and is turned away only if it wouldn't
-  fit beside them, with the true reason. It leaves enough for any one copy of a busy file that could
-  have been paid for before it, whole or to finish a part that the mirror knows of. What it knows of
-  its peers' parts is only tested. Nothing is promised but downloads and copies. Each file is
-  marked busy or not as NOTES.md says, for the ledger's present month and as of its last review.
-  Every tick and restart reviews all the files, and every request its own.
+- **Rule 1: it keeps within its allowance.** Every download and copy is promised in full before it
+  starts, and nothing else is. Bytes are promised only if the month's total then fits in what the
+  donor wants to give. A promise stands until its transfer ends, or until a restart charges all of
+  it to the month in which the mirror went down. Spending is forgotten only at a reset.
+- **Only the donor changes the allowance.** A change leaves spending, promises and the reset as they
+  were. After a cut, the allowance is above the donor's figure only as far as the bytes already
+  spent and promised.
+- **Rule 2: a move pays for itself.** A copy starts only for a busy file, when the peer that was
+  offered it accepts. It sends just the bytes that the peer says it lacks, and its expected relief
+  is more than those. The relief is worked out as under "Trade" above, from the sender's present
+  figures and those in the acceptance.
+- **It tells its peers the truth.** Its reports and acceptances have its true figures, counting the
+  files that it's expecting. A late report never replaces a newer one that it still remembers.
+- **Rule 3: it keeps a file until it's confirmed elsewhere.** It deletes its copy only when a
+  message confirms a higher title to it. It serves and confirms only complete files, and a copy
+  completes a file only if no byte is missing. A part grows only by the bytes that follow on from
+  it, and is kept, even through a crash, until the file is complete.
+- **Rules 4 and 5: it keeps its reserve, and refuses only when it has to.** A download is refused if
+  and only if it wouldn't fit beside the reserve. If the mirror has peers and could pay to send a
+  busy file away, whole or to finish a part, it still can after any download. Files count as busy
+  as NOTES.md says.
+- **Several holders.** Its regular look for a move offers no copy to a peer that it has noted as
+  having another holder's. It accepts no file that it holds, nor one with several first mirrors that
+  it's expecting from another holder. A file that counts as starting on every mirror is never
+  reserved for or copied.
 
-Proved of the mirrors together: if some mirror has a first mirror's copy of a file, some mirror
-still has it after any one mirror's step, given that each confirmation came from a real copy. And
-while each of those copies is somewhere, the file is on at least as many mirrors as it started on.
+Proved of the mirrors together:
+- **Rule 3.** No mirror's step loses the last copy handed down from a first mirror, provided that
+  every confirmation came from a real copy. While there's a copy from each first mirror, the file
+  is on at least as many mirrors as it started on.
 
 Proved of the simulation:
-- No event loses a byte, and nor does the end of the run: whatever a transfer has sent goes on its
-  mirror's meter, once, whether it finishes, breaks, is cut off or is still going. The bills add up
-  to what's on the meter. A transfer's size, speed and purpose, and which day and month each byte
-  falls in, are only tested.
+- **The meter misses nothing.** Whatever a transfer has sent goes on its mirror's meter, once,
+  whether it finishes, breaks, is cut off or is still going at the end. The months add up to what's
+  on the meter. A transfer's size, speed and purpose, and which day and month each byte falls in,
+  are only tested.
 - **Rule 5.** A download is turned away only if every holder is down, or has too little left beside
-  its reserve. The order in which they're tried is only tested.
+  its reserve. The order in which they're tried is only tested, and so is when a mirror is down.
 - **Rule 6.** Each file's count of requests is the sum of those served, cut off, turned away and
-  still under way. That the scenario's requests all reach that count is only tested.
+  still under way. That every request reaches that count, and that a download is rightly counted as
+  served or cut off, are only tested.
 
-Checked during every run, which panics otherwise: no transfer is settled for more than was promised,
-a ticket never names two open transfers, and each request finds the holder whose turn it is.
+Checked during every run, which panics otherwise: no transfer is charged more than was promised, no
+two open transfers share a promise, and each request finds the holder whose turn it is.
 
-Only tested:
+Also only tested:
 - That the bytes really sent stay within each allowance, and that no file is on too few mirrors over
-  a whole run. The proofs trust what a mirror is told of its allowance, a file's size and first
-  mirrors, a transfer's bytes and when it went down. Three mirrors are tested together while any
-  message may be lost, or replayed weeks later. Runs of generated scenarios are audited as they go:
-  every file has enough holders, every transfer has its promise, and no ledger counts less than its
-  meter. In a first month without crashes, the two agree to the byte.
+  a whole run. Three mirrors are tested together while any message may be lost, or replayed weeks
+  later. Runs of generated scenarios are audited as they go: every file has enough holders, every
+  transfer has its promise, and no ledger counts less than its meter. In a first month without
+  crashes, the two agree to the byte.
 - That a change reaches its mirror at the right moment and makes no difference before it, and which
   allowance the report shows for each month.
-- The reset dates and the forecasts. Forecasts are estimates: they start low, and run high for a few
-  days after a rush. So a move can turn out not to have been needed, and a peer can decline for days
-  a file that it could have carried.
 - That worthwhile moves do happen, even when some peers are down or haven't reported, which file and
   peer are chosen, how long a mirror waits, and that spare copies are deleted in the end.
 - That a broken copy does resume with no byte sent twice, and that a receiver that crashes is left
   with the bytes that had reached it.
 - Reading scenarios, topping up first mirrors, generating requests, the simulated network, and that
-  mirrors get their ticks.
-- That every copy and its outcome are listed, and that the report prints each figure in its place.
+  each mirror does its rounds every 5 minutes.
+- That every copy and its outcome are listed, the rows and reasons under "Downloads turned away",
+  and that the report prints each figure in its place.
+
+Forecasts are estimates: they start low, and run high for a few days after a rush. So a move can
+turn out not to have been needed, and a peer can decline for days a file that it could have carried.
