@@ -70,3 +70,102 @@ README.md or NOTES.md admits each of these, so they aren't counted as bugs. Runs
   byte-order mark or a repeated field.
 - Fleets of up to 200 mirrors, or 20,000 files. Size alone is slow too, though far less so: 5
   mirrors with 20,000 files and ample allowances took 108 s for 30 days and 1.2 million requests.
+
+## 2027-01-09, a second look, at 04ee157
+
+This looked where the review above didn't, and found two more bugs. The code hasn't changed since
+that review, so its bug stands too. No wrong figure, lost file, overdraft or panic was seen.
+
+### Bug 1: a file is refused for 12 hours beside a peer that would take it
+
+**Input.** There's no loss or crash. a and b both want to hand `big` to c, and a gets there first.
+
+    {"start": "2027-01-01", "days": 3, "network": {"copy_speed": "1MB"},
+     "mirrors": [{"name": "a", "allowance": "2TB", "reset_day": 1},
+                 {"name": "b", "allowance": "2TB", "reset_day": 1},
+                 {"name": "c", "allowance": "100TB", "reset_day": 1}],
+     "files": [{"name": "big", "size": "50GB", "mirrors": ["a", "b"],
+                "release": {"at": "2027-01-01T12:00:00Z", "downloads": 400, "half_life": "12h"}},
+               {"name": "small", "size": "1GB", "mirror": "b",
+                "release": {"at": "2027-01-01T13:00:00Z", "downloads": 1000, "half_life": "6h"}}]}
+
+**The right answer** is that `small` goes to c within about an hour of its release, and hardly any
+of its downloads are turned away. It's busy, b expects to run out and has reserved its copy, and c
+is up with over 90 TB left. NOTES.md says "A file goes at once to a peer that can carry it until
+that peer's reset." With `big` on b alone, `small` does leave at 13:21, and none is turned away.
+
+**What it did.** `small` stayed on b until after a's copy of `big` had reached c, and 610 of its 998
+downloads were turned away. Seeds 1 to 10 lose from 505 to 625.
+
+    2027-01-01 12:20  big    a     c   50.0 GB         400.0 GB  moved in 13h53m22s
+    2027-01-02 02:56  small  b     c    1.0 GB           7.1 TB  moved in 16m41s
+
+    2027-01-01 15:03  2027-01-02 03:13  small        610  b was keeping the rest for handovers
+
+A trace in a scratch copy shows b offering `big` to c every 35 minutes all that time, and never
+`small`. NOTES.md allows each offer and each 30-minute rest, but not the wait that they add up to.
+It happens at the default copy speed too: with `big` at 200GB, `small` waits until 15:46, and 267 of
+its downloads are turned away by then.
+
+### Bug 2: a fleet with every file on every mirror takes minutes, though nothing can move
+
+**Input.** 40 full mirrors of 2,000 files for 90 days, with ample allowances and 179,993 requests.
+
+    python3 -c 'import json; print(json.dumps({"start": "2027-01-01", "days": 90,
+      "mirrors": [{"name": f"m{i}", "allowance": "20TB", "reset_day": 1 + i % 28} for i in range(40)],
+      "files": [{"name": f"f{i}", "size": "1GB", "mirror": f"m{i % 40}", "per_day": 1}
+                for i in range(2000)]}))' > full.json
+    out/mirrors full.json --mirrors-per-file 40
+
+**The right answer** is the report in well under a minute, as with one mirror for each file. Full
+mirrors are an ordinary setup, and such files are never busy, reserved for or moved. No mirror is
+short here, so this isn't the first review's bug.
+
+**What it did.** It took nearly 6 minutes to report no handover and no download turned away. Reports
+that are a day late also take it to 4 GB of memory. These are times of the release build, with up to
+three runs at once on four cores.
+
+| Options | Time | Peak memory |
+|-|-|-|
+| none | 12 s | 12 MB |
+| `--mirrors-per-file 40` | 342 s | 212 MB |
+| `--mirrors-per-file 40 --no-handovers` | 96 s | 24 MB |
+| `--mirrors-per-file 40 --report-delay 1d` | 335 s | 4,213 MB |
+
+### More for the owner to decide
+
+Each of these follows from README.md or NOTES.md, so they aren't counted as bugs. The runs have the
+same defaults as in the first list and last 31 days, and releases are at 12:00 on January 1.
+
+8. **A batch of releases can shut a mirror that has sent nothing.** a (100GB) releases 25 files of
+   4GB, each wanted once (half-life 1h), and b (10TB) is idle. All 25 downloads are turned away for
+   the reserve, nothing moves, and a ends with 100 GB left. Without handovers all are served.
+9. **Copies can take nearly all of a donation.** The same mirrors have 50 releases of 2GB, each
+   wanted twice (half-life 6h). a spends 96 GB on 48 copies, since two requests count as a trend.
+   98 of 100 downloads are turned away, against 50 without handovers.
+10. **A forecast that runs high sends a file to a mirror that can't carry it.** In bug 1's case with
+    `big` at 200GB and the default copy speed, c later hands `small` to a, which is almost spent. 406
+    more of its downloads are turned away there, while c ends with 38.9 TB left.
+11. **A run's first download can strand a file for the month.** Forecasts start from nothing,
+    whatever `per_day` says. a (100GB, 93GB `used`) has a 4GB file wanted 20 times a day. It serves
+    one download with bytes that could have sent the file to b (10TB), and turns away the other 635.
+12. **Peers that are down can cost most of a rush.** a (100GB) releases a 1GB file (1,000 downloads,
+    half-life 2h). 20 peers (20TB) went down at 11:00 for two days, and one (10TB) is up. The copy
+    starts at 17:05, after a wait for each of the 20, and 713 downloads are turned away.
+
+### What was tried
+
+- 4,000 random scenarios with up to 12 mirrors, for up to 130 days, with 34,578 copies among them.
+  They had latency of up to 3 hours, reports up to 45 days late, up to 90% loss, 200 crashes of 0
+  seconds to 40 days, and 100 changes of allowance. A separate script checked the billing months and
+  each chart's length against Python's calendar, in 2000, 2027, 2028 and 2100. It also checked that
+  "ends up on" agrees with the handovers' outcomes, and that the refusals' rows add up for each file.
+- 5,000 small fleets with one 1PB peer, searched for a file that the reserve shuts out for over 4
+  hours before its first copy to that peer. None was found. Bug 1 came from reading the code.
+- Other kinds of size. A run of 100 years took 19 s, a rush of 5 million downloads 2 s, and 300
+  crashes among 900,000 slow downloads 9 s. 400 mirrors with 10 files and 307 requests took 68 s for
+  30 days. 100 mirrors with 2,000 files on three each took 1.8 GB with reports 2 days late.
+- README.md's figures for `--crashes 20` and for an earlier cut, a full or closed output, a folder as
+  the scenario, and the report piped back in.
+
+As the issue asked, README.md's proved section wasn't checked again.
