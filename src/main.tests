@@ -210,3 +210,7 @@ test "README.md's example of a raise turns nobody away, with or without handover
       .contains("2027-01-01   100.0 GB      0 B   100.0 GB     0 B      0 B")
   })
 }
+
+test "a file that's there from the start moves before a download can strand it" with scenarios {
+  expect_case(each("busy-from-the-start", "shared-from-the-start"))
+}
