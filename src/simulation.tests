@@ -879,3 +879,41 @@ test "those scenarios have cuts below what was sent, and files that move all the
 
   expect deep_cuts >= 20 and moves >= 20
 }
+
+test "a file begins with a forecast of its share of per_day, unless it's a release" (seed: u32) {
+  var rng = random.new(seed), plan = fleet_of(7, [0])
+  tenths = rng.below(pick(edit rng, [10, 1000, 10_000_000_000]))
+  is_release = each(false, true)
+  release = Release { at: plan.begins(), downloads: 0, half_life: Span { length: 0s } }
+  plan.files[0].release = if is_release { release } else { none }
+  plan.files[0].per_day = F64(tenths) / 10.0
+  sharers = rng.between(1, 7)
+  plan.top_up_mirrors(sharers)
+
+  var world = World.new(plan, seed, true)
+  if is_release { world.handle(:release(FileId(0))) }
+  for server in world.servers[..sharers] {
+    demand = server.mirror.shelf.files[FileId(0)].load.demand
+    for hours in 0..=31 * 24 {
+      share = if is_release { 0 } else { tenths * hours / (10 * 24 * sharers) }
+      expect demand.expected(world.now, world.now, world.now + 1h * hours) == share
+    }
+  }
+}
+
+// The small mirror can pay for a copy, and for anything up to a few downloads besides.
+test "a popular file is never stranded beside a peer with room, however soon it's asked for" (
+  seed: u32,
+) {
+  var rng = random.new(seed), plan = small_and_large()
+  plan.days = 1
+  plan.mirrors[0].allowance.bytes = rng.between(1_000_000_000, 4_000_000_000)
+  plan.files[0].release = none
+  plan.files[0].per_day = F64(rng.between(1, pick(edit rng, [20, 2000])))
+
+  // Its first tick is then not the run's first event.
+  if rng.chance(0.5) { plan.mirrors.reverse() }
+  down_for = Span { length: pick(edit rng, [0s, 3h]) }
+  plan.crashes.push(Crash { mirror: "large", at: plan.begins(), down_for })
+  expect run(plan, seed, true).tallies[0].holders == [plan.mirror_named("large")]
+}
