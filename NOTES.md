@@ -61,7 +61,8 @@ The spec is a brief, so these were decided without the owner.
   Midnight belongs to the new month. So a mirror may refuse downloads while the meter shows bytes
   left.
 - A file is busy if at least 5 more downloads are expected before the reset, or if it was released
-  on this mirror in the last day. Only busy files move. A single request doesn't count as a trend.
+  on this mirror in the last day. Only busy files move. A single request doesn't count as a trend
+  unless the file has other history.
 - A mirror works out which files are busy every 5 minutes, at a reset and at a restart, and for one
   file whenever it's asked for or arrives. In between, the last answer stands.
 - Nothing is reserved by a mirror with no peers. For a file larger than all that it has left, it

@@ -134,7 +134,9 @@ They're in src/mirror.stet and src/mirror/, which know nothing of the simulation
 
 - **Promise first.** A download or a copy is entered in the ledger, in full, before it starts.
 - **Forecast.** A file's pace over the last few days is expected to go on, and a surge in the last
-  hour to fade. Every hour a mirror reports its forecast, and what it has left, to its peers.
+  hour to fade. A file that's there from the start begins with a history of its `per_day`, shared
+  equally among its first mirrors, which fades like any other. A release begins with none. Every
+  hour a mirror reports its forecast, and what it has left, to its peers.
 - **Reserve.** It keeps back one copy's worth of each busy file, or the rest of a broken copy if a
   whole one no longer fits.
 - **Trade.** A mirror that expects to run out offers the busy file whose move would gain most. The
@@ -240,5 +242,6 @@ Also only tested:
 - That every copy and its outcome are listed, the rows and reasons under "Downloads turned away",
   and that the report prints each figure in its place.
 
-Forecasts are estimates: they start low, and run high for a few days after a rush. So a move can
-turn out not to have been needed, and a peer can decline for days a file that it could have carried.
+Forecasts are estimates: a release's starts low, and runs high for a few days after its rush. So a
+move can turn out not to have been needed, and a peer can decline for days a file that it could have
+carried.

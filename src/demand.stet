@@ -11,6 +11,15 @@ pub type Demand { usual: F64 = 0.0, recent: F64 = 0.0, updated: Moment }
 
 pub fn Demand.new(now: Moment) -> Demand { Demand { updated: now } }
 
+// The history of a file that has been wanted at this pace, with no surge.
+pub fn Demand.steady(per_day: F64, now: Moment) -> Demand {
+  if per_day == 0.0 { return Demand.new(now) }
+
+  // `pace` leaves one request out. The margin stops rounding from making 310 downloads 309.
+  count = per_day * (usual_window.float_seconds() / 86_400.0) + 1.0
+  Demand { usual: count * (1.0 + 8.0 * F64.epsilon()), updated: now }
+}
+
 pub fn Demand.count_request(edit self, now: Moment) {
   @usual = @usual * fading(now - @updated, usual_window) + 1.0
   @recent = @recent * fading(now - @updated, recent_window) + 1.0

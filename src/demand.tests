@@ -44,3 +44,12 @@ test "the forecasts before and after any moment add up to the whole" (crowd: u8,
   parts = demand.expected(new_year, new_year, split) + demand.expected(new_year, split, end)
   expect 0 <= demand.expected(new_year, new_year, end) - parts <= 1  // Each part is rounded down.
 }
+
+test "real requests take over from the history that a file began with" {
+  per_day = each(0, 10, 1000)
+  start = new_year - 24h * 30
+  var demand = Demand.steady(100.0, start)
+  for request in 1..=30 * per_day { demand.count_request(start + 24h * request / per_day) }
+  expect (next_days(demand, new_year, 10) - next_days(steady_demand(per_day), new_year, 10)).abs()
+    <= 1
+}

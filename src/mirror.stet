@@ -179,8 +179,8 @@ pub fn Mirror.new(take settings: Settings, take ledger: Ledger) -> Mirror {
   Mirror { settings, ledger }
 }
 
-// Makes this a first mirror of a file.
-pub fn Mirror.adopt(edit self, file: FileId, size: Amount, now: Moment) {
+// Makes this a first mirror of a file, which it expects to be asked for `per_day` times a day.
+pub fn Mirror.adopt(edit self, file: FileId, size: Amount, now: Moment, per_day: F64 = 0.0) {
   claim identical(@ledger, old @ledger)
   claim if not (old @shelf.files).has(file) {
     @shelf.files.get(file) is some(held)
@@ -190,11 +190,11 @@ pub fn Mirror.adopt(edit self, file: FileId, size: Amount, now: Moment) {
   }
 
   title = Title { origin: @settings.id, generation: 0, holder: @settings.id }
-  load = Load { size, demand: Demand.new(now) }
+  load = Load { size, demand: Demand.steady(per_day, now) }
   @shelf.store(file, title, load, now, @ledger.resets, is_pinned: @settings.starts_everywhere(file))
 }
 
-// The same, for a release that may be about to draw a crowd.
+// The same, for a release, which has no history and may be about to draw a crowd.
 pub fn Mirror.publish(edit self, file: FileId, size: Amount, now: Moment) {
   claim identical(@ledger, old @ledger)
   claim @shelf.files.get(file) is some(held)

@@ -131,8 +131,9 @@ fn World.plan_file(edit self, id: FileId, seed: Int) {
     rng = random.stream(seed, 2 * Int(id) + 2)
     @plan_request(id, traffic.rush(rng, appears, release.downloads, release.half_life.length))
   } else {
+    share = file.per_day / F64(file.mirror_count())
     for first in @scenario.first_mirrors(file) {
-      @servers[Int(first)].mirror.adopt(id, file.size.bytes, @now)
+      @servers[Int(first)].mirror.adopt(id, file.size.bytes, @now, per_day: share)
     }
   }
 
