@@ -214,3 +214,7 @@ test "README.md's example of a raise turns nobody away, with or without handover
 test "a file that's there from the start moves before a download can strand it" with scenarios {
   expect_case(each("busy-from-the-start", "shared-from-the-start"))
 }
+
+test "a file doesn't wait for another holder's copies of other files" with scenarios {
+  expect_case(each("behind-another-copy", "behind-seven-copies"))
+}
