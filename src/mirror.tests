@@ -1,3 +1,4 @@
+import random
 import ./helpers { at, new_year, steady_demand }
 
 const iso = FileId(0)
@@ -819,4 +820,80 @@ test "an accepted copy starts only if a cut has left its sender enough" {
   pair.bob.change_allowance(0)
   pair.ann.change_allowance(wanted)
   expect pair.ann.receive(bob, answer, new_year).size == copies and pair.ann.shelf.files.has(iso)
+}
+
+// Ann and Bob both hold this many large files, and Cat is expecting Bob's copy of each for a day.
+// Ann is short, and Cat is the only peer that she can send anything to.
+fn second_holder_and_peer(files: Int) -> (Mirror, Mirror) {
+  placement = Placement { mirrors: Set.of([ann, bob]), appears: new_year }
+  placements = Frozen.of(Map.of_pairs(List.filled_by(files, file => (FileId(file), placement))))
+  settings = Settings { id: ann, peers: [bob, cat], copy_speed: 1, placements }
+  var sender = Mirror.new(settings, Ledger.new(5_000_000, 21, 0, new_year))
+  var receiver = Mirror.new(
+    Settings { ..settings, id: cat, peers: [ann, bob] },
+    Ledger.new(units.max_amount, 21, 0, new_year),
+  )
+  _ = sender.receive(bob, report_of(idle_usage(0, new_year)), new_year)
+  :offer(offer) = offer_of_size(86_400) else panic("it's an offer")
+  for file in 0..files {
+    sender.adopt(FileId(file), 86_400, new_year, per_day: F64(100 - file))
+    answer =
+      receiver.receive(bob, :offer(Offer { ..offer, file: FileId(file), origin: bob }), new_year)
+    expect answer is [:send(_, :accept(_, _))]
+  }
+
+  (sender, receiver)
+}
+
+// Takes a look, and lets Cat answer whatever she's offered. Returns the files that were offered.
+fn Mirror.trade_with(edit self, edit receiver: Mirror, now: Moment) -> List<FileId> {
+  var offered = List<FileId>()
+  for action in @tick(now) {
+    :send(to, :offer(offer)) = action else continue
+    expect to == cat
+    offered.push(offer.file)
+    _ = @receive(cat, last_message(receiver.receive(ann, :offer(offer), now)), now)
+  }
+
+  offered
+}
+
+// Files of Ann's own turn up now and then. Their moves would gain far less than the others'.
+test "however many files a peer expects from another holder, it's offered the rest" (seed: u32) {
+  var rng = random.new(seed)
+  contested = rng.between(1, 20)
+  var (sender, receiver) = second_holder_and_peer(contested)
+  var last_offered = Map<FileId, Moment>()
+  for look in 0..100 {
+    now = new_year + 5m * look
+    if rng.chance(0.05) {
+      sender.adopt(FileId(contested + look), 10, now, per_day: 10.0)
+    }
+
+    untried = sender.shelf.files.keys().filter(file => not last_offered.has(file))
+    rested = last_offered.filter((file, at) => Int(file) < contested and now >= at + 30m).keys()
+    wanted = if untried.is_empty() { rested } else { untried }
+    offered = sender.trade_with(edit receiver, now)
+    expect offered.size == min(wanted.size, 1) and offered.all(file => wanted.has(file))
+    for file in offered { last_offered[file] = now }
+  }
+}
+
+test "a file whose other copy breaks doesn't wait for the others that are declined" (seed: u32) {
+  var rng = random.new(seed)
+  contested = rng.between(1, 20)
+  var (sender, receiver) = second_holder_and_peer(contested)
+  breaks = rng.below(60)
+  for look in 0..breaks { _ = sender.trade_with(edit receiver, new_year + 5m * look) }
+
+  file = FileId(rng.below(contested))
+  parcel = Parcel { file, load: sender.shelf.files[file].load, origin: bob, generation: 1 }
+  _ = receiver.receive(bob, :delivery(parcel, 0), new_year + 5m * breaks)
+
+  // That's its own rest, a look for each of the others, and half an hour for those that gain more.
+  for look in breaks..breaks + 6 + contested + 6 {
+    _ = sender.trade_with(edit receiver, new_year + 5m * look)
+  }
+
+  expect sender.memory.handovers.get(file)?.stage is some(:copying(_))
 }
