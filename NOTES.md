@@ -1,16 +1,11 @@
 # Notes
 
 ## Open questions
-The spec is a brief, so these were decided without the owner.
-- **What if a donor cuts an allowance below what the month has already sent and promised?** The
-  ticket says that the new size replaces the old, but that would break rule 1, so the rule wins. The
-  allowance falls only as far as those bytes. Transfers that have started finish, nothing more is
-  promised, and whatever a broken one frees goes back to the donor. The next month has the new size,
-  or what's still promised if that's more. "Allowances" shows the higher figure, going by the meter,
-  and the change's own row shows what the donor asked for.
-- **May a cut take the bytes that are reserved for handovers?** Yes. Rule 4 keeps them from
-  downloads, and not from the donor. So a deep cut can leave a busy file on a mirror that can
-  neither serve it nor send it away, until a reset or a raise gives it enough.
+These were decided without the owner.
+- **In what order do retries come among themselves,** after a peer has declined several files that
+  it's expecting from another holder? In the usual order, except that one that has waited more whole
+  half hours goes ahead of those that gain more. Otherwise six retries could take every look, and a
+  seventh file would wait for hours though its other copy had broken, against rule 7.
 
 ## Rules that must always hold
 1. No donor pays for extra traffic: in each billing month, what a mirror has sent and promised, in
@@ -22,6 +17,8 @@ The spec is a brief, so these were decided without the owner.
 5. A download is turned away only if every holder is down or has to refuse it. A mirror refuses a
    file that it holds only if rule 1 or rule 4 makes it.
 6. The report hides nothing: every download asked for and every copy started is in it.
+7. A decline because another holder's copy is on its way never stops the sender from offering that
+   peer its other files.
 
 ## Other rules that a user would notice
 - Each first mirror has the whole file from the start, or from its release, at no cost, even if it's
@@ -53,6 +50,11 @@ The spec is a brief, so these were decided without the owner.
 - A release always lands on its first mirrors. One that has less left than one copy refuses all the
   release's downloads until its reset.
 - A reset is at midnight UTC. A month too short for the reset day resets on its last day.
+- A cut below what the month has sent and promised lowers the allowance only as far as those bytes.
+  Nothing more is promised, and whatever a broken transfer frees goes back to the donor. The next
+  month has the new size, or what's still promised if that's more. "Allowances" shows the higher
+  figure, going by the meter, and the change's own row shows what the donor asked for.
+- A cut may take the bytes that are reserved for handovers. Rule 4 keeps them only from downloads.
 - A change of allowance comes before all else that happens at its moment. It sends no report and
   starts no move by itself: those wait for their usual times. A handover that's been accepted goes
   ahead though its receiver's allowance is then cut, if the sender can still pay for the copy.
@@ -78,6 +80,10 @@ The spec is a brief, so these were decided without the owner.
   goes only to a peer with over twice as much.
 - A mirror looks for a move every 5 minutes. It waits 15 minutes for an answer to an offer, and an
   hour for a confirmation. A peer that was silent or declined gets no offer for 30 minutes.
+- If a peer declines a file because it's expecting it from another holder, only that file waits the
+  30 minutes, and only for that peer. Offering it there again is a retry, until the peer accepts or
+  declines it for another reason, or the sender crashes or gives the file up. Retries come behind
+  any other offer that the sender can make, even to a peer that was silent.
 - A peer that was silent is then asked only if no other will do, until a report that it made later
   arrives. Such peers are asked in turn, so each one that's down delays a move by up to 15 minutes.
 - A mirror with no report on a peer's present month still offers it a file, chosen as if that peer

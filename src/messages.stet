@@ -10,6 +10,7 @@ pub type Message =
   | offer(Offer)
   | accept(FileId, Usage)
   | decline(FileId, Usage)
+  | expecting(FileId, Usage)            // declines a file that's coming from another holder
   | delivery(Parcel, received: Amount)  // a copy has ended, whole or not
   | ask(FileId, origin: MirrorId)       // for a confirmation that hasn't come
   | stored(FileId, Title)
@@ -52,7 +53,7 @@ pub spec fn confirmed(message: Message, file: FileId) -> Title? {
 pub spec fn usage_in(message: Message) -> Usage? {
   match message {
     :report(report) => report.usage
-    :accept(_, usage) | :decline(_, usage) => usage
+    :accept(_, usage) | :decline(_, usage) | :expecting(_, usage) => usage
     else => none
   }
 }

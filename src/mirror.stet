@@ -108,6 +108,8 @@ type Memory {
   handovers: Map<FileId, Handover> = Map(),  // only of files that are on the shelf
   resting_until: Map<MirrorId, Moment> = Map(),
   timed_out: Map<MirrorId, Moment> = Map(),  // when each peer last left it waiting in vain
+  // when a peer last answered an offer of a file, if it said that it's expecting another's copy
+  put_off: Map<(FileId, MirrorId), Moment> = Map(),
 }
 
 spec fn Memory.knows_since(self, peer: MirrorId, made: Moment) -> Bool {
@@ -411,6 +413,15 @@ pub fn Mirror.receive(edit self, from: MirrorId, message: Message, now: Moment) 
     if action is :send(_, :accept(file, _)) { may_accept(old self, file, from) }
   }
 
+  // If a file is coming from another holder, the peer says so, and that answer rests no peer.
+  claim if message is :offer(offer) and (old self).expects_from_another(offer.file, from) {
+    result is [:send(_, :expecting(_, _))]
+  }
+
+  claim if message is :expecting(_, _) {
+    identical(@memory.resting_until, old @memory.resting_until)
+  }
+
   // A mirror gains a file, or a higher title to it, only from a copy that gives it the last byte,
   // when it has all those before.
   claim every file, held in @shelf.files {
@@ -441,6 +452,10 @@ pub fn Mirror.receive(edit self, from: MirrorId, message: Message, now: Moment) 
     :accept(file, usage) => @read_acceptance(from, file, usage, now)
     :decline(file, usage) => {
       @read_refusal(from, file, usage, now)
+      []
+    }
+    :expecting(file, usage) => {
+      @put_off(from, file, usage, now)
       []
     }
     :delivery(parcel, received) => @take_delivery(from, parcel, received, now)
@@ -511,5 +526,6 @@ fn Mirror.note_usage(edit self, peer: MirrorId, usage: Usage) {
 fn Mirror.let_go(edit self, file: FileId, confirmed: Title) -> Bool {
   if not @shelf.yield_to(file, confirmed) { return false }
   @memory.handovers.swap_remove(file)
+  @memory.put_off.retain((offered, _) => offered.0 != file)
   true
 }

@@ -897,3 +897,24 @@ test "a file whose other copy breaks doesn't wait for the others that are declin
 
   expect sender.memory.handovers.get(file)?.stage is some(:copying(_))
 }
+
+test "a retry comes behind an offer to any other peer, even one that was silent" {
+  var mirror = crowded_holder()
+  expect mirror.asks(new_year) == cat
+  _ = mirror.receive(cat, :expecting(iso, holding(none, new_year)), new_year)
+  expect mirror.asks(new_year + 5m) == dan and mirror.asks(new_year + 20m) is none
+
+  // Dan's rest ends at 00:50, and Cat's has ended by then.
+  (look, asked) = each((45m, cat), (50m, dan))
+  expect mirror.asks(new_year + look) == asked
+}
+
+test "a peer that declines a retry for another reason rests as a whole, and it's no retry then" {
+  var (sender, receiver) = second_holder_and_peer(1)
+  expect sender.trade_with(edit receiver, new_year) == [iso]
+  later = new_year + 30m
+  expect sender.offers(later) == [iso]
+  _ = sender.receive(cat, :decline(iso, idle_usage(units.max_amount, later)), later)
+  sender.adopt(archive, 10, later, per_day: 10.0)
+  expect sender.offers(later + 25m).is_empty() and sender.offers(later + 30m) == [iso]
+}

@@ -97,7 +97,7 @@ fn Mirror.answer_offer(edit self, from: MirrorId, offer: Offer, now: Moment) -> 
   }
 
   if @expects_from_another(offer.file, from) {
-    return [:send(from, :decline(offer.file, @usage(now)))]
+    return [:send(from, :expecting(offer.file, @usage(now)))]
   }
 
   // If the offer is a repeat, its file mustn't be counted twice.

@@ -1,7 +1,8 @@
 // The sender's side of a handover.
 part of mirror
 
-// How long a peer gets no offers after it has declined one or gone silent.
+// How long a peer gets no offers after it has declined one or gone silent. If it's expecting the
+// file from another holder, that goes only for that file.
 const peer_rest = 30m
 
 // A peer that was sent every byte almost surely has the file, and asking again is free. So its
@@ -89,9 +90,16 @@ fn Mirror.candidates(self, now: Moment) -> List<Candidate> {
 type Proposal {
   file: FileId,
   to: MirrorId,
+  rests: Int?,  // for a retry, how many whole rests have passed since the peer put the file off
   turn: (Int, Duration),
   gain: Estimate,
   peer_spare: Estimate,
+}
+
+// Greatest first. Retries come behind every other offer. One that has been passed over for a whole
+// rest comes ahead of those that gain more, or enough of them would keep it waiting for good.
+fn Proposal.rank(self) -> (Bool, (Int, Duration), Int, Estimate, Estimate) {
+  (@rests is none, @turn, @rests else 0, @gain, @peer_spare)
 }
 
 // Offers the busy file whose move would gain most after its copy, among the peers whose turn it is.
@@ -125,12 +133,14 @@ fn Mirror.propose_handover(edit self, now: Moment) -> List<Action> {
         (trade.best_gain(held.load, cost, outlook, now, until) else continue, i128.max_value())
       }
 
-      proposals.push(Proposal { file, to: candidate.peer, turn: candidate.turn, gain, peer_spare })
+      to = candidate.peer
+      rests = @memory.put_off.get((file, to)).map(at => (now - at) / peer_rest)
+      if rests == 0 { continue }
+      proposals.push(Proposal { file, to, rests, turn: candidate.turn, gain, peer_spare })
     }
   }
 
-  best =
-    proposals.max_by(proposal => (proposal.turn, proposal.gain, proposal.peer_spare)) else return []
+  best = proposals.max_by(proposal => proposal.rank()) else return []
   @memory.handovers[best.file] = Handover { to: best.to, stage: :offered, since: now }
   [:send(best.to, :offer(@offer(best.file, now)))]
 }
@@ -246,6 +256,7 @@ fn Mirror.read_acceptance(
   @note_usage(from, usage)
   if not @memory.awaits_answer(file, from, usage) { return [] }
   @memory.handovers.swap_remove(file)
+  @memory.put_off.swap_remove((file, from))
   if not @shelf.files[file].is_busy { return [] }
   offer = @offer(file, now)
   offset = usage.parts.get(file) else 0
@@ -269,7 +280,17 @@ fn Mirror.read_acceptance(
 
 fn Mirror.read_refusal(edit self, from: MirrorId, file: FileId, usage: Usage, now: Moment) {
   @note_usage(from, usage)
-  if @memory.awaits_answer(file, from, usage) { @memory.abandon(file, from, now) }
+  if not @memory.awaits_answer(file, from, usage) { return }
+  @memory.put_off.swap_remove((file, from))
+  @memory.abandon(file, from, now)
+}
+
+// The peer is expecting this file from another holder, which says nothing against any other file.
+fn Mirror.put_off(edit self, from: MirrorId, file: FileId, usage: Usage, now: Moment) {
+  @note_usage(from, usage)
+  if not @memory.awaits_answer(file, from, usage) { return }
+  @memory.handovers.swap_remove(file)
+  @memory.put_off[(file, from)] = now
 }
 
 // The peer probably has what was sent. But having sent every byte proves nothing about what it has
