@@ -218,3 +218,9 @@ test "a file that's there from the start moves before a download can strand it" 
 test "a file doesn't wait for another holder's copies of other files" with scenarios {
   expect_case(each("behind-another-copy", "behind-seven-copies"))
 }
+
+test "only the copies that lead to where a file ends up are listed as moved" with scenarios {
+  (name, seed) =
+    each(("spare-handed-on", 4111), ("second-copy-is-spare", 841), ("first-copy-wins", 1273))
+  expect_case(name, "--seed {seed}")
+}

@@ -1,0 +1,14 @@
+{
+  "start": "2027-01-01",
+  "days": 5,
+  "network": {"report_delay": "12h", "loss_percent": 50, "download_speed": "100MB", "copy_speed": "10MB"},
+  "mirrors": [
+    {"name": "a", "allowance": "100GB", "reset_day": 1},
+    {"name": "b", "allowance": "150GB", "reset_day": 1},
+    {"name": "c", "allowance": "400GB", "reset_day": 1},
+    {"name": "d", "allowance": "600GB", "reset_day": 1}
+  ],
+  "files": [
+    {"name": "new.iso", "size": "5GB", "mirror": "a", "release": {"at": "2027-01-01T08:11:00Z", "downloads": 15, "half_life": "0s"}}
+  ]
+}
