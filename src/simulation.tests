@@ -38,11 +38,34 @@ fn expect_rules(scenario: Scenario, history: History) {
     expect tally.requested == tally.served + tally.under_way + tally.cut_off + tally.turned_away
   }
 
+  for index, _ in history.tallies { expect_moves_lead_to_holders(scenario, history, index) }
+
   for spell in history.spells {
     expect spell.refusals.size >= scenario.files[Int(spell.file)].mirror_count()
   }
 
   expect history.spells.sum(spell => spell.downloads) == history.turned_away()
+}
+
+// Once no spare is left, the rows listed as moved take each first mirror's copy, one step at a
+// time, to a holder of its own.
+fn expect_moves_lead_to_holders(scenario: Scenario, history: History, file: Int) {
+  holders = history.tallies[file].holders
+  var places = scenario.first_mirrors(scenario.files[file])
+  if holders.size > places.size { return }
+  for edit place in places {
+    first = place
+    for move in history.moves {
+      if Int(move.file) != file or move.origin != first or move.outcome is not :moved(_) {
+        continue
+      }
+
+      expect move.from == place
+      place = move.to
+    }
+  }
+
+  expect places.sorted_by(id => Int(id)) == holders
 }
 
 fn reasons(spells: [Spell]) -> List<Reason> {
@@ -916,4 +939,75 @@ test "a popular file is never stranded beside a peer with room, however soon it'
   down_for = Span { length: pick(edit rng, [0s, 3h]) }
   plan.crashes.push(Crash { mirror: "large", at: plan.begins(), down_for })
   expect run(plan, seed, true).tallies[0].holders == [plan.mirror_named("large")]
+}
+
+// No mirror can carry the file for long, so it's passed along again and again, by slow copies.
+fn passed_along_scenario(seed: Int) -> Scenario {
+  var rng = random.new(seed), plan = fleet_of(rng.between(3, 7), [0, 1][..rng.between(1, 2)])
+  plan.days = 4
+  plan.network = Network {
+    loss_percent: pick(edit rng, [0, 30]),
+    copy_speed: Quantity { bytes: pick(edit rng, [50_000, 200_000, 2_000_000]) },
+  }
+
+  for index, edit donor in plan.mirrors {
+    donor.allowance.bytes = 1_000_000_000 * rng.between(10, 40) * (1 + index * index)
+    donor.reset_day = pick(edit rng, [1, 1, 2, 3])
+  }
+
+  plan.files[0].release = none
+  plan.files[0].per_day = pick(edit rng, [20.0, 100.0])
+  plan
+}
+
+// Runs a scenario with one file. Until `calm`, nearly every confirmation and report is lost too, so
+// spares last long enough to be passed along. Returns the rows by which the file reached each of
+// its last holders, going by the shelves alone.
+fn run_with_spares(plan: Scenario, seed: Int, calm: Moment) -> (History, List<Int>) {
+  var world = World.new(plan, seed, true), rng = random.stream(seed, -2)
+  var routes = Map.of(plan.first_mirrors(plan.files[0]), id => (id, List<Int>()))
+  var carried = List<List<Int>>()  // each copy's route, from a first mirror to its receiver
+  while world.agenda.next_before(plan.ends()) is some((when, event)) {
+    if event is :arrival(_, _, message) and message.value is :stored(_, _) | :report(_) {
+      if when < calm and rng.chance(0.98) { continue }
+    }
+
+    ending = if event is :transfer_stops(id, ticket) {
+      world.transfers[(id, ticket)].cargo
+    } else {
+      none
+    }
+
+    world.now = when
+    world.handle(event)
+    for row in carried.size..world.history.moves.size {
+      carried.push(routes[world.history.moves[row].from] + [row])
+    }
+
+    if ending is some(:parcel(_, row)) {
+      _ = routes.get_or_insert(world.history.moves[row].to, carried[row])
+    }
+
+    routes.retain((id, _) => world.servers[Int(id)].mirror.shelf.files.has(FileId(0)))
+  }
+
+  (world.finish(), routes.values().flat_map(route => route))
+}
+
+test "a row is listed as moved only if it leads to a holder, however spares are passed along" {
+  set_time_limit(120s)
+  var spares_deleted = 0, spares_left = 0
+  for seed in 0..600 {
+    plan = passed_along_scenario(seed)
+    (history, leading) = run_with_spares(plan, seed, plan.begins() + 24h * (2 + seed % 3))
+    expect_rules(plan, history)
+    for row, move in history.moves {
+      if move.outcome is not :unconfirmed { expect (move.outcome is :moved(_)) == leading.has(row) }
+    }
+
+    spares_deleted += history.moves.count(move => move.outcome is :surplus)
+    spares_left += history.tallies[0].holders.size - plan.files[0].mirror_count()
+  }
+
+  expect spares_deleted >= 200 and spares_left >= 50
 }
