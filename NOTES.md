@@ -19,6 +19,8 @@ These were decided without the owner.
 6. The report hides nothing: every download asked for and every copy started is in it.
 7. A decline because another holder's copy is on its way never stops the sender from offering that
    peer its other files.
+8. Once no spare copy is left, the rows listed as moved lead from a file's first mirrors to exactly
+   those that it ends up on.
 
 ## Other rules that a user would notice
 - Each first mirror has the whole file from the start, or from its release, at no cost, even if it's
@@ -102,9 +104,12 @@ These were decided without the owner.
   byte. Until it hears, it reserves only by what it knew when the copy began.
 - Transfers that have started still finish after their mirror deletes the file.
 - If confirmations are lost, two mirrors may hold the same copy until a report settles which keeps
-  it. The spare is listed as deleted, but as moved if it went to the same mirror as the other, or if
-  its mirror was sending the file on. The rest of a copy is listed as deleted too, if its receiver
-  got the file from another mirror and gave it up meanwhile.
+  it.
+- A complete copy is listed as moved, and counted as completed, only if its sender has let go, it
+  gave its receiver the file, and it or a copy handed on from it is still there when the run ends.
+  Of two that reach one mirror, the first to be complete gave it the file. Any other whose sender
+  has let go is listed as deleted. So is the rest of a copy, if its receiver got the file from
+  another mirror and gave it up meanwhile.
 - A crash keeps a mirror's ledger, files, parts and request counts, and what it knew of its peers'
   parts. It loses transfers, handovers and all else that it knew of its peers, so it goes by the
   scenario again for who holds a file. A release on a mirror that's down is there when it restarts.

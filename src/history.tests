@@ -40,6 +40,22 @@ test "only a mirror's latest copy of a file is surplus" {
   expect history.moves.map(each_move => each_move.outcome) == [done, done, :surplus]
 }
 
+test "a spare that a slow copy brings back doesn't undo the move that was handed on" {
+  done = Outcome.moved(new_year)
+  onward = Move { ..move(1, 3, :copying), source: 1 }
+  moves: List<Move> = [move(2, 1, :copying), move(0, 1, done), onward]
+  var history = History { meters: [], tallies: [], moves }
+  history.give_file(1)
+  for row in [2, 0] {
+    history.give_file(row)
+    history.moves[row].outcome = :unconfirmed
+    history.let_go(iso, origin, MirrorId(1), new_year)
+  }
+
+  history.settle_moves()
+  expect history.moves.map(each_move => each_move.outcome) == [Outcome.surplus, done, done]
+}
+
 fn refusal(mirror: Int, reason: Reason) -> Refusal { Refusal { mirror: MirrorId(mirror), reason } }
 
 test "a spell ends when the mirror or the reason changes, or a download gets through" {

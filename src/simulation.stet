@@ -257,6 +257,7 @@ fn World.start_copy(edit self, from: MirrorId, shipment: Shipment) {
     to: shipment.to,
     began: @now,
     deal: shipment.deal,
+    source: @history.sources.get((file, from)),
   })
 
   @open_transfer(from, shipment.ticket, Transfer { flow, cargo })
@@ -297,8 +298,13 @@ fn World.stop_transfer(edit self, from: MirrorId, ticket: Ticket, fault: Fault) 
     }
     :parcel(parcel, move) => {
       to = @history.moves[move].to
+      had_file = @servers[Int(to)].mirror.shelf.files.has(parcel.file)
       if not @is_up(to) { @servers[Int(to)].mirror.keep_part(parcel, sent) }
       @deliver(from, to, :delivery(parcel, sent))
+      if not had_file and @servers[Int(to)].mirror.shelf.files.has(parcel.file) {
+        @history.give_file(move)
+      }
+
       @history.moves[move].outcome = if not is_whole or not @is_up(to) {
         :broken(sent, fault)
       } else if not @servers[Int(to)].mirror.shelf.has_copy(parcel.file, parcel.origin) {
@@ -325,7 +331,7 @@ fn World.crash(edit self, id: MirrorId, down_for: Duration) {
   }
 }
 
-// Bills the transfers that are still going, and notes where each file has ended up.
+// Bills the transfers that are still going, and notes where each file has ended up, and how.
 fn World.finish(take self) -> History {
   claim every id: MirrorId {
     every purpose: Purpose {
@@ -337,6 +343,7 @@ fn World.finish(take self) -> History {
 
   var history = take @history
   bill_open_transfers(edit history, @transfers, @scenario.ends())
+  history.settle_moves()
   for index, server in @servers {
     for file, _ in server.mirror.shelf.files {
       history.tallies[Int(file)].holders.push(MirrorId(index))
