@@ -1,0 +1,29 @@
+#!/bin/sh
+# A fleet shouldn't take much longer for weighing moves that can't be made. Each run's CPU time is
+# compared with that of a fleet of the same size, so that the machine's speed doesn't matter.
+set -eu
+
+# Takes each mirror's allowance, each file's downloads a day, and any options.
+cpu_seconds() (
+  awk -v mirrors=30 -v files=600 -v days=25 -v allowance="$1" -v per_day="$2" \
+    -f "$(dirname "$0")/fleet.awk" > fleet.json
+  shift 2
+  "$PROGRAM" fleet.json "$@" > out || exit 1
+  times > times
+  awk 'NR == 2 { split($1, user, "[ms]"); print user[1] * 60 + user[2] }' times
+)
+
+# Takes how many times as long as `ample` the run may be, and then the same.
+expect_within() {
+  limit=$1
+  shift
+  taken=$(cpu_seconds "$@")
+  echo "$*: $taken s, against $ample s"
+  awk "BEGIN { exit !($taken <= $limit * $ample) }"
+}
+
+# Short by a third, by nearly all that's asked for, and with most reports lost or out of date.
+ample=$(cpu_seconds 20TB 5)
+expect_within 7 1200GB 5
+expect_within 7 300GB 5
+expect_within 7 1200GB 5 --report-delay 7d --loss 30 --crashes 50
