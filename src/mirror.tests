@@ -918,3 +918,11 @@ test "a peer that declines a retry for another reason rests as a whole, and it's
   sender.adopt(archive, 10, later, per_day: 10.0)
   expect sender.offers(later + 25m).is_empty() and sender.offers(later + 30m) == [iso]
 }
+
+test "a peer that can spare just one download beside a copy is offered the rest of that copy" {
+  (room, offers) = each((20, 1), (19, 0))
+  var mirror = holder_of(1, 4)
+  usage = Usage { ..with_part(6, new_year), outlook: idle_usage(room, new_year).outlook }
+  _ = mirror.receive(bob, report_of(usage), new_year)
+  expect mirror.offers(new_year).size == offers
+}

@@ -19,6 +19,10 @@ pub data Outlook {
 // Negative if the mirror expects to run out.
 pub fn Outlook.spare(self) -> Estimate { i128(@room) - @reserve - @forecast }
 
+// Whether the mirror can spare one download of a file, beside the copy that would send it on. No
+// move to it has any relief otherwise.
+pub fn Outlook.has_room_for(self, size: Amount) -> Bool { @spare() >= 2 * size }
+
 // The downloads that won't fit in the allowance. The reserve is left out, since keeping it is no
 // reason to spend it.
 fn Outlook.shortfall(self) -> Estimate { @forecast - @room }
@@ -88,6 +92,9 @@ pub fn appraise(
     downloads = (deal.relief + load.size - 1) / load.size
     to.forecast + to.reserve + (downloads + 1) * load.size <= to.room
   }
+
+  // So a sender loses no move by passing over the peers that have no room.
+  claim if not to.has_room_for(load.size) { result is none }
 
   if to.resets <= now { return none }
   arrives = now + cost.time

@@ -77,6 +77,12 @@ fn Memory.turn(self, peer: MirrorId, now: Moment) -> (Int, Duration) {
 // A peer that may be offered a file now.
 type Candidate { peer: MirrorId, turn: (Int, Duration), outlook: Outlook? }
 
+// When a fleet is short, this rules out nearly every move before any forecast is made for it.
+fn Candidate.may_have_room_for(self, size: Amount) -> Bool {
+  figures = @outlook else return true
+  figures.has_room_for(size)
+}
+
 // The order settles ties: it's that of the peers' first reports, and for the others, the settings'.
 fn Mirror.candidates(self, now: Moment) -> List<Candidate> {
   reported = @memory.usage.keys().filter(peer => @memory.present_outlook(peer, now) is not none)
@@ -123,6 +129,7 @@ fn Mirror.propose_handover(edit self, now: Moment) -> List<Action> {
     for candidate in candidates {
       invariant every proposal in proposals { not @has_other_copy(proposal.to, proposal.file) }
 
+      if not candidate.may_have_room_for(held.load.size) { continue }
       if @has_other_copy(candidate.peer, file) { continue }
       cost = Cost(held.load.size, held.most_kept_by(candidate.peer), @settings.copy_speed)
       if cost.bytes > outlook.room { continue }
