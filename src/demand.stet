@@ -31,14 +31,19 @@ pub fn Demand.expected(self, now: Moment, from: Moment, until: Moment) -> Size {
   if until <= from { return 0 }
   usual_pace = pace(@usual, now - @updated, usual_window)
   surge_pace = max(pace(@recent, now - @updated, recent_window) - usual_pace, 0.0)
-  surge_share = fading(from - now, surge_fade) - fading(until - now, surge_fade)
-  downloads = usual_pace * (until - from).float_seconds()
-    + surge_pace * surge_fade.float_seconds() * surge_share
+  var downloads = usual_pace * (until - from).float_seconds()
+  if surge_pace > 0.0 {
+    surge_share = fading(from - now, surge_fade) - fading(until - now, surge_fade)
+    downloads += surge_pace * surge_fade.float_seconds() * surge_share
+  }
+
   downloads.to_int(0, 1 << 56) else panic("no file has had that many requests")
 }
 
 // Downloads a second. One request is left out of the count, since a single download is no trend.
 fn pace(count: F64, age: Duration, window: Duration) -> F64 {
+  // Most counts have faded to less than that one. This sees so cheaply, as e^x is above 1 + x / 2.
+  if (count - 1.0) * window.float_seconds() < max(age, 0s).float_seconds() / 2.0 { return 0.0 }
   max(count * fading(age, window) - 1.0, 0.0) / window.float_seconds()
 }
 

@@ -53,3 +53,28 @@ test "real requests take over from the history that a file began with" {
   expect (next_days(demand, new_year, 10) - next_days(steady_demand(per_day), new_year, 10)).abs()
     <= 1
 }
+
+// The forecast with no shortcuts.
+fn plainly_expected(demand: Demand, now: Moment, from: Moment, until: Moment) -> Int {
+  age = (now - demand.updated).float_seconds()
+  usual = max(demand.usual * (-age / 259_200.0).exp() - 1.0, 0.0) / 259_200.0
+  recent = max(demand.recent * (-age / 3600.0).exp() - 1.0, 0.0) / 3600.0
+  share = (-(from - now).float_seconds() / 21_600.0).exp()
+    - (-(until - now).float_seconds() / 21_600.0).exp()
+  downloads = usual * (until - from).float_seconds() + max(recent - usual, 0.0) * 21_600.0 * share
+  downloads.to_int() else panic("it's a small number")
+}
+
+test "the shortcuts change no forecast" (tenths_a_day: u8, gaps: List<u16>, seconds: u16) {
+  var now = new_year, demand = Demand.steady(F64(tenths_a_day) / 10.0, now)
+  for gap in gaps {
+    now += 1s * Int(gap)
+    demand.count_request(now)
+  }
+
+  for age in [0s, 1us, 1s * Int(seconds), 1m * Int(seconds)] {
+    (later, end) = (now + age, now + age + 24h * 31)
+    expect demand.expected(later, later + 1h, end)
+      == plainly_expected(demand, later, later + 1h, end)
+  }
+}
