@@ -18,3 +18,7 @@ expect_in_a_minute() {
 }
 
 expect_in_a_minute 5TB 5 '222,901 of 900,191. Without handovers it would be 229,823.'
+
+none='0 of 179,993. Without handovers it would be 0.'
+expect_in_a_minute 20TB 1 "$none" --mirrors-per-file 40
+expect_in_a_minute 20TB 1 "$none" --mirrors-per-file 40 --report-delay 1d
