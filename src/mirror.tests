@@ -926,3 +926,16 @@ test "a peer that can spare just one download beside a copy is offered the rest 
   _ = mirror.receive(bob, report_of(usage), new_year)
   expect mirror.offers(new_year).size == offers
 }
+
+// Every report that's on its way takes memory, and every peer has to read it.
+test "a report doesn't grow with the files that can't move" (files: u8) {
+  placement = Placement { mirrors: Set.of([ann, bob]), appears: new_year }
+  ids = List.filled_by(files, file => FileId(file))
+  placements = Frozen.of(Map.of(ids, file => (file, placement)))
+  settings = Settings { id: ann, peers: [bob], copy_speed: 1, placements }
+  var mirror = Mirror.new(settings, Ledger.new(100, 21, 0, new_year))
+  for file in ids { mirror.adopt(file, 10, new_year, per_day: 10.0) }
+  [:send(_, :report(report))] = mirror.tick(new_year) else panic("no report")
+  expect report.titles.is_empty() and report.usage.origins.is_empty()
+  expect report.usage.parts.is_empty()
+}

@@ -27,3 +27,9 @@ ample=$(cpu_seconds 20TB 5)
 expect_within 7 1200GB 5
 expect_within 7 300GB 5
 expect_within 7 1200GB 5 --report-delay 7d --loss 30 --crashes 50
+
+# Each mirror has 30 times as many files, but none can move, even if it's short, or none is busy.
+ample=$(cpu_seconds 20TB 1)
+expect_within 7 20TB 1 --mirrors-per-file 30
+expect_within 7 300GB 1 --mirrors-per-file 30 --report-delay 1d --loss 30 --crashes 50
+expect_within 7 20TB 1 --mirrors-per-file 29
