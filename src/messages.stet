@@ -16,7 +16,7 @@ pub type Message =
   | stored(FileId, Title)
 
 // `parts` has the bytes that the mirror has kept of each file whose copy broke. `origins` says
-// whose copy it holds, of each file that started on several mirrors.
+// whose copy it holds, of each file that started on several mirrors, but not on all.
 pub data Usage {
   outlook: Outlook,
   parts: Map<FileId, Amount> = Map(),
@@ -24,8 +24,9 @@ pub data Usage {
   made: Moment,
 }
 
-// The titles confirm every file that the mirror holds, so a lost `stored` is made up for in time.
-pub data Report { usage: Usage, titles: Map<FileId, Title> }
+// The titles confirm every file that was handed to the mirror, so a lost `stored` is made up for in
+// time. A first mirror's own title outranks none, and is left out. All its peers share one list.
+pub data Report { usage: Usage, titles: Frozen<Map<FileId, Title>> = Frozen.of(Map()) }
 
 pub data Offer {
   file: FileId,

@@ -129,7 +129,7 @@ pub data Shipment { to: MirrorId, parcel: Parcel, ticket: Ticket, deal: Deal }
 spec fn is_backed(action: Action, mirror: Mirror) -> Bool {
   match action {
     :send(_, :stored(file, title)) => shelf.backs(mirror.shelf, file, title)
-    :send(_, :report(report)) => every file, title in report.titles {
+    :send(_, :report(report)) => every file, title in report.titles.value {
       shelf.backs(mirror.shelf, file, title)
     }
     :send(_, :delivery(_, _)) => false  // Only a paid copy may end in one.
@@ -493,11 +493,21 @@ fn Mirror.report_if_due(edit self, now: Moment) -> List<Action> {
     action is :send(_, :report(report)) and is_true_usage(report.usage, self, 0, 0, now)
   }
 
+  // A report confirms every copy that the mirror has been handed.
+  claim every action in result {
+    action is :send(_, :report(report)) and every file, held in @shelf.files {
+      if held.title.generation > 0 { report.titles.get(file) == held.title }
+    }
+  }
+
   if @memory.last_report is some(last) and now < last + report_period { return [] }
   @memory.last_report = now
   var titles = Map<FileId, Title>()
-  for file, held in @shelf.files { titles[file] = held.title }
-  report = Report { usage: @usage(now), titles }
+  for file, held in @shelf.files {
+    if held.title.generation > 0 { titles[file] = held.title }
+  }
+
+  report = Report { usage: @usage(now), titles: Frozen.of(titles) }
   @settings.peers.map(peer => Action.send(peer, :report(report)))
 }
 
@@ -509,7 +519,7 @@ fn Mirror.read_report(edit self, from: MirrorId, report: Report) -> List<Action>
 
   @note_usage(from, report.usage)
   var actions = List<Action>()
-  for file, title in report.titles {
+  for file, title in report.titles.value {
     if @let_go(file, title) { actions.push(:let_go(file, title.origin)) }
   }
 

@@ -75,8 +75,16 @@ fn offer_of(file: FileId) -> Message {
 
 test "a mirror reports to each peer once an hour" {
   var mirror = publisher(100, [bob])
+  handed = Parcel {
+    file: archive,
+    load: Load { size: 10, demand: Demand.new(new_year) },
+    origin: bob,
+    generation: 1,
+  }
+
+  _ = mirror.receive(bob, :delivery(handed, 10), new_year)
   [:send(to, :report(report))] = mirror.tick(new_year) else panic("no report")
-  expect to == bob and report.usage.outlook.spare() == 90 and report.titles.keys() == [iso]
+  expect to == bob and report.usage.outlook.spare() == 90 and report.titles.keys() == [archive]
   expect mirror.tick(new_year + 55m).is_empty()
   expect mirror.tick(new_year + 1h).size == 1
 }
@@ -204,7 +212,7 @@ fn idle_usage(room: Amount, made: Moment) -> Usage {
   Usage { outlook: Outlook { room, reserve: 0, forecast: 0, resets: at("2027-01-21T00:00") }, made }
 }
 
-fn report_of(usage: Usage) -> Message { :report(Report { usage, titles: Map() }) }
+fn report_of(usage: Usage) -> Message { :report(Report { usage }) }
 
 test "an offer goes by a peer's newest figures, in whichever order they arrive" {
   (earlier_room, later_room) = each((100_000, 0), (0, 100_000))
@@ -407,7 +415,7 @@ test "one report can settle several files" {
   var mirror = holder_of(2, 100)
   title = Title { origin: ann, generation: 2, holder: bob }
   titles = Map.of_pairs([(iso, title), (archive, title)])
-  report = Report { usage: idle_usage(0, new_year), titles }
+  report = Report { usage: idle_usage(0, new_year), titles: Frozen.of(titles) }
   expect mirror.receive(bob, :report(report), new_year) is [:let_go(_, _), :let_go(_, _)]
 }
 

@@ -10,7 +10,7 @@ fn links_losing(loss_percent: scenario.Percent) -> Links {
 test "only usage reports are held back by the report delay" {
   var links = links_losing(0)
   outlook = Outlook { room: 0, reserve: 0, forecast: 0, resets: new_year }
-  report = Message.report(Report { usage: Usage { outlook, made: new_year }, titles: Map() })
+  report = Message.report(Report { usage: Usage { outlook, made: new_year } })
   for _ in 0..100 {
     expect links.delay(report) is some(delay) and 1h <= delay <= 1h + 2s
     expect links.delay(:ask(FileId(0), MirrorId(0))) is some(delay) and 0s <= delay <= 2s

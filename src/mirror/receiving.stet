@@ -36,7 +36,7 @@ fn Mirror.origins(self) -> Map<FileId, MirrorId> {
 
   var origins = Map<FileId, MirrorId>()
   for file, held in @shelf.files {
-    if @settings.placements.has(file) { origins[file] = held.title.origin }
+    if not held.is_pinned and @settings.placements.has(file) { origins[file] = held.title.origin }
   }
 
   origins
@@ -44,8 +44,8 @@ fn Mirror.origins(self) -> Map<FileId, MirrorId> {
 
 spec fn are_true_origins(origins: Map<FileId, MirrorId>, mirror: Mirror) -> Bool {
   (every file, origin in origins { mirror.shelf.has_copy(file, origin) })
-    and every file, _ in mirror.shelf.files {
-      origins.has(file) == mirror.settings.placements.has(file)
+    and every file, held in mirror.shelf.files {
+      origins.has(file) == (mirror.settings.placements.has(file) and not held.is_pinned)
     }
 }
 
