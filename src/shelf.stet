@@ -99,7 +99,9 @@ pub spec fn all_reviewed_at(shelf: Shelf, now: Moment) -> Bool {
   every _, held in shelf.files { held.reviewed == now }
 }
 
-pub type Shelf { pub readonly files: Map<FileId, Holding> = Map() }
+// `with_parts` lets a peer's report be noted without going through every file.
+pub type Shelf { pub readonly files: Map<FileId, Holding> = Map(), with_parts: Set<FileId> = Set() }
+  claim every file, held in @files { held.peer_parts.is_empty() or @with_parts.has(file) }
   claim every method except [yield_to] { keeps_all(old self, self) }
 
 pub fn Shelf.new() -> Shelf { Shelf {} }
@@ -206,6 +208,7 @@ spec fn same_but_for_parts(before: Shelf, after: Shelf) -> Bool {
 pub fn Shelf.note_part(edit self, file: FileId, peer: MirrorId, part: Part) {
   claim same_but_for_parts(old self, self)
 
+  @with_parts.add(file)
   @files[file].note_part(peer, part)
 }
 
@@ -213,9 +216,13 @@ pub fn Shelf.note_part(edit self, file: FileId, peer: MirrorId, part: Part) {
 pub fn Shelf.note_parts(edit self, peer: MirrorId, parts: Map<FileId, Amount>, as_of: Moment) {
   claim same_but_for_parts(old self, self)
 
-  for file, edit held in @files {
+  for file, _ in parts { @with_parts.add(file) }
+  for file in @with_parts {
+    edit held = @files.get(file) else continue
     held.note_part(peer, Part { bytes: parts.get(file) else 0, as_of })
   }
+
+  @with_parts.retain(file => @files.get(file) is some(held) and not held.peer_parts.is_empty())
 }
 
 // Deletes the file if another mirror's title to it outranks this one's. Returns whether it did.

@@ -67,3 +67,39 @@ test "a release is reserved for on its first day, even if nobody has asked for i
   shelf.review(new_year + 24h, month_end)
   expect shelf.reserve(100) == 0
 }
+
+type Step =
+  | store(file: Small)
+  | yield_file(file: Small)
+  | note_one(file: Small, peer: Small, bytes: Small, is_growing: Bool)
+  | note_all(peer: Small, parts: List<(Small, Small)>, age: Small)
+
+type Small = Int where 0 <= it <= 2
+
+test "a peer's parts are noted as if every file were gone through" (steps: List<Step>) {
+  var shelf = Shelf {}
+  for index, step in steps {
+    now = new_year + 1m * index
+    match step {
+      :store(file) => {
+        load = Load { size: 10, demand: Demand.new(now) }
+        shelf.store(FileId(file), title(1, 1), load, now, month_end)
+      }
+      :yield_file(file) => _ = shelf.yield_to(FileId(file), title(2, 2))
+      :note_one(file, peer, bytes, is_growing) => if shelf.files.has(FileId(file)) {
+        shelf.note_part(FileId(file), MirrorId(peer), Part { bytes, as_of: now, is_growing })
+      }
+      :note_all(peer, pairs, age) => {
+        parts: Map<FileId, Amount> = Map.of(pairs, ((file, bytes)) => (FileId(file), bytes))
+        as_of = now - 1m * age
+        var plain = copy shelf.files
+        for file, edit held in plain {
+          held.note_part(MirrorId(peer), Part { bytes: parts.get(file) else 0, as_of })
+        }
+
+        shelf.note_parts(MirrorId(peer), parts, as_of)
+        expect shelf.files.all((file, held) => held.peer_parts == plain[file].peer_parts)
+      }
+    }
+  }
+}
