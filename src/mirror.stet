@@ -500,6 +500,7 @@ fn Mirror.report_if_due(edit self, now: Moment) -> List<Action> {
     }
   }
 
+  if @settings.peers.is_empty() { return [] }
   if @memory.last_report is some(last) and now < last + report_period { return [] }
   @memory.last_report = now
   var titles = Map<FileId, Title>()

@@ -115,6 +115,8 @@ fn Mirror.propose_handover(edit self, now: Moment) -> List<Action> {
   claim every action in result { action is :send(_, :offer(_)) }
   claim every action in result { is_well_aimed(action, self) }
 
+  // A forecast of every file is costly, so it's made only if some file could move.
+  if @settings.peers.is_empty() or not @shelf.files.any((_, held) => held.is_busy) { return [] }
   outlook = @outlook(now, file => @memory.handovers.has(file))
   if outlook.spare() >= 0 { return [] }
   candidates = @candidates(now)
