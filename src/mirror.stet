@@ -514,6 +514,7 @@ fn Mirror.report_if_due(edit self, now: Moment) -> List<Action> {
 
 fn Mirror.read_report(edit self, from: MirrorId, report: Report) -> List<Action> {
   claim every action in result { action is :let_go(_, _) }
+  claim keeps_until_confirmed(old @shelf, @shelf, :report(report))
   claim every file, held in @shelf.files {
     (old @shelf.files).get(file) is some(before) and before.title == held.title
   }
