@@ -49,7 +49,11 @@ only peer is down. It stops serving with just enough left for one copy:
 
 The allowances come from a meter of the bytes that really left, which the mirrors can't see.
 *Earlier* is what the month had used before the run, and a dot is a day outside the run. A download
-is *cut off* if its mirror crashes, and *under way* if the run ends first.
+is *cut off* if its mirror crashes, and *under way* if the run ends first. A copy counts as *moved*
+only if it led to a mirror that the file ends up on.
+
+A run of 40 mirrors and 2,000 files for 90 days takes under half a minute and 50 MB, even if the
+mirrors are short of allowance or each has every file. slow/fleets.sh times those.
 
 ## Several mirrors for one file
 
@@ -152,8 +156,9 @@ They're in src/mirror.stet and src/mirror/, which know nothing of the simulation
 - **One copy each.** Each holder forecasts, reserves and trades for its own copy. A title names the
   first mirror that its copy comes from, its *origin*, and is higher only than titles of that
   origin. A mirror holds one copy of a file at most. So it declines a second, and drops one that
-  arrives all the same without confirming it. A file that starts on every mirror stays there, with
-  no reserve.
+  arrives all the same without confirming it. If it declines because another holder's copy is on its
+  way, only that file waits, and the sender goes on to its others. A file that starts on every
+  mirror stays there, with no reserve.
 
 ## Where it falls short
 
@@ -167,6 +172,8 @@ They're in src/mirror.stet and src/mirror/, which know nothing of the simulation
 - **Many seldom wanted files can exhaust a mirror without moving,** since only busy files move.
 - **A holder ignores what the others have left.** It may pay to move its copy, though another
   holder could have served every request.
+- **A retry can wait for as long as three other peers are down.** Once a peer has declined a file
+  for another holder's copy, every other offer comes first, even one to a peer that was silent.
 
 ## What's proved, and what's tested
 
@@ -205,6 +212,9 @@ Proved of one mirror, for any requests, messages, restarts and changes of allowa
   having another holder's. It accepts no file that it holds, nor one with several first mirrors that
   it's expecting from another holder. A file that counts as starting on every mirror is never
   reserved for or copied.
+- **Part of rule 7.** If it's offered a file with several first mirrors while expecting it from
+  another holder, it gives that as its reason. A sender that gets that answer doesn't rest the peer.
+  That it then offers its other files, and retries last, is only tested.
 
 Proved of the mirrors together:
 - **Rule 3.** No mirror's step loses the last copy handed down from a first mirror, provided that
@@ -239,6 +249,8 @@ Also only tested:
   with the bytes that had reached it.
 - Reading scenarios, topping up first mirrors, generating requests, the simulated network, and that
   each mirror does its rounds every 5 minutes.
+- Rule 8, and which copies are listed as moved. Runs that lose nearly every confirmation are checked
+  against the files that each mirror really gained and deleted.
 - That every copy and its outcome are listed, the rows and reasons under "Downloads turned away",
   and that the report prints each figure in its place.
 

@@ -13,23 +13,21 @@ cpu_seconds() (
   awk 'NR == 2 { split($1, user, "[ms]"); print user[1] * 60 + user[2] }' times
 )
 
-# Takes how many times as long as `ample` the run may be, and then the same.
-expect_within() {
-  limit=$1
-  shift
+# Takes the same. The run may be seven times as long as `ample`.
+expect_quick() {
   taken=$(cpu_seconds "$@")
   echo "$*: $taken s, against $ample s"
-  awk "BEGIN { exit !($taken <= $limit * $ample) }"
+  awk "BEGIN { exit !($taken <= 7 * $ample) }"
 }
 
 # Short by a third, by nearly all that's asked for, and with most reports lost or out of date.
 ample=$(cpu_seconds 20TB 5)
-expect_within 7 1200GB 5
-expect_within 7 300GB 5
-expect_within 7 1200GB 5 --report-delay 7d --loss 30 --crashes 50
+expect_quick 1200GB 5
+expect_quick 300GB 5
+expect_quick 1200GB 5 --report-delay 7d --loss 30 --crashes 50
 
 # Each mirror has 30 times as many files, but none can move, even if it's short, or none is busy.
 ample=$(cpu_seconds 20TB 1)
-expect_within 7 20TB 1 --mirrors-per-file 30
-expect_within 7 300GB 1 --mirrors-per-file 30 --report-delay 1d --loss 30 --crashes 50
-expect_within 7 20TB 1 --mirrors-per-file 29
+expect_quick 20TB 1 --mirrors-per-file 30
+expect_quick 300GB 1 --mirrors-per-file 30 --report-delay 1d --loss 30 --crashes 50
+expect_quick 20TB 1 --mirrors-per-file 29
