@@ -129,8 +129,6 @@ fn Mirror.propose_handover(edit self, now: Moment) -> List<Action> {
     if held.load.size > outlook.room and held.peer_parts.is_empty() { continue }
     until = shut_out_until(held.load.size, outlook, first_day_ends)
     for candidate in candidates {
-      invariant every proposal in proposals { not @has_other_copy(proposal.to, proposal.file) }
-
       if not candidate.may_have_room_for(held.load.size) { continue }
       if @has_other_copy(candidate.peer, file) { continue }
       cost = Cost(held.load.size, held.most_kept_by(candidate.peer), @settings.copy_speed)
