@@ -1,7 +1,7 @@
 # Notes
 
 ## Open questions
-These were decided without the owner.
+This was decided without the owner.
 - **In what order do retries come among themselves,** after a peer has declined several files that
   it's expecting from another holder? In the usual order, except that one that has waited more whole
   half hours goes ahead of those that gain more. Otherwise six retries could take every look, and a

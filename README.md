@@ -52,7 +52,7 @@ The allowances come from a meter of the bytes that really left, which the mirror
 is *cut off* if its mirror crashes, and *under way* if the run ends first. A copy counts as *moved*
 only if it led to a mirror that the file ends up on.
 
-A run of 40 mirrors and 2,000 files for 90 days takes under half a minute and 50 MB, even if the
+A run of 40 mirrors and 2,000 files for 90 days takes about half a minute and 30 MB, even if the
 mirrors are short of allowance or each has every file. slow/fleets.sh times those.
 
 ## Several mirrors for one file

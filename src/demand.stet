@@ -42,7 +42,8 @@ pub fn Demand.expected(self, now: Moment, from: Moment, until: Moment) -> Size {
 
 // Downloads a second. One request is left out of the count, since a single download is no trend.
 fn pace(count: F64, age: Duration, window: Duration) -> F64 {
-  // Most counts have faded to less than that one. This sees so cheaply, as e^x is above 1 + x / 2.
+  // Most counts have faded to below that one request. Since e^x is above 1 + x / 2, this test finds
+  // most of them without the cost of `fading`.
   if (count - 1.0) * window.float_seconds() < max(age, 0s).float_seconds() / 2.0 { return 0.0 }
   max(count * fading(age, window) - 1.0, 0.0) / window.float_seconds()
 }
