@@ -100,6 +100,15 @@ test "a missing or invalid scenario exits with 2" with scenarios {
   })
 }
 
+test "a file with both mirror and mirrors exits with 2, even if the list is empty" with scenarios {
+  with_tool(() => {
+    both = `"mirror": "small", "mirrors": []`
+    write_file("bad.json", case_file("two-mirrors.json").replace(`"mirror": "small"`, both))
+    expect run_command("bad.json")
+      == CommandResult { exit_code: 2, stderr: "mirrors: new.iso has both mirror and mirrors\n" }
+  })
+}
+
 test "a file that lists a mirror twice exits with 2" with scenarios {
   with_tool(() => {
     listed = `"mirrors": ["small", "large", "small"]`
@@ -146,6 +155,10 @@ test "a file that's there from the start moves before a download can strand it" 
   expect_case(each("busy-from-the-start", "shared-from-the-start"))
 }
 
+test "two richer peers that are down delay a move by half an hour" with scenarios {
+  expect_case("two-peers-down")
+}
+
 // Crashes and broken copies
 
 test "a crash is charged to the month in which the mirror went down" with scenarios {
@@ -154,6 +167,10 @@ test "a crash is charged to the month in which the mirror went down" with scenar
 
 test "a broken copy resumes, and a peer with no part is sent the whole file" with scenarios {
   expect_case(each("copy-broken-once", "copy-broken-twice", "copy-to-another-peer"))
+}
+
+test "a receiver that crashes at the last byte is sent a copy of 0 B" with scenarios {
+  expect_case("crash-at-last-byte")
 }
 
 test "a copy that a lossy link breaks turns no more downloads away" with scenarios {
@@ -209,6 +226,15 @@ test "a file doesn't wait for another holder's copies of other files" with scena
 
 // What became of each copy
 
+test "a copy that outlasts the run is listed as still copying" with scenarios {
+  expect_case("still-copying")
+}
+
+test "a sender that crashes at the last byte keeps the file until it's back and hears"
+    with scenarios {
+  expect_case(each("sender-stays-down", "sender-comes-back"))
+}
+
 test "only the copies that lead to where a file ends up are listed as moved" with scenarios {
   (name, seed) =
     each(("spare-handed-on", 4111), ("second-copy-is-spare", 841), ("first-copy-wins", 1273))
@@ -239,4 +265,9 @@ test "a cut makes a file move, and a raise lets it stay" with scenarios {
 
 test "a cut takes a month's allowance no lower than what was sent and promised" with scenarios {
   expect_case("deep-cuts", "--no-handovers")
+}
+
+test "a cut holds in full from the next reset, which a short month has on its last day"
+    with scenarios {
+  expect_case("cut-before-short-reset")
 }
