@@ -2,6 +2,13 @@
 # Runs a large fleet for a quarter of a year, with late reports, loss and many crashes.
 set -e
 
+# Takes a scenario and any more options, and leaves the report in the file out. An overdrawn
+# allowance would show there as a negative size.
+run_within_allowances() {
+  "$PROGRAM" "$@" --report-delay 6h --loss 20 --crashes 100 > out
+  if grep -E ' -[0-9.]+ [kMGTP]?B' out; then exit 1; fi
+}
+
 awk 'BEGIN {
   printf "{\"start\": \"2027-01-01\", \"days\": 90, \"mirrors\": ["
   for (m = 0; m < 20; m++)
@@ -19,18 +26,13 @@ awk 'BEGIN {
   print "]}"
 }' > large.json
 
-"$PROGRAM" large.json --report-delay 6h --loss 20 --crashes 100 > out
-
-# An overdrawn allowance would show as a negative size.
-if grep -E ' -[0-9.]+ [kMGTP]?B' out; then exit 1; fi
-
 # Handovers should save most of the downloads that would be turned away without them.
+run_within_allowances large.json
 grep '^Downloads turned away: ' out | tr -d ',.' |
   awk '{ print; saved_most = $4 * 2 < $NF } END { exit !saved_most }'
 
 # With three mirrors for each file, none is overdrawn, and every file ends up on three or more.
-"$PROGRAM" large.json --report-delay 6h --loss 20 --crashes 100 --mirrors-per-file 3 > out
-if grep -E ' -[0-9.]+ [kMGTP]?B' out; then exit 1; fi
+run_within_allowances large.json --mirrors-per-file 3
 [ "$(grep -cE '^  f[0-9]+ .* m[0-9]+(, m[0-9]+){2,}$' out)" = 200 ]
 
 # Every donor changes its allowance every few hours, often to less than it has used. Each change
@@ -43,6 +45,5 @@ awk '{
   print "], " substr($0, 2)
 }' large.json > changing.json
 
-"$PROGRAM" changing.json --report-delay 6h --loss 20 --crashes 100 > out
-if grep -E ' -[0-9.]+ [kMGTP]?B' out; then exit 1; fi
+run_within_allowances changing.json
 [ "$(grep -c 'allowance changes to' out)" = 13440 ]
