@@ -1,60 +1,6 @@
-import ./helpers { deal, new_year }
+import ./helpers { new_year }
 
 const iso = FileId(0)
-const origin = MirrorId(0)
-
-fn move(from: Int, to: Int, outcome: Outcome) -> Move {
-  Move {
-    file: iso,
-    origin,
-    from: MirrorId(from),
-    to: MirrorId(to),
-    began: new_year,
-    deal: deal(),
-    outcome,
-  }
-}
-
-test "a copy isn't surplus if its mirror gave way while handing it on" {
-  moves: List<Move> = [move(0, 1, :unconfirmed), move(0, 2, :unconfirmed), move(1, 3, :copying)]
-  var history = History { meters: [], tallies: [], moves }
-  for mirror in [1, 2, 0] { history.let_go(iso, origin, MirrorId(mirror), new_year) }
-  expect history.moves.map(each_move => each_move.outcome)
-    == [Outcome.moved(new_year), :surplus, :copying]
-}
-
-test "letting go of a file settles no move of another, or of another holder's copy" {
-  same = move(0, 1, :unconfirmed)
-  other = each(Move { ..same, file: FileId(1) }, Move { ..same, origin: MirrorId(2) })
-  var history = History { meters: [], tallies: [], moves: [same, other] }
-  (mirror, outcome) = each((0, Outcome.moved(new_year)), (1, Outcome.surplus))
-  history.let_go(iso, origin, MirrorId(mirror), new_year)
-  expect history.moves.map(each_move => each_move.outcome) == [outcome, :unconfirmed]
-}
-
-test "only a mirror's latest copy of a file is surplus" {
-  done = Outcome.moved(new_year)
-  moves: List<Move> = [move(0, 1, done), move(1, 0, done), move(0, 1, :unconfirmed)]
-  var history = History { meters: [], tallies: [], moves }
-  history.let_go(iso, origin, MirrorId(1), new_year)
-  expect history.moves.map(each_move => each_move.outcome) == [done, done, :surplus]
-}
-
-test "a spare that a slow copy brings back doesn't undo the move that was handed on" {
-  done = Outcome.moved(new_year)
-  onward = Move { ..move(1, 3, :copying), source: 1 }
-  moves: List<Move> = [move(2, 1, :copying), move(0, 1, done), onward]
-  var history = History { meters: [], tallies: [], moves }
-  history.give_file(1)
-  for row in [2, 0] {
-    history.give_file(row)
-    history.moves[row].outcome = :unconfirmed
-    history.let_go(iso, origin, MirrorId(1), new_year)
-  }
-
-  history.settle_moves()
-  expect history.moves.map(each_move => each_move.outcome) == [Outcome.surplus, done, done]
-}
 
 fn refusal(mirror: Int, reason: Reason) -> Refusal { Refusal { mirror: MirrorId(mirror), reason } }
 

@@ -1,7 +1,8 @@
 // Writes a run's history for people to read. All times are in UTC.
 import time
 import unicode { Align }
-import ./history { Fault, History, Outcome, Reason, Refusal }
+import ./copies { Fault, Outcome }
+import ./history { History, Reason, Refusal }
 import ./meter { Bill }
 import ./scenario { AllowanceChange, Donor, Scenario }
 import ./units { FileId, MirrorId, size_text }

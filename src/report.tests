@@ -1,6 +1,7 @@
 // The report of a made-up history, which has every outcome and reason.
+import ./copies { Move }
 import ./helpers { deal, new_year }
-import ./history { Move, Refusal, Spell, Tally }
+import ./history { Refusal, Spell, Tally }
 import ./meter { Flow, Meter, Purpose }
 
 const source = """

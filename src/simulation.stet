@@ -1,10 +1,11 @@
 // Runs a scenario: it brings requests, messages and crashes to the mirrors, and carries out what
 // they decide. It makes no decision for them.
-part simulation/accounts
+part simulation/accounts, simulation/copying
 
 import random
 import ./agenda { Agenda }
-import ./history { Fault, History, Move, Reason, Refusal, Tally }
+import ./copies { Arrival, CopyLog, Fault, Row }
+import ./history { History, Reason, Refusal, Tally }
 import ./ledger { Ledger, Ticket }
 import ./messages { Message, Parcel }
 import ./meter { Flow, Meter, Purpose }
@@ -31,7 +32,7 @@ type Server { mirror: Mirror, outages: Int = 0, went_down: Moment = Moment.epoch
 
 type Transfers = Map<(MirrorId, Ticket), Transfer>
 type Transfer { flow: Flow, cargo: Cargo }
-type Cargo = download(FileId) | parcel(Parcel, move: Int)
+type Cargo = download(FileId) | parcel(Parcel, to: MirrorId, Row)
 
 type World {
   scenario: read Scenario,
@@ -40,7 +41,8 @@ type World {
   links: Links,
   servers: List<Server>,
   transfers: Transfers = Map(),
-  history: History,
+  copies: CopyLog = CopyLog.new(),
+  history: History,  // which gets its moves from `copies` as the run ends
 }
   // The meters miss nothing. An event takes no time, so no byte leaves during one, and a transfer
   // that stops in it has to take all that it has sent to its mirror's meter.
@@ -243,29 +245,6 @@ fn World.start_download(edit self, id: MirrorId, ticket: Ticket, file: FileId) {
   @agenda.add(flow.ends(), :transfer_stops(id, ticket))
 }
 
-fn World.start_copy(edit self, from: MirrorId, shipment: Shipment) {
-  file = shipment.parcel.file
-  size = @scenario.files[Int(file)].size.bytes - shipment.parcel.offset
-  speed = @scenario.network.copy_speed.bytes
-  flow = Flow { purpose: :copy_to_peer, size, began: @now, speed }
-  cargo = Cargo.parcel(shipment.parcel, @history.moves.size)
-  origin = shipment.parcel.origin
-  @history.moves.push(Move {
-    file,
-    origin,
-    from,
-    to: shipment.to,
-    began: @now,
-    deal: shipment.deal,
-    source: @history.sources.get((file, from)),
-  })
-
-  @open_transfer(from, shipment.ticket, Transfer { flow, cargo })
-  if not @is_up(shipment.to) { return @stop_transfer(from, shipment.ticket, :receiver_down) }
-  stops = @now + @links.copy_lasts(flow.ends() - @now)
-  @agenda.add(stops, :transfer_stops(from, shipment.ticket))
-}
-
 fn World.carry_out(edit self, id: MirrorId, take actions: List<Action>) {
   for action in take actions {
     match take action {
@@ -273,7 +252,7 @@ fn World.carry_out(edit self, id: MirrorId, take actions: List<Action>) {
         @agenda.add(@now + delay, :arrival(id, to, Box.of(message)))
       }
       :start_copy(shipment) => @start_copy(id, shipment)
-      :let_go(file, origin) => @history.let_go(file, origin, id, @now)
+      :let_go(file, origin) => @copies.note_let_go(file, origin, id, @now)
     }
   }
 }
@@ -296,24 +275,11 @@ fn World.stop_transfer(edit self, from: MirrorId, ticket: Ticket, fault: Fault) 
       edit tally = @history.tallies[Int(file)]
       if is_whole { tally.served += 1 } else { tally.cut_off += 1 }
     }
-    :parcel(parcel, move) => {
-      to = @history.moves[move].to
-      had_file = @servers[Int(to)].mirror.shelf.files.has(parcel.file)
-      if not @is_up(to) { @servers[Int(to)].mirror.keep_part(parcel, sent) }
-      @deliver(from, to, :delivery(parcel, sent))
-      if not had_file and @servers[Int(to)].mirror.shelf.files.has(parcel.file) {
-        @history.give_file(move)
-      }
-
-      @history.moves[move].outcome = if not is_whole or not @is_up(to) {
-        :broken(sent, fault)
-      } else if not @servers[Int(to)].mirror.shelf.has_copy(parcel.file, parcel.origin) {
-        :surplus  // Another copy got there first. It's another holder's, or has since given way.
-      } else if @servers[Int(from)].mirror.shelf.has_copy(parcel.file, parcel.origin) {
-        :unconfirmed
-      } else {
-        :moved(@now)  // The sender gave way to another mirror while this copy was on its way.
-      }
+    :parcel(parcel, to, row) => if is_whole and @is_up(to) {
+      @complete_copy(from, to, parcel, sent, row)
+    } else {
+      @deliver_copy(from, to, parcel, sent)
+      @copies.note_break(row, sent, fault)
     }
   }
 }
@@ -325,7 +291,7 @@ fn World.crash(edit self, id: MirrorId, down_for: Duration) {
   for (from, ticket), transfer in copy @transfers {
     if from == id {
       @stop_transfer(from, ticket, :sender_down)
-    } else if transfer.cargo is :parcel(_, move) and @history.moves[move].to == id {
+    } else if transfer.cargo is :parcel(_, to, _) and to == id {
       @stop_transfer(from, ticket, :receiver_down)
     }
   }
@@ -342,8 +308,8 @@ fn World.finish(take self) -> History {
   claim every file: FileId { unsettled(result, file) == missing(old self, file) }
 
   var history = take @history
+  history.moves = @copies.moves()
   bill_open_transfers(edit history, @transfers, @scenario.ends())
-  history.settle_moves()
   for index, server in @servers {
     for file, _ in server.mirror.shelf.files {
       history.tallies[Int(file)].holders.push(MirrorId(index))

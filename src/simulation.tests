@@ -320,7 +320,7 @@ fn expect_books_agree(world: World, id: MirrorId) {
   for (from, ticket), transfer in world.transfers {
     if from != id { continue }
     open[ticket] = transfer.flow.size
-    if transfer.cargo is :parcel(_, move) { expect world.is_up(world.history.moves[move].to) }
+    if transfer.cargo is :parcel(_, to, _) { expect world.is_up(to) }
   }
 
   if not world.is_up(id) {
@@ -475,7 +475,7 @@ test "requests rotate among as many holders as the file started on, and wrap rou
 test "a copy still arrives if its sender gives way to another mirror meanwhile" {
   plan = small_and_large()
   var world = World.new(plan, 1, true)
-  while world.history.moves.is_empty() {
+  while world.copies.size() == 0 {
     (at, event) = world.agenda.next_before(plan.ends()) else panic("no copy started")
     world.now = at
     world.handle(event)
@@ -632,17 +632,17 @@ test "the rest of a copy is surplus if its receiver has deleted the start meanwh
   plan =
     small_and_large([Crash { mirror: "large", at: began + 10s, down_for: Span { length: 1m } }])
   var world = World.new(plan, 1, true)
-  while world.history.moves.size < 2 {
+  while world.copies.size() < 2 {
     (at, event) = world.agenda.next_before(plan.ends()) else panic("the copy didn't resume")
     world.now = at
     world.handle(event)
   }
 
   (from, ticket) = world.transfers.keys()
-      .first_where(key => world.transfers[key].cargo is :parcel(_, _))
+      .first_where(key => world.transfers[key].cargo is :parcel(_, _, _))
     else panic("no copy is open")
   transfer = world.transfers[(from, ticket)]
-  :parcel(parcel, _) = transfer.cargo else panic("it's a copy")
+  :parcel(parcel, _, _) = transfer.cargo else panic("it's a copy")
   edit receiver = world.servers[1].mirror
   _ = receiver.receive(MirrorId(2), :delivery(parcel, transfer.flow.size), world.now)
   _ = receiver.receive(
@@ -776,7 +776,7 @@ test "once reports get through, a file is on as many mirrors as it started on" {
     }
 
     for index, file in plan.files { expect holder_count(world, index) == file.mirror_count() }
-    surplus += world.history.moves.count(move => move.outcome is :surplus)
+    surplus += world.copies.moves().count(move => move.outcome is :surplus)
   }
 
   expect spares >= 5 and surplus >= 5
@@ -869,15 +869,15 @@ test "no transfer starts that would cost its donor more than it then wants to gi
   }
 }
 
-// The run's history, and each mirror's ledger, just before `end`.
-fn run_until(plan: Scenario, seed: Int, end: Moment) -> (History, List<Ledger>) {
+// The run's history, each mirror's ledger, and the log of copies, just before `end`.
+fn run_until(plan: Scenario, seed: Int, end: Moment) -> (History, List<Ledger>, CopyLog) {
   var world = World.new(plan, seed, true)
   while world.agenda.next_before(end) is some((when, event)) {
     world.now = when
     world.handle(event)
   }
 
-  (world.history, world.servers.map(server => server.mirror.ledger))
+  (world.history, world.servers.map(server => server.mirror.ledger), world.copies)
 }
 
 test "a change makes no difference to what happens before its time" (seed: u32) {
@@ -980,13 +980,11 @@ fn run_with_spares(plan: Scenario, seed: Int, calm: Moment) -> (History, List<In
 
     world.now = when
     world.handle(event)
-    for row in carried.size..world.history.moves.size {
-      carried.push(routes[world.history.moves[row].from] + [row])
+    for row in carried.size..world.copies.size() {
+      carried.push(routes[world.copies.moves()[row].from] + [row])
     }
 
-    if ending is some(:parcel(_, row)) {
-      _ = routes.get_or_insert(world.history.moves[row].to, carried[row])
-    }
+    if ending is some(:parcel(_, to, row)) { _ = routes.get_or_insert(to, carried[row]) }
 
     routes.retain((id, _) => world.servers[Int(id)].mirror.shelf.files.has(FileId(0)))
   }
