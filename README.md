@@ -155,7 +155,7 @@ They're in src/mirror.stet and src/mirror/, which know nothing of the simulation
   has since come back.
 - **One copy each.** Each holder forecasts, reserves and trades for its own copy. A title names the
   first mirror that its copy comes from, its *origin*, and is higher only than titles of that
-  origin. A mirror holds one copy of a file at most. So it declines a second, and drops one that
+  origin. A mirror holds one copy of a file at most. So it declines another holder's, and drops one that
   arrives all the same without confirming it. If it declines because another holder's copy is on its
   way, only that file waits, and the sender goes on to its others. A file that starts on every
   mirror stays there, with no reserve.
@@ -244,7 +244,7 @@ Also only tested:
 - That a change reaches its mirror at the right moment and makes no difference before it, and which
   allowance the report shows for each month.
 - That worthwhile moves do happen, even when some peers are down or haven't reported, which file and
-  peer are chosen, how long a mirror waits, and that spare copies are deleted in the end.
+  peer are chosen, how long a mirror waits, and that surplus copies are deleted in the end.
 - That a broken copy does resume with no byte sent twice, and that a receiver that crashes is left
   with the bytes that had reached it.
 - Reading scenarios, topping up first mirrors, generating requests, the simulated network, and that

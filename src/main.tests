@@ -237,7 +237,7 @@ test "a sender that crashes at the last byte keeps the file until it's back and 
 
 test "only the copies that lead to where a file ends up are listed as moved" with scenarios {
   (name, seed) =
-    each(("spare-handed-on", 4111), ("second-copy-is-spare", 841), ("first-copy-wins", 1273))
+    each(("surplus-handed-on", 4111), ("later-copy-is-surplus", 841), ("first-copy-wins", 1273))
   expect_case(name, "--seed {seed}")
 }
 

@@ -419,7 +419,7 @@ test "one report can settle several files" {
   expect mirror.receive(bob, :report(report), new_year) is [:let_go(_, _), :let_go(_, _)]
 }
 
-test "a mirror that is offered a file that it has confirms it, and no second copy is made" {
+test "a mirror that is offered a file that it has confirms it, and it isn't copied again" {
   var mirror = holder_of(1, 100_000)
   expect mirror.receive(bob, offer_of(iso), new_year)
     is [:send(_, :stored(_, _)), :send(_, :decline(_, _))]
@@ -756,7 +756,7 @@ test "an offer isn't repeated to a peer that has since reported another holder's
   expect mirror.offers(new_year + 5m) == [iso] and mirror.memory.handovers[iso].to == dan
 }
 
-test "a sender whose copy came second keeps the file, and offers it elsewhere at its next tick" {
+test "a sender whose copy is surplus keeps the file, and offers it elsewhere at its next tick" {
   var sender = crowded_holder(), receiver = one_of_four(cat, 100_000, [ann, bob])
   sender.end_transfer(0, 0, new_year)  // This leaves her enough for two copies.
   answer = last_message(receiver.receive(ann, last_message(sender.tick(new_year)), new_year))
@@ -791,7 +791,7 @@ test "a peer declines a second holder until the first one's copy breaks or is ov
   expect mirror.accepts_from(bob, later)
 }
 
-test "a file with one first mirror is accepted from a spare's holder too" {
+test "a file with one first mirror is accepted from the holder of a surplus copy too" {
   var mirror = new_mirror(cat, 100_000, [ann, bob])
   for sender in [ann, bob] {
     expect mirror.receive(sender, offer_of(iso), new_year) is [:send(_, :accept(_, _))]

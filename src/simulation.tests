@@ -47,8 +47,8 @@ fn expect_rules(scenario: Scenario, history: History) {
   expect history.spells.sum(spell => spell.downloads) == history.turned_away()
 }
 
-// Once no spare is left, the rows listed as moved take each first mirror's copy, one step at a
-// time, to a holder of its own.
+// Once no surplus copy is left, the rows listed as moved take each first mirror's copy, one step at
+// a time, to a holder of its own.
 fn expect_moves_lead_to_holders(scenario: Scenario, history: History, file: Int) {
   holders = history.tallies[file].holders
   var places = scenario.first_mirrors(scenario.files[file])
@@ -205,7 +205,7 @@ test "each peer that is down delays a move by at most one wait for an answer" (s
 
 test "when confirmations are lost and two peers get a file, one copy is shown as surplus" {
   var plan = small_and_large()
-  plan.mirrors.push(Donor { ..plan.mirrors[1], name: "spare" })
+  plan.mirrors.push(Donor { ..plan.mirrors[1], name: "other" })
   plan.network.loss_percent = 80
   var doubled = 0
   for seed in 0..200 {
@@ -466,7 +466,7 @@ test "requests rotate among as many holders as the file started on, and wrap rou
   plan = fleet_of(5, [4, 0, 3])
   var world = World.new(plan, 1, true)
   world.handle(:release(FileId(0)))
-  world.servers[1].mirror.publish(FileId(0), 1_000_000_000, world.now)  // This one is a spare.
+  world.servers[1].mirror.publish(FileId(0), 1_000_000_000, world.now)  // This one is surplus.
   for id in down { world.crash(MirrorId(id), 1h) }
   for _ in servers { world.request(FileId(0)) }
   expect world.transfers.keys().map(key => Int(key.0)) == servers
@@ -672,7 +672,7 @@ test "after its own crash a sender resumes at once if the rest fits, and is stra
 
 // The large mirror accepts the first holder's offer, and forgets it in a crash before the copy
 // starts. So it accepts the second holder's too.
-test "of two holders' copies that reach one mirror, the second is surplus and goes elsewhere" {
+test "of two holders' copies that reach one mirror, the later is surplus and goes elsewhere" {
   var plan = fleet_of(4, [0, 2])
   plan.mirrors[2].allowance = plan.mirrors[0].allowance
   plan.mirrors[3].allowance.bytes = 4_000_000_000_000
@@ -755,7 +755,7 @@ test "the rules hold in odd scenarios with several mirrors for each file" (seed:
 }
 
 test "once reports get through, a file is on as many mirrors as it started on" {
-  var spares = 0, surplus = 0
+  var surplus_held = 0, surplus_rows = 0
   for seed in 0..1000 {
     plan = contested_scenario(seed)
     var world = World.new(plan, seed, true)
@@ -766,7 +766,10 @@ test "once reports get through, a file is on as many mirrors as it started on" {
     }
 
     // Every mirror reports to every other.
-    for index, file in plan.files { spares += holder_count(world, index) - file.mirror_count() }
+    for index, file in plan.files {
+      surplus_held += holder_count(world, index) - file.mirror_count()
+    }
+
     world.now = calm + 1h
     for from in 0..plan.mirrors.size {
       for action in world.servers[from].mirror.tick(world.now) {
@@ -776,10 +779,10 @@ test "once reports get through, a file is on as many mirrors as it started on" {
     }
 
     for index, file in plan.files { expect holder_count(world, index) == file.mirror_count() }
-    surplus += world.copies.moves().count(move => move.outcome is :surplus)
+    surplus_rows += world.copies.moves().count(move => move.outcome is :surplus)
   }
 
-  expect spares >= 5 and surplus >= 5
+  expect surplus_held >= 5 and surplus_rows >= 5
 }
 
 fn change_small(when: Moment, gigabytes: Int) -> AllowanceChange {
@@ -961,9 +964,9 @@ fn passed_along_scenario(seed: Int) -> Scenario {
 }
 
 // Runs a scenario with one file. Until `calm`, nearly every confirmation and report is lost too, so
-// spares last long enough to be passed along. Returns the rows by which the file reached each of
-// its last holders, going by the shelves alone.
-fn run_with_spares(plan: Scenario, seed: Int, calm: Moment) -> (History, List<Int>) {
+// surplus copies last long enough to be passed along. Returns the rows by which the file reached
+// each of its last holders, going by the shelves alone.
+fn run_losing_confirmations(plan: Scenario, seed: Int, calm: Moment) -> (History, List<Int>) {
   var world = World.new(plan, seed, true), rng = random.stream(seed, -2)
   var routes = Map.of(plan.first_mirrors(plan.files[0]), id => (id, List<Int>()))
   var carried = List<List<Int>>()  // each copy's route, from a first mirror to its receiver
@@ -992,20 +995,20 @@ fn run_with_spares(plan: Scenario, seed: Int, calm: Moment) -> (History, List<In
   (world.finish(), routes.values().flat_map(route => route))
 }
 
-test "a row is listed as moved only if it leads to a holder, however spares are passed along" {
+test "a row is listed as moved only if it leads to a holder, however surplus copies travel" {
   set_time_limit(120s)
-  var spares_deleted = 0, spares_left = 0
+  var surplus_rows = 0, surplus_held = 0
   for seed in 0..600 {
     plan = passed_along_scenario(seed)
-    (history, leading) = run_with_spares(plan, seed, plan.begins() + 24h * (2 + seed % 3))
+    (history, leading) = run_losing_confirmations(plan, seed, plan.begins() + 24h * (2 + seed % 3))
     expect_rules(plan, history)
     for row, move in history.moves {
       if move.outcome is not :unconfirmed { expect (move.outcome is :moved(_)) == leading.has(row) }
     }
 
-    spares_deleted += history.moves.count(move => move.outcome is :surplus)
-    spares_left += history.tallies[0].holders.size - plan.files[0].mirror_count()
+    surplus_rows += history.moves.count(move => move.outcome is :surplus)
+    surplus_held += history.tallies[0].holders.size - plan.files[0].mirror_count()
   }
 
-  expect spares_deleted >= 200 and spares_left >= 50
+  expect surplus_rows >= 200 and surplus_held >= 50
 }

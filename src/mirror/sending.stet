@@ -6,7 +6,7 @@ part of mirror
 const peer_rest = 30m
 
 // A peer that was sent every byte almost surely has the file, and asking again is free. So its
-// confirmation gets longer than other answers, before a second copy is paid for.
+// confirmation gets longer than other answers, before another copy is paid for.
 const confirmation_patience = 1h
 
 // `since` is when this stage began.
