@@ -927,6 +927,36 @@ test "a peer that declines a retry for another reason rests as a whole, and it's
   expect sender.offers(later + 25m).is_empty() and sender.offers(later + 30m) == [iso]
 }
 
+// Were it still a retry, Dan would be asked first.
+test "an offer that a peer has accepted is no retry when its copy has to be sent again" {
+  var mirror = crowded_holder()
+  expect mirror.asks(new_year) == cat
+  _ = mirror.receive(cat, :expecting(iso, holding(none, new_year)), new_year)
+  expect mirror.asks(new_year + 5m) == dan
+  _ = mirror.receive(dan, :decline(iso, idle_usage(0, new_year + 5m)), new_year + 5m)
+
+  later = new_year + 30m
+  expect mirror.asks(later) == cat
+  [:start_copy(shipment)] =
+    mirror.receive(cat, :accept(iso, holding(none, later)), later) else panic("no copy started")
+  mirror.end_transfer(shipment.ticket, 0, later)
+  _ = mirror.receive(dan, report_of(idle_usage(50_000, later)), later)
+  expect mirror.asks(later + 5m) == cat
+}
+
+// Were it still a retry, it would have to rest for Cat, and then come behind Dan.
+test "a file that has left and come back is no retry" {
+  var mirror = crowded_holder()
+  expect mirror.asks(new_year) == cat
+  _ = mirror.receive(cat, :expecting(iso, holding(none, new_year)), new_year)
+
+  title = Title { origin: ann, generation: 1, holder: dan }
+  expect mirror.receive(dan, :stored(iso, title), new_year) is [:let_go(_, _)]
+  parcel = Parcel { file: iso, load: popular(), origin: ann, generation: 2 }
+  _ = mirror.receive(dan, :delivery(parcel, 10), new_year)
+  expect mirror.asks(new_year + each(5m, 30m)) == cat
+}
+
 test "a peer that can spare just one download beside a copy is offered the rest of that copy" {
   (room, offers) = each((20, 1), (19, 0))
   var mirror = holder_of(1, 4)
