@@ -1,11 +1,11 @@
 // The rules that each mirror follows. A mirror uses no ports: it's told what has happened and when,
 // and it answers with what to do. All that it knows of its peers comes from their messages.
-part mirror/receiving, mirror/sending
+part mirror/choosing, mirror/receiving, mirror/sending
 
 import ./demand { Demand }
 import ./ledger { Ledger, Ticket }
 import ./messages { Message, Offer, Parcel, Report, Usage }
-import ./shelf { Part, Shelf, Title }
+import ./shelf { Holding, Part, Shelf, Title }
 import ./trade { Cost, Deal, Estimate, Load, Outlook }
 import ./units { Amount, FileId, MirrorId, Speed }
 
@@ -109,7 +109,7 @@ type Memory {
   resting_until: Map<MirrorId, Moment> = Map(),
   timed_out: Map<MirrorId, Moment> = Map(),  // when each peer last left it waiting in vain
   // when a peer last answered an offer of a file, if it said that it's expecting another's copy
-  put_off: Map<(FileId, MirrorId), Moment> = Map(),
+  retries: Map<(FileId, MirrorId), Moment> = Map(),
 }
 
 spec fn Memory.knows_since(self, peer: MirrorId, made: Moment) -> Bool {
@@ -538,6 +538,6 @@ fn Mirror.note_usage(edit self, peer: MirrorId, usage: Usage) {
 fn Mirror.let_go(edit self, file: FileId, confirmed: Title) -> Bool {
   if not @shelf.yield_to(file, confirmed) { return false }
   @memory.handovers.swap_remove(file)
-  @memory.put_off.retain((offered, _) => offered.0 != file)
+  @memory.retries.retain((offered, _) => offered.0 != file)
   true
 }

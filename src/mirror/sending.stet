@@ -1,4 +1,4 @@
-// The sender's side of a handover.
+// The sender's side of a handover, once it has been chosen.
 part of mirror
 
 // How long a peer gets no offers after it has declined one or gone silent. If it's expecting the
@@ -53,103 +53,6 @@ fn Mirror.has_other_copy(self, peer: MirrorId, file: FileId) -> Bool {
 fn Memory.abandon(edit self, file: FileId, peer: MirrorId, now: Moment) {
   @handovers.swap_remove(file)
   @resting_until[peer] = now + peer_rest
-}
-
-// A peer's figures, unless they're about a month that has ended.
-fn Memory.present_outlook(self, peer: MirrorId, now: Moment) -> Outlook? {
-  outlook = (try @usage.get(peer)).outlook
-  if now < outlook.resets { outlook } else { none }
-}
-
-// Whose turn it is for an offer, greatest first. A peer that hasn't reported on its present month
-// comes behind those that have. A peer that's down keeps its good figures, so one that timed out
-// and has made none since comes behind all the others. Such peers take turns, since any may be
-// back.
-fn Memory.turn(self, peer: MirrorId, now: Moment) -> (Int, Duration) {
-  if @timed_out.get(peer) is some(at)
-      and not (@usage.get(peer) is some(usage) and usage.made >= at) {
-    return (0, now - at)
-  }
-
-  if @present_outlook(peer, now) is none { (1, 0s) } else { (2, 0s) }
-}
-
-// A peer that may be offered a file now.
-type Candidate { peer: MirrorId, turn: (Int, Duration), outlook: Outlook? }
-
-// When a fleet is short, this rules out nearly every move before any forecast is made for it.
-fn Candidate.may_have_room_for(self, size: Amount) -> Bool {
-  figures = @outlook else return true
-  figures.has_room_for(size)
-}
-
-// The order settles ties: it's that of the peers' first reports, and for the others, the settings'.
-fn Mirror.candidates(self, now: Moment) -> List<Candidate> {
-  reported = @memory.usage.keys().filter(peer => @memory.present_outlook(peer, now) is not none)
-  unreported = @settings.peers.filter(peer => @memory.present_outlook(peer, now) is none)
-  (reported + unreported).filter_map(peer => {
-    if @memory.resting_until.get(peer) is some(until) and now < until { return none }
-    Candidate { peer, turn: @memory.turn(peer, now), outlook: @memory.present_outlook(peer, now) }
-  })
-}
-
-type Proposal {
-  file: FileId,
-  to: MirrorId,
-  rests: Int?,  // for a retry, how many whole rests have passed since the peer put the file off
-  turn: (Int, Duration),
-  gain: Estimate,
-  peer_spare: Estimate,
-}
-
-// Greatest first. Retries come behind every other offer. One that has been passed over for a whole
-// rest comes ahead of those that gain more, or enough of them would keep it waiting for good.
-fn Proposal.rank(self) -> (Bool, (Int, Duration), Int, Estimate, Estimate) {
-  (@rests is none, @turn, @rests else 0, @gain, @peer_spare)
-}
-
-// Offers the busy file whose move would gain most after its copy, among the peers whose turn it is.
-// On a tie, the peer with more to spare gets it. There's one new offer for each tick, so that the
-// next one allows for it.
-fn Mirror.propose_handover(edit self, now: Moment) -> List<Action> {
-  claim every action in result { action is :send(_, :offer(_)) }
-  claim every action in result { is_well_aimed(action, self) }
-
-  // A forecast of every file is costly, so it's made only if some file could move.
-  if @settings.peers.is_empty() or not @shelf.files.any((_, held) => held.is_busy) { return [] }
-  outlook = @outlook(now, file => @memory.handovers.has(file))
-  if outlook.spare() >= 0 { return [] }
-  candidates = @candidates(now)
-  first_day_ends = @shelf.first_day_ends(now)
-  var proposals = List<Proposal>()
-  for file, held in @shelf.files {
-    invariant every proposal in proposals { not @has_other_copy(proposal.to, proposal.file) }
-
-    if not held.is_busy or @memory.handovers.has(file) { continue }
-    if held.load.size > outlook.room and held.peer_parts.is_empty() { continue }
-    until = shut_out_until(held.load.size, outlook, first_day_ends)
-    for candidate in candidates {
-      if not candidate.may_have_room_for(held.load.size) { continue }
-      if @has_other_copy(candidate.peer, file) { continue }
-      cost = Cost(held.load.size, held.most_kept_by(candidate.peer), @settings.copy_speed)
-      if cost.bytes > outlook.room { continue }
-      (gain, peer_spare) = if candidate.outlook is some(figures) {
-        deal = trade.appraise(held.load, cost, outlook, figures, now, until) else continue
-        (i128(deal.relief) - deal.cost, figures.spare())
-      } else {
-        (trade.best_gain(held.load, cost, outlook, now, until) else continue, i128.max_value())
-      }
-
-      to = candidate.peer
-      rests = @memory.put_off.get((file, to)).map(at => (now - at) / peer_rest)
-      if rests == 0 { continue }
-      proposals.push(Proposal { file, to, rests, turn: candidate.turn, gain, peer_spare })
-    }
-  }
-
-  best = proposals.max_by(proposal => proposal.rank()) else return []
-  @memory.handovers[best.file] = Handover { to: best.to, stage: :offered, since: now }
-  [:send(best.to, :offer(@offer(best.file, now)))]
 }
 
 // If the reserve alone makes the mirror refuse a file, and it has releases in their first day,
@@ -263,7 +166,7 @@ fn Mirror.read_acceptance(
   @note_usage(from, usage)
   if not @memory.awaits_answer(file, from, usage) { return [] }
   @memory.handovers.swap_remove(file)
-  @memory.put_off.swap_remove((file, from))
+  @memory.retries.swap_remove((file, from))
   if not @shelf.files[file].is_busy { return [] }
   offer = @offer(file, now)
   offset = usage.parts.get(file) else 0
@@ -288,7 +191,7 @@ fn Mirror.read_acceptance(
 fn Mirror.read_refusal(edit self, from: MirrorId, file: FileId, usage: Usage, now: Moment) {
   @note_usage(from, usage)
   if not @memory.awaits_answer(file, from, usage) { return }
-  @memory.put_off.swap_remove((file, from))
+  @memory.retries.swap_remove((file, from))
   @memory.abandon(file, from, now)
 }
 
@@ -297,7 +200,7 @@ fn Mirror.put_off(edit self, from: MirrorId, file: FileId, usage: Usage, now: Mo
   @note_usage(from, usage)
   if not @memory.awaits_answer(file, from, usage) { return }
   @memory.handovers.swap_remove(file)
-  @memory.put_off[(file, from)] = now
+  @memory.retries[(file, from)] = now
 }
 
 // The peer probably has what was sent. But having sent every byte proves nothing about what it has
