@@ -451,11 +451,11 @@ pub fn Mirror.receive(edit self, from: MirrorId, message: Message, now: Moment) 
     :offer(offer) => @answer_offer(from, offer, now)
     :accept(file, usage) => @read_acceptance(from, file, usage, now)
     :decline(file, usage) => {
-      @read_refusal(from, file, usage, now)
+      @read_refusal(from, file, usage, :any_file, now)
       []
     }
     :expecting(file, usage) => {
-      @put_off(from, file, usage, now)
+      @read_refusal(from, file, usage, :this_file, now)
       []
     }
     :delivery(parcel, received) => @take_delivery(from, parcel, received, now)

@@ -188,19 +188,30 @@ fn Mirror.read_acceptance(
   [:start_copy(Shipment { to: from, parcel, ticket, deal })]
 }
 
-fn Mirror.read_refusal(edit self, from: MirrorId, file: FileId, usage: Usage, now: Moment) {
-  @note_usage(from, usage)
-  if not @memory.awaits_answer(file, from, usage) { return }
-  @memory.retries.swap_remove((file, from))
-  @memory.abandon(file, from, now)
-}
+// What a peer's refusal is about. If it's expecting a file from another holder, that says nothing
+// against any other file.
+type Refused = any_file | this_file
 
-// The peer is expecting this file from another holder, which says nothing against any other file.
-fn Mirror.put_off(edit self, from: MirrorId, file: FileId, usage: Usage, now: Moment) {
+fn Mirror.read_refusal(
+  edit self,
+  from: MirrorId,
+  file: FileId,
+  usage: Usage,
+  refused: Refused,
+  now: Moment,
+) {
   @note_usage(from, usage)
   if not @memory.awaits_answer(file, from, usage) { return }
-  @memory.handovers.swap_remove(file)
-  @memory.retries[(file, from)] = now
+  match refused {
+    :any_file => {
+      @memory.retries.swap_remove((file, from))
+      @memory.abandon(file, from, now)
+    }
+    :this_file => {
+      @memory.retries[(file, from)] = now
+      @memory.handovers.swap_remove(file)
+    }
+  }
 }
 
 // The peer probably has what was sent. But having sent every byte proves nothing about what it has
