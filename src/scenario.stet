@@ -75,8 +75,36 @@ pub data Donor {
   used: Quantity = Quantity { bytes: 0 },
 } where used.bytes <= allowance.bytes, "has used more than its allowance"
 
-// It has one of `mirror` and `mirrors`.
+// `mirrors` are its first mirrors, in the order that they were listed.
 pub data File {
+  name: Name,
+  size: Positive,
+  mirrors: List<Name>,
+  per_day: DailyDownloads = 0.0,
+  release: Release? = none,
+}
+
+pub data Release { at: Moment, downloads: Downloads, half_life: Span }
+pub data Crash { mirror: Name, at: Moment, down_for: Span }
+
+// From `at` on, the mirror's donor wants to give this much in each billing month.
+pub data AllowanceChange { mirror: Name, at: Moment, allowance: Quantity }
+
+// A scenario as it's written. It differs from a Scenario only in its files.
+data WrittenScenario {
+  start: time.Date,
+  days: Int,
+  network: Network = Network {},
+  mirrors: List<Donor>,
+  files: List<WrittenFile>,
+  crashes: List<Crash> = [],
+  allowance_changes: List<AllowanceChange> = [],
+}
+
+WrittenScenario is Json
+
+// It should have one of `mirror` and `mirrors`.
+data WrittenFile {
   name: Name,
   size: Positive,
   mirror: Name? = none,
@@ -85,29 +113,28 @@ pub data File {
   release: Release? = none,
 }
 
-fn File.listed_mirrors(self) -> List<Name> {
-  if @mirror is some(name) { [name] } else { @mirrors else [] }
+fn WrittenScenario.scenario(self) -> Scenario {
+  WrittenScenario { start, days, network, mirrors, files, crashes, allowance_changes } = self
+  listed = files.map(written => written.file())
+  Scenario { start, days, network, mirrors, files: listed, crashes, allowance_changes }
 }
 
-// How many mirrors the file starts on.
-pub fn File.mirror_count(self) -> Int { @mirrors?.size else 1 }
-
-pub data Release { at: Moment, downloads: Downloads, half_life: Span }
-pub data Crash { mirror: Name, at: Moment, down_for: Span }
-
-// From `at` on, the mirror's donor wants to give this much in each billing month.
-pub data AllowanceChange { mirror: Name, at: Moment, allowance: Quantity }
-
-Scenario is Json
+fn WrittenFile.file(self) -> File {
+  mirrors: List<Name> = if @mirror is some(name) { [name] } else { @mirrors else [] }
+  File { name: @name, size: @size, mirrors, per_day: @per_day, release: @release }
+}
 
 pub data Invalid { reason: Text }
 
 pub const example: [u8] = embed "../examples/release-day.json"
 
 pub fn parse(source: [u8]) -> Scenario {
-  scenario = json.decode_strict<Scenario>(source) catch e { fail Invalid { reason: "{e}" } }
+  written = json.decode_strict<WrittenScenario>(source) catch e { fail Invalid { reason: "{e}" } }
+  scenario = written.scenario()
   scenario.check_dates()
   scenario.check_names()
+  for file in written.files { file.check_mirrors() }
+  scenario.check_mirrors_are_known()
   scenario.check_changes()
   scenario
 }
@@ -121,7 +148,7 @@ pub fn Scenario.mirror_named(self, name: Str) -> MirrorId {
 
 // The mirrors that a file starts on, in the scenario's order.
 pub fn Scenario.first_mirrors(self, file: File) -> List<MirrorId> {
-  file.listed_mirrors().map(name => @mirror_named(name)).sorted_by(id => Int(id))
+  file.mirrors.map(name => @mirror_named(name)).sorted_by(id => Int(id))
 }
 
 // Gives each file at least this many first mirrors, from those that follow its first listed one.
@@ -129,16 +156,11 @@ pub fn Scenario.top_up_mirrors(edit self, count: Int) {
   require count <= @mirrors.size
 
   for index in 0..@files.size {
-    if @files[index].mirror_count() >= count { continue }
-    var names = @files[index].listed_mirrors()
-    var next = Int(@mirror_named(names[0]))
-    while names.size < count {
+    var next = Int(@mirror_named(@files[index].mirrors[0]))
+    while @files[index].mirrors.size < count {
       next = (next + 1) % @mirrors.size
-      names.push_unique(@mirrors[next].name)
+      @files[index].mirrors.push_unique(@mirrors[next].name)
     }
-
-    @files[index].mirror = none
-    @files[index].mirrors = names
   }
 }
 
@@ -173,14 +195,17 @@ fn Scenario.check_moment(self, at: Moment, what: Str) {
 
 fn Scenario.check_names(self) {
   if @mirrors.is_empty() { fail Invalid { reason: "there are no mirrors" } }
-  mirrors = distinct_names(@mirrors.map(donor => donor.name), "mirrors")
-  _ = distinct_names(@files.map(file => file.name), "files")
-  for file in @files { file.check_mirrors() }
-  named = @files.flat_map(file => file.listed_mirrors())
+  check_distinct(@mirrors.map(donor => donor.name), "mirrors")
+  check_distinct(@files.map(file => file.name), "files")
+}
+
+fn Scenario.check_mirrors_are_known(self) {
+  known = Set.of(@mirrors.map(donor => donor.name))
+  named = @files.flat_map(file => file.mirrors)
     + @crashes.map(crash => crash.mirror)
     + @allowance_changes.map(change => change.mirror)
   for name in named {
-    if not mirrors.has(name) { fail Invalid { reason: "no mirror is named {name}" } }
+    if not known.has(name) { fail Invalid { reason: "no mirror is named {name}" } }
   }
 }
 
@@ -196,22 +221,20 @@ fn Scenario.check_changes(self) {
   }
 }
 
-fn File.check_mirrors(self) {
+fn WrittenFile.check_mirrors(self) {
   if @mirror is not none and @mirrors is not none {
     fail Invalid { reason: "{@name} has both mirror and mirrors" }
   }
 
-  listed = @listed_mirrors()
+  listed = @file().mirrors
   if listed.is_empty() { fail Invalid { reason: "{@name} has no mirror" } }
-  _ = distinct_names(listed, "mirrors of {@name}")
+  check_distinct(listed, "mirrors of {@name}")
 }
 
-fn distinct_names(names: [Name], kind: Str) -> Set<Text> {
+fn check_distinct(names: [Name], kind: Str) {
   var seen = Set<Text>()
   for name in names {
     if seen.has(name) { fail Invalid { reason: "two {kind} are named {name}" } }
     seen.add(name)
   }
-
-  seen
 }

@@ -85,7 +85,7 @@ test "topping up wraps round, skips the mirrors that a file has, and takes none 
   var scenario = parse(example.replace(`"mirror": "fir"`, `"mirrors": ["elm", "fir"]`))
   scenario.top_up_mirrors(count)
   expect scenario.first_mirrors(scenario.files[3]).map(id => Int(id)) == mirrors
-  expect scenario.files[0].mirror_count() == count
+  expect scenario.files[0].mirrors.size == count
 }
 
 test "a change of allowance needs a known mirror, and a moment of its own within the run" {

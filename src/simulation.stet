@@ -115,7 +115,7 @@ fn World.new(scenario: Scenario, seed: Int, with_handovers: Bool) -> World {
 fn placements_of(scenario: Scenario) -> Map<FileId, Placement> {
   var placements = Map<FileId, Placement>()
   for index, file in scenario.files {
-    if file.mirror_count() == 1 { continue }
+    if file.mirrors.size == 1 { continue }
     mirrors = Set.of(scenario.first_mirrors(file))
     appears = file.release?.at else scenario.begins()
     placements[FileId(index)] = Placement { mirrors, appears }
@@ -133,7 +133,7 @@ fn World.plan_file(edit self, id: FileId, seed: Int) {
     rng = random.stream(seed, 2 * Int(id) + 2)
     @plan_request(id, traffic.rush(rng, appears, release.downloads, release.half_life.length))
   } else {
-    share = file.per_day / F64(file.mirror_count())
+    share = file.per_day / F64(file.mirrors.size)
     for first in @scenario.first_mirrors(file) {
       @servers[Int(first)].mirror.adopt(id, file.size.bytes, @now, per_day: share)
     }
@@ -185,7 +185,7 @@ fn World.request(edit self, file: FileId) {
     every server in @servers { cannot_serve(server, file) }
   }
 
-  turn = @history.tallies[Int(file)].requested % @scenario.files[Int(file)].mirror_count()
+  turn = @history.tallies[Int(file)].requested % @scenario.files[Int(file)].mirrors.size
   start = @find_holder(file, turn)
   @history.tallies[Int(file)].requested += 1
   var refusals = List<Refusal>()

@@ -34,14 +34,14 @@ fn expect_rules(scenario: Scenario, history: History) {
   }
 
   for index, tally in history.tallies {
-    expect tally.holders.size >= scenario.files[index].mirror_count()
+    expect tally.holders.size >= scenario.files[index].mirrors.size
     expect tally.requested == tally.served + tally.under_way + tally.cut_off + tally.turned_away
   }
 
   for index, _ in history.tallies { expect_moves_lead_to_holders(scenario, history, index) }
 
   for spell in history.spells {
-    expect spell.refusals.size >= scenario.files[Int(spell.file)].mirror_count()
+    expect spell.refusals.size >= scenario.files[Int(spell.file)].mirrors.size
   }
 
   expect history.spells.sum(spell => spell.downloads) == history.turned_away()
@@ -83,7 +83,7 @@ fn small_and_large(take crashes: List<Crash> = []) -> Scenario {
       Donor { name: "large", allowance: Quantity { bytes: 5_000_000_000_000 }, reset_day: 20 },
     ],
     files: [
-      File { name: "iso", size: Quantity { bytes: 1_000_000_000 }, mirror: "small", release },
+      File { name: "iso", size: Quantity { bytes: 1_000_000_000 }, mirrors: ["small"], release },
     ],
     crashes,
   }
@@ -275,7 +275,7 @@ fn odd_scenario(seed: Int) -> Scenario {
     plan.files.push(File {
       name: "file {index}",
       size: Quantity { bytes: unit * pick(edit rng, [1, 1, 3, 10, 1000]) },
-      mirror: plan.mirrors[rng.below(plan.mirrors.size)].name,
+      mirrors: [plan.mirrors[rng.below(plan.mirrors.size)].name],
       per_day: pick(edit rng, [0.0, 1.0, 10.0]),
       release: if rng.chance(0.5) { release } else { none },
     })
@@ -351,7 +351,7 @@ fn holder_count(world: World, file: Int) -> Int {
 fn expect_enough_holders(world: World) {
   for index, file in world.scenario.files {
     if file.release is some(release) and world.now <= release.at { continue }
-    expect holder_count(world, index) >= file.mirror_count()
+    expect holder_count(world, index) >= file.mirrors.size
   }
 }
 
@@ -451,7 +451,6 @@ fn fleet_of(mirrors: Int, first: [Int]) -> Scenario {
     plan.mirrors.push(Donor { ..plan.mirrors[1], name: "large {index}" })
   }
 
-  plan.files[0].mirror = none
   plan.files[0].mirrors = first.map(index => plan.mirrors[index].name)
   plan
 }
@@ -501,7 +500,7 @@ test "each file gets its own requests, at its own pace" {
   plan.files = ["a", "b"].map(name => File {
     name,
     size: Quantity { bytes: 1 },
-    mirror: "large",
+    mirrors: ["large"],
     per_day: 200.0,
   })
 
@@ -527,7 +526,7 @@ test "a month pays for a crash's transfers only if they were still open when it 
   plan.files = [(reset - 5m, 60), (reset + 72h, 150)].map(((when, downloads)) => File {
     name: "{downloads}",
     size: Quantity { bytes: 1_000_000_000 },
-    mirror: "large",
+    mirrors: ["large"],
     release: Release { at: when, downloads, half_life: Span { length: 0s } },
   })
 
@@ -576,7 +575,7 @@ test "quiet releases move a busy file if they would shut it out, and only then" 
   for index in 0..rng.between(1, 8) {
     size = Quantity { bytes: 1_000_000_000 * rng.between(1, 12) }
     release = Release { at: lands, downloads: 0, half_life: at_once }
-    plan.files.push(File { name: "quiet {index}", size, mirror: "small", release })
+    plan.files.push(File { name: "quiet {index}", size, mirrors: ["small"], release })
     released += size.bytes
   }
 
@@ -744,7 +743,7 @@ test "the rules hold while several holders hand over at once" (seed: u32) {
   history = audited_run(plan, seed)
   expect_rules(plan, history)
   for move in history.moves {
-    expect plan.files[Int(move.file)].mirror_count() < plan.mirrors.size
+    expect plan.files[Int(move.file)].mirrors.size < plan.mirrors.size
   }
 }
 
@@ -767,7 +766,7 @@ test "once reports get through, a file is on as many mirrors as it started on" {
 
     // Every mirror reports to every other.
     for index, file in plan.files {
-      surplus_held += holder_count(world, index) - file.mirror_count()
+      surplus_held += holder_count(world, index) - file.mirrors.size
     }
 
     world.now = calm + 1h
@@ -778,7 +777,7 @@ test "once reports get through, a file is on as many mirrors as it started on" {
       }
     }
 
-    for index, file in plan.files { expect holder_count(world, index) == file.mirror_count() }
+    for index, file in plan.files { expect holder_count(world, index) == file.mirrors.size }
     surplus_rows += world.copies.moves().count(move => move.outcome is :surplus)
   }
 
@@ -1007,7 +1006,7 @@ test "a row is listed as moved only if it leads to a holder, however surplus cop
     }
 
     surplus_rows += history.moves.count(move => move.outcome is :surplus)
-    surplus_held += history.tallies[0].holders.size - plan.files[0].mirror_count()
+    surplus_held += history.tallies[0].holders.size - plan.files[0].mirrors.size
   }
 
   expect surplus_rows >= 200 and surplus_held >= 50
