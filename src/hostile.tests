@@ -55,7 +55,7 @@ fn new_fleet(seed: Int, copies: Int) -> Fleet {
       id: MirrorId(id),
       peers: copy peers,
       copy_speed: 1,
-      placements: Frozen.of(placements),
+      starts_on_several: Frozen.of(placements),
     }
 
     mirrors.push(Mirror.new(settings, Ledger.new(allowances[id], reset_days[id], 0, new_year)))

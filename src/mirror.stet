@@ -20,14 +20,14 @@ pub data Settings {
   id: MirrorId,
   peers: List<MirrorId>,  // empty if this mirror doesn't trade
   copy_speed: Speed,
-  placements: Frozen<Map<FileId, Placement>> = Frozen.of(Map()),
+  starts_on_several: Frozen<Map<FileId, Placement>> = Frozen.of(Map()),
 }
 
 // Where and when a file starts, if that's on several mirrors. Every mirror knows this.
 pub data Placement { mirrors: Set<MirrorId>, appears: Moment }
 
 fn Settings.starts_everywhere(self, file: FileId) -> Bool {
-  @placements.get(file) is some(placement) and placement.mirrors.size > @peers.size
+  @starts_on_several.get(file) is some(placement) and placement.mirrors.size > @peers.size
 }
 
 // The ledger, the shelf and the parts are on disk. A change to them is saved before the mirror acts
@@ -79,12 +79,12 @@ pub type Mirror {
 
   claim every method except [receive, take_delivery, keep_part] { identical(@parts, old @parts) }
 
-  // Promises go by a file's size, so that never changes. Nor does its being pinned, or the end of a
-  // release's first day.
+  // Promises go by a file's size, so that never changes. Nor does whether it starts everywhere, or
+  // the end of a release's first day.
   claim every method {
     every file, held in @shelf.files {
       if (old @shelf.files).get(file) is some(before) {
-        held.load.size == before.load.size and held.is_pinned == before.is_pinned
+        held.load.size == before.load.size and held.starts_everywhere == before.starts_everywhere
       }
     }
   }
@@ -147,7 +147,7 @@ spec fn is_backed(action: Action, mirror: Mirror) -> Bool {
 // Whether the action is anything but an offer to a peer that's known to have another holder's copy.
 spec fn is_well_aimed(action: Action, mirror: Mirror) -> Bool {
   :send(peer, :offer(offer)) = action else return true
-  placement = mirror.settings.placements.get(offer.file) else return true
+  placement = mirror.settings.starts_on_several.get(offer.file) else return true
   if mirror.memory.usage.get(peer) is some(usage) and usage.made >= placement.appears {
     (usage.origins.get(offer.file) else offer.origin) == offer.origin
   } else {
@@ -188,12 +188,13 @@ pub fn Mirror.adopt(edit self, file: FileId, size: Amount, now: Moment, per_day:
     @shelf.files.get(file) is some(held)
       and held.load.size == size
       and held.title == Title { origin: @settings.id, generation: 0, holder: @settings.id }
-      and held.is_pinned == @settings.starts_everywhere(file)
+      and held.starts_everywhere == @settings.starts_everywhere(file)
   }
 
   title = Title { origin: @settings.id, generation: 0, holder: @settings.id }
   load = Load { size, demand: Demand.steady(per_day, now) }
-  @shelf.store(file, title, load, now, @ledger.resets, is_pinned: @settings.starts_everywhere(file))
+  starts_everywhere = @settings.starts_everywhere(file)
+  @shelf.store(file, title, load, now, @ledger.resets, starts_everywhere)
 }
 
 // The same, for a release, which has no history and may be about to draw a crowd.

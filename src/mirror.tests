@@ -679,7 +679,7 @@ fn one_of_four(id: MirrorId, allowance: Amount, first: [MirrorId]) -> Mirror {
     id,
     peers: [ann, bob, cat, dan].filter(peer => peer != id),
     copy_speed: 1,
-    placements: Frozen.of(Map.of_pairs([(iso, placement)])),
+    starts_on_several: Frozen.of(Map.of_pairs([(iso, placement)])),
   }
 
   var mirror = Mirror.new(settings, Ledger.new(allowance, 21, 0, new_year))
@@ -834,8 +834,9 @@ test "an accepted copy starts only if a cut has left its sender enough" {
 // Ann is short, and Cat is the only peer that she can send anything to.
 fn second_holder_and_peer(files: Int) -> (Mirror, Mirror) {
   placement = Placement { mirrors: Set.of([ann, bob]), appears: new_year }
-  placements = Frozen.of(Map.of_pairs(List.filled_by(files, file => (FileId(file), placement))))
-  settings = Settings { id: ann, peers: [bob, cat], copy_speed: 1, placements }
+  starts_on_several =
+    Frozen.of(Map.of_pairs(List.filled_by(files, file => (FileId(file), placement))))
+  settings = Settings { id: ann, peers: [bob, cat], copy_speed: 1, starts_on_several }
   var sender = Mirror.new(settings, Ledger.new(5_000_000, 21, 0, new_year))
   var receiver = Mirror.new(
     Settings { ..settings, id: cat, peers: [ann, bob] },
@@ -969,8 +970,8 @@ test "a peer that can spare just one download beside a copy is offered the rest 
 test "a report doesn't grow with the files that can't move" (files: u8) {
   placement = Placement { mirrors: Set.of([ann, bob]), appears: new_year }
   ids = List.filled_by(files, file => FileId(file))
-  placements = Frozen.of(Map.of(ids, file => (file, placement)))
-  settings = Settings { id: ann, peers: [bob], copy_speed: 1, placements }
+  starts_on_several = Frozen.of(Map.of(ids, file => (file, placement)))
+  settings = Settings { id: ann, peers: [bob], copy_speed: 1, starts_on_several }
   var mirror = Mirror.new(settings, Ledger.new(100, 21, 0, new_year))
   for file in ids { mirror.adopt(file, 10, new_year, per_day: 10.0) }
   [:send(_, :report(report))] = mirror.tick(new_year) else panic("no report")

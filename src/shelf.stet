@@ -26,13 +26,13 @@ pub fn Title.outranks(self, other: Title) -> Bool {
     or (@generation == other.generation and Int(@holder) > Int(other.holder))
 }
 
-// `is_busy` is as of `reviewed`. A file is pinned if it started on every mirror. It has nowhere to
-// go, so it's never busy.
+// `is_busy` is as of `reviewed`. A file that starts on every mirror has nowhere to go, so it's
+// never busy.
 pub data Holding {
   title: Title,
   load: Load,
   watched_until: Moment,
-  is_pinned: Bool,
+  starts_everywhere: Bool,
   is_busy: Bool = false,
   reviewed: ProofOnly<Moment>,
   peer_parts: Map<MirrorId, Part> = Map(),
@@ -81,14 +81,14 @@ fn Holding.largest_rest(self, room: Int) -> Int {
 }
 
 fn Holding.review(edit self, now: Moment, resets: Moment) {
-  @is_busy = not @is_pinned
+  @is_busy = not @starts_everywhere
     and (now < @watched_until or @load.demand.expected(now, now, resets) >= busy_downloads)
   @reviewed = proof_only(now)
 }
 
 // Whether the file is marked as NOTES.md says, for a month that ends at `resets`.
 pub spec fn is_marked_rightly(held: Holding, resets: Moment) -> Bool {
-  if held.is_pinned { return not held.is_busy }
+  if held.starts_everywhere { return not held.is_busy }
   if held.reviewed < held.watched_until { return held.is_busy }
   if held.load.demand.expected(held.reviewed, held.reviewed, resets) returns downloads {
     held.is_busy == (downloads >= 5)
@@ -169,12 +169,19 @@ pub fn Shelf.store(
   load: Load,
   now: Moment,
   resets: Moment,
-  is_pinned: Bool = false,
+  starts_everywhere: Bool = false,
 ) {
   claim backs(self, file, title)
     or ((old @files).get(file) is some(before) and before.title.origin != title.origin)
 
-  arrival = Holding { title, load, watched_until: now, is_pinned, reviewed: proof_only(now) }
+  arrival = Holding {
+    title,
+    load,
+    watched_until: now,
+    starts_everywhere,
+    reviewed: proof_only(now),
+  }
+
   edit held = @files.get_or_insert(file, arrival)
   if title.outranks(held.title) { held.title = title }
   held.review(now, resets)

@@ -78,12 +78,12 @@ fn World.new(scenario: Scenario, seed: Int, with_handovers: Bool) -> World {
 
   now = scenario.begins()
   ids = List.filled_by(scenario.mirrors.size, index => MirrorId(index))
-  placements = Frozen.of(placements_of(scenario))
+  starts_on_several = Frozen.of(placements_of(scenario))
   var servers = List<Server>(), meters = List<Meter>()
   for index, donor in scenario.mirrors {
     peers = ids.filter(id => with_handovers and id != ids[index])
     copy_speed = scenario.network.copy_speed.bytes
-    settings = Settings { id: ids[index], peers, copy_speed, placements }
+    settings = Settings { id: ids[index], peers, copy_speed, starts_on_several }
     account = Ledger.new(donor.allowance.bytes, donor.reset_day, donor.used.bytes, now)
     servers.push(Server { mirror: Mirror.new(settings, account) })
     meters.push(Meter.new(now, scenario.days, donor.reset_day, donor.used.bytes))
@@ -112,6 +112,7 @@ fn World.new(scenario: Scenario, seed: Int, with_handovers: Bool) -> World {
   world
 }
 
+// Only the files that start on several mirrors have one.
 fn placements_of(scenario: Scenario) -> Map<FileId, Placement> {
   var placements = Map<FileId, Placement>()
   for index, file in scenario.files {

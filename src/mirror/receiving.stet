@@ -6,7 +6,7 @@ type Incoming { from: MirrorId, load: Load, until: Moment }
 
 // A file with one first mirror has only one copy to hand on, whichever mirror sends it.
 fn Mirror.expects_from_another(self, file: FileId, sender: MirrorId) -> Bool {
-  @settings.placements.has(file)
+  @settings.starts_on_several.has(file)
     and @memory.incoming.get(file) is some(incoming)
     and incoming.from != sender
 }
@@ -14,7 +14,7 @@ fn Mirror.expects_from_another(self, file: FileId, sender: MirrorId) -> Bool {
 spec fn may_accept(mirror: Mirror, file: FileId, sender: MirrorId) -> Bool {
   if mirror.shelf.files.has(file) { return false }
   incoming = mirror.memory.incoming.get(file) else return true
-  incoming.from == sender or not mirror.settings.placements.has(file)
+  incoming.from == sender or not mirror.settings.starts_on_several.has(file)
 }
 
 // What the mirror tells its peers. It counts the files that it has agreed to take, so that several
@@ -36,7 +36,9 @@ fn Mirror.origins(self) -> Map<FileId, MirrorId> {
 
   var origins = Map<FileId, MirrorId>()
   for file, held in @shelf.files {
-    if not held.is_pinned and @settings.placements.has(file) { origins[file] = held.title.origin }
+    if not held.starts_everywhere and @settings.starts_on_several.has(file) {
+      origins[file] = held.title.origin
+    }
   }
 
   origins
@@ -45,7 +47,8 @@ fn Mirror.origins(self) -> Map<FileId, MirrorId> {
 spec fn are_true_origins(origins: Map<FileId, MirrorId>, mirror: Mirror) -> Bool {
   (every file, origin in origins { mirror.shelf.has_copy(file, origin) })
     and every file, held in mirror.shelf.files {
-      origins.has(file) == (mirror.settings.placements.has(file) and not held.is_pinned)
+      origins.has(file)
+        == (mirror.settings.starts_on_several.has(file) and not held.starts_everywhere)
     }
 }
 

@@ -41,7 +41,7 @@ fn Mirror.chase_handovers(edit self, now: Moment) -> List<Action> {
 // Whether a peer has another holder's copy of a file that's here, as far as this mirror knows. What
 // the peer said before the file appeared tells nothing about it, however late that arrives.
 fn Mirror.has_other_copy(self, peer: MirrorId, file: FileId) -> Bool {
-  placement = @settings.placements.get(file) else return false
+  placement = @settings.starts_on_several.get(file) else return false
   own = @shelf.files[file].title.origin
   if @memory.usage.get(peer) is some(usage) and usage.made >= placement.appears {
     return usage.origins.get(file) is some(origin) and origin != own
