@@ -1,4 +1,5 @@
-// Forecasts a file's downloads from the requests that it has had, whether or not they were served.
+// Forecasts a file's downloads from the pace that the scenario gives it at the start, if any, and
+// from the requests that it has had since, whether or not they were served.
 
 // The usual pace is averaged over days, and is expected to go on. A pace above it in the last hour
 // or so is a surge, which is expected to fade.

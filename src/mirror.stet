@@ -1,5 +1,6 @@
 // The rules that each mirror follows. A mirror uses no ports: it's told what has happened and when,
-// and it answers with what to do. All that it knows of its peers comes from their messages.
+// and it answers with what to do. It knows its peers from their messages, and from what the
+// scenario tells every mirror: who they are, and which of them share a file at first.
 part mirror/choosing, mirror/receiving, mirror/sending
 
 import ./demand { Demand }
@@ -353,11 +354,12 @@ pub fn Mirror.tick(edit self, now: Moment) -> List<Action> {
   // It starts no copy, and a report has its true figures.
   claim every action in result {
     action is :send(_, message)
-      and if message is :report(report) { is_true_usage(report.usage, self, 0, 0, now) }
+      and if message is :report(report) { is_true_usage(report.usage, self, now, left_out: none) }
   }
 
   claim every action in result { is_well_aimed(action, self) }
 
+  // `advance` reviews the files only in a new month. A tick always does, and once is enough.
   @ledger.advance(now)
   @shelf.review(now, @ledger.resets)
   @memory.incoming.retain((_, incoming) => now < incoming.until)
@@ -491,7 +493,7 @@ fn Mirror.outlook(self, now: Moment, is_leaving: fn(FileId) -> Bool) -> Outlook 
 fn Mirror.report_if_due(edit self, now: Moment) -> List<Action> {
   claim every action in result { is_backed(action, self) }
   claim every action in result {
-    action is :send(_, :report(report)) and is_true_usage(report.usage, self, 0, 0, now)
+    action is :send(_, :report(report)) and is_true_usage(report.usage, self, now, left_out: none)
   }
 
   // A report confirms every copy that the mirror has been handed.

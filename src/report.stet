@@ -11,7 +11,7 @@ import ./units { FileId, MirrorId, size_text }
 pub fn write(scenario: Scenario, history: History, baseline: History?) -> Text {
   parts: List<Text> = [
     introduction(scenario),
-    releases_and_crashes(scenario),
+    scheduled_events(scenario),
     allowances(scenario, history),
     handovers(scenario, history),
     turned_away(scenario, history),
@@ -30,7 +30,8 @@ fn introduction(scenario: Scenario) -> Text {
     + "and {network.loss_percent}% of messages and copies are lost.\n"
 }
 
-fn releases_and_crashes(scenario: Scenario) -> Text {
+// Releases, crashes and changes of allowance, under a heading that names only the first two.
+fn scheduled_events(scenario: Scenario) -> Text {
   var events = List<(Moment, Text)>()
   for file in scenario.files {
     release = file.release else continue

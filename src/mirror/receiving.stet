@@ -20,7 +20,7 @@ spec fn may_accept(mirror: Mirror, file: FileId, sender: MirrorId) -> Bool {
 // What the mirror tells its peers. It counts the files that it has agreed to take, so that several
 // senders can't all be given the same spare bytes.
 fn Mirror.usage(self, now: Moment) -> Usage {
-  claim is_true_usage(result, self, 0, 0, now)
+  claim is_true_usage(result, self, now, left_out: none)
 
   var outlook = @outlook(now, _ => false)
   for _, incoming in @memory.incoming {
@@ -54,13 +54,7 @@ spec fn are_true_origins(origins: Map<FileId, MirrorId>, mirror: Mirror) -> Bool
 
 // Whether these are the mirror's figures at this moment, with all that it has agreed to take. An
 // acceptance leaves out its own file, whose copy and downloads the sender weighs against them.
-spec fn is_true_usage(
-  usage: Usage,
-  mirror: Mirror,
-  copy_left_out: Int,
-  downloads_left_out: Int,
-  now: Moment,
-) -> Bool {
+spec fn is_true_usage(usage: Usage, mirror: Mirror, now: Moment, left_out: Load?) -> Bool {
   room = mirror.ledger.room()
   resets = mirror.ledger.resets
   here = mirror.shelf.files.entry_list()
@@ -69,6 +63,12 @@ spec fn is_true_usage(
   agreed = mirror.memory.incoming.values()
   copies = agreed.sum(file => file.load.size)
   coming = agreed.sum(file => file.load.expected_bytes(now, now, resets))
+  copy_left_out = if left_out is some(load) { load.size } else { 0 }
+  downloads_left_out = if left_out is some(load) {
+    load.expected_bytes(now, now, resets)
+  } else {
+    0
+  }
 
   usage.made == now
     and identical(usage.parts, mirror.parts)
@@ -82,10 +82,9 @@ spec fn is_true_usage(
 // Whether an acceptance has the mirror's true figures, and its file will count in later ones.
 spec fn accepts_truly(action: Action, mirror: Mirror, offer: Offer, now: Moment) -> Bool {
   if action is :send(_, :accept(file, usage)) {
-    downloads = offer.load.expected_bytes(now, now, mirror.ledger.resets)
     file == offer.file
       and mirror.memory.incoming.has(file)
-      and is_true_usage(usage, mirror, offer.load.size, downloads, now)
+      and is_true_usage(usage, mirror, now, left_out: offer.load)
   }
 }
 
