@@ -66,7 +66,8 @@ fn Mirror.candidates(self, now: Moment) -> List<Candidate> {
   unreported = @settings.peers.filter(peer => @memory.present_outlook(peer, now) is none)
   (reported + unreported).filter_map(peer => {
     if @memory.resting_until.get(peer) is some(until) and now < until { return none }
-    Candidate { peer, turn: @memory.turn(peer, now), outlook: @memory.present_outlook(peer, now) }
+    outlook = @memory.present_outlook(peer, now)
+    Candidate { peer, turn: @memory.turn(peer, has_reported: outlook is not none, now), outlook }
   })
 }
 
@@ -115,13 +116,13 @@ Turn is Ordered
 
 // A peer that's down keeps its good figures. So one that timed out counts as silent, whatever they
 // say, until it makes new ones.
-fn Memory.turn(self, peer: MirrorId, now: Moment) -> Turn {
+fn Memory.turn(self, peer: MirrorId, has_reported: Bool, now: Moment) -> Turn {
   if @timed_out.get(peer) is some(at)
       and not (@usage.get(peer) is some(usage) and usage.made >= at) {
     return Turn { is_responsive: false, silent_for: now - at }
   }
 
-  Turn { is_responsive: true, has_reported: @present_outlook(peer, now) is not none }
+  Turn { is_responsive: true, has_reported }
 }
 
 // What a move would gain after its copy. On a tie, the peer with more to spare gets the file.
