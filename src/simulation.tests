@@ -6,6 +6,30 @@ import ./report
 import ./scenario { AllowanceChange, Crash, Donor, File, Network, Quantity, Release, Span }
 import ./shelf { Title }
 
+// Moves the clock on to the next event, if there's one before `end`, and returns it unhandled.
+fn next_event(edit world: World, end: Moment) -> Event? {
+  (when, event) = try world.agenda.next_before(end)
+  world.now = when
+  event
+}
+
+// Handles the next event, if there's one before `end`, and returns it.
+fn step(edit world: World, end: Moment) -> Event? {
+  event = try next_event(edit world, end)
+  world.handle(event)
+  event
+}
+
+fn run_until(edit world: World, end: Moment) {
+  while step(edit world, end) is not none {}
+}
+
+fn run_until_copies_start(edit world: World, copies: Int) {
+  while world.copies.size() < copies {
+    _ = step(edit world, world.scenario.ends()) else panic("too few copies started")
+  }
+}
+
 fn changes_of(scenario: Scenario, index: Int) -> List<AllowanceChange> {
   scenario.allowance_changes.filter(change => change.mirror == scenario.mirrors[index].name)
 }
@@ -357,14 +381,12 @@ fn expect_enough_holders(world: World) {
 
 fn audited_run(plan: Scenario, seed: Int) -> History {
   var world = World.new(plan, seed, true), next_audit = plan.begins()
-  while world.agenda.next_before(plan.ends()) is some((at, event)) {
-    is_due = at >= next_audit or event is :crash(_, _) | :restart(_)
-    world.now = at
-    world.handle(event)
+  while step(edit world, plan.ends()) is some(event) {
     expect_enough_holders(world)
+    is_due = world.now >= next_audit or event is :crash(_, _) | :restart(_)
     if not is_due { continue }
     for index, _ in plan.mirrors { expect_books_agree(world, MirrorId(index)) }
-    next_audit = at + 3h
+    next_audit = world.now + 3h
   }
 
   world.finish()
@@ -474,22 +496,14 @@ test "requests rotate among as many holders as the file started on, and wrap rou
 test "a copy still arrives if its sender gives way to another mirror meanwhile" {
   plan = small_and_large()
   var world = World.new(plan, 1, true)
-  while world.copies.size() == 0 {
-    (at, event) = world.agenda.next_before(plan.ends()) else panic("no copy started")
-    world.now = at
-    world.handle(event)
-  }
-
+  run_until_copies_start(edit world, 1)
   world.deliver(
     MirrorId(1),
     MirrorId(0),
     :stored(FileId(0), Title { origin: MirrorId(0), generation: 1, holder: MirrorId(1) }),
   )
   done = world.now + 50s
-  while world.agenda.next_before(done + 1us) is some((at, event)) {
-    world.now = at
-    world.handle(event)
-  }
+  run_until(edit world, done + 1us)
 
   history = world.finish()
   expect history.moves[0].outcome == :moved(done) and history.tallies[0].holders == [MirrorId(1)]
@@ -631,11 +645,7 @@ test "the rest of a copy is surplus if its receiver has deleted the start meanwh
   plan =
     small_and_large([Crash { mirror: "large", at: began + 10s, down_for: Span { length: 1m } }])
   var world = World.new(plan, 1, true)
-  while world.copies.size() < 2 {
-    (at, event) = world.agenda.next_before(plan.ends()) else panic("the copy didn't resume")
-    world.now = at
-    world.handle(event)
-  }
+  run_until_copies_start(edit world, 2)
 
   (from, ticket) = world.transfers.keys()
       .first_where(key => world.transfers[key].cargo is :parcel(_, _, _))
@@ -759,10 +769,7 @@ test "once reports get through, a file is on as many mirrors as it started on" {
     plan = contested_scenario(seed)
     var world = World.new(plan, seed, true)
     calm = at("2027-01-01T14:10")  // The last crash is over.
-    while world.agenda.next_before(calm) is some((when, event)) {
-      world.now = when
-      world.handle(event)
-    }
+    run_until(edit world, calm)
 
     // Every mirror reports to every other.
     for index, file in plan.files {
@@ -857,28 +864,23 @@ test "the rules hold while donors change their allowances" (seed: u32) {
 test "no transfer starts that would cost its donor more than it then wants to give" (seed: u32) {
   plan = changing_scenario(seed)
   var world = World.new(plan, seed, each(true, false))
-  while world.agenda.next_before(plan.ends()) is some((when, event)) {
+  while next_event(edit world, plan.ends()) is some(event) {
     were_open = world.transfers.size
-    world.now = when
     world.handle(event)
     if world.transfers.size <= were_open { continue }
     some(newest) = world.transfers.entry_list().last() else panic("a transfer has begun")
     if newest.value.flow.size == 0 { continue }
     id = newest.key.0
-    made = changes_of(plan, Int(id)).filter(change => change.at <= when)
+    made = changes_of(plan, Int(id)).filter(change => change.at <= world.now)
     wanted = made.max_by(change => change.at)?.allowance else plan.mirrors[Int(id)].allowance
     expect month_and_owed(world, id).1 <= wanted.bytes
   }
 }
 
 // The run's history, each mirror's ledger, and the log of copies, just before `end`.
-fn run_until(plan: Scenario, seed: Int, end: Moment) -> (History, List<Ledger>, CopyLog) {
+fn state_before(plan: Scenario, seed: Int, end: Moment) -> (History, List<Ledger>, CopyLog) {
   var world = World.new(plan, seed, true)
-  while world.agenda.next_before(end) is some((when, event)) {
-    world.now = when
-    world.handle(event)
-  }
-
+  run_until(edit world, end)
   (world.history, world.servers.map(server => server.mirror.ledger), world.copies)
 }
 
@@ -886,7 +888,7 @@ test "a change makes no difference to what happens before its time" (seed: u32) 
   plan = changing_scenario(seed)
   var without = copy plan
   change = without.allowance_changes.pop() else return
-  expect run_until(plan, seed, change.at) == run_until(without, seed, change.at)
+  expect state_before(plan, seed, change.at) == state_before(without, seed, change.at)
 }
 
 test "those scenarios have cuts below what was sent, and files that move all the same" {
@@ -897,7 +899,7 @@ test "those scenarios have cuts below what was sent, and files that move all the
     moves += history.moves.size
     for change in plan.allowance_changes {
       id = Int(plan.mirror_named(change.mirror))
-      ledgers = run_until(plan, seed, change.at + 1us).1
+      ledgers = state_before(plan, seed, change.at + 1us).1
       if ledgers[id].allowance > change.allowance.bytes { deep_cuts += 1 }
     }
   }
@@ -969,9 +971,9 @@ fn run_losing_confirmations(plan: Scenario, seed: Int, calm: Moment) -> (History
   var world = World.new(plan, seed, true), rng = random.stream(seed, -2)
   var routes = Map.of(plan.first_mirrors(plan.files[0]), id => (id, List<Int>()))
   var carried = List<List<Int>>()  // each copy's route, from a first mirror to its receiver
-  while world.agenda.next_before(plan.ends()) is some((when, event)) {
+  while next_event(edit world, plan.ends()) is some(event) {
     if event is :arrival(_, _, message) and message.value is :stored(_, _) | :report(_) {
-      if when < calm and rng.chance(0.98) { continue }
+      if world.now < calm and rng.chance(0.98) { continue }
     }
 
     ending = if event is :transfer_stops(id, ticket) {
@@ -980,7 +982,6 @@ fn run_losing_confirmations(plan: Scenario, seed: Int, calm: Moment) -> (History
       none
     }
 
-    world.now = when
     world.handle(event)
     for row in carried.size..world.copies.size() {
       carried.push(routes[world.copies.moves()[row].from] + [row])
