@@ -96,6 +96,18 @@ fn reasons(spells: [Spell]) -> List<Reason> {
   spells.flat_map(spell => spell.refusals.map(refusal => refusal.reason))
 }
 
+// A release whose downloads all come at the moment that it lands.
+fn all_at_once(when: Moment, downloads: Int) -> Release {
+  Release { at: when, downloads, half_life: Span { length: 0s } }
+}
+
+fn outage(name: Str, when: Moment, down_for: Duration) -> Crash {
+  Crash { mirror: name, at: when, down_for: Span { length: down_for } }
+}
+
+// When the small mirror starts its copy, with seed 1 and no crash. The copy takes 50 seconds.
+fn first_copy_begins() -> Moment { run(small_and_large(), 1, true).moves[0].began }
+
 // A release of 1 GB on a small mirror, with a large one beside it. 100 people come for it.
 fn small_and_large(take crashes: List<Crash> = []) -> Scenario {
   release = Release { at: at("2027-01-01T12:00"), downloads: 100, half_life: Span { length: 6h } }
@@ -127,9 +139,7 @@ test "a release that would exhaust its mirror is handed over in time" {
 
 test "a crash in the middle of a copy breaks it, and the file moves later" {
   (victim, fault) = each(("small", Fault.sender_down), ("large", Fault.receiver_down))
-  began = run(small_and_large(), 1, true).moves[0].began
-  crashed =
-    small_and_large([Crash { mirror: victim, at: began + 10s, down_for: Span { length: 1h } }])
+  crashed = small_and_large([outage(victim, first_copy_begins() + 10s, 1h)])
   history = run(crashed, 1, true)
   expect history.moves.size == 2 and history.moves[0].outcome == :broken(200_000_000, fault)
   expect history.moves[1].outcome is :moved(_)
@@ -140,18 +150,14 @@ test "a crash in the middle of a copy breaks it, and the file moves later" {
 // Three people ask for the release at once, this long before the run ends. Each takes 200 seconds.
 fn three_at_once(time_left: Duration) -> Scenario {
   var plan = small_and_large()
-  plan.files[0].release = Release {
-    at: plan.ends() - time_left,
-    downloads: 3,
-    half_life: Span { length: 0s },
-  }
+  plan.files[0].release = all_at_once(plan.ends() - time_left, 3)
 
   plan
 }
 
 test "downloads that a crash cuts off are billed for what left" {
   var plan = three_at_once(1h)
-  plan.crashes.push(Crash { mirror: "small", at: plan.ends() - 59m, down_for: Span { length: 1m } })
+  plan.crashes.push(outage("small", plan.ends() - 59m, 1m))
   history = run(plan, 1, false)
   expect history.tallies[0] == Tally { requested: 3, cut_off: 3, holders: [MirrorId(0)] }
   expect history.meters[0].bills()[0].downloads == 3 * 60 * 5_000_000
@@ -174,8 +180,7 @@ test "a copy that is still going at the end is billed for what left" {
 }
 
 test "a mirror that runs out while its peer is down still has enough to send the file" {
-  outage = Crash { mirror: "large", at: at("2027-01-01T11:00"), down_for: Span { length: 10h } }
-  history = run(small_and_large([outage]), 1, true)
+  history = run(small_and_large([outage("large", at("2027-01-01T11:00"), 10h)]), 1, true)
   expect reasons(history.spells) == [Reason.reserved]
   expect history.meters[0].bills()[0].total() == 30_000_000_000
   expect history.tallies[0].holders == [MirrorId(1)]
@@ -190,8 +195,7 @@ test "three richer peers that are down don't keep a file from one that is up" {
       reset_day: 20,
     })
 
-    down_for = Span { length: 999h }
-    plan.crashes.push(Crash { mirror: name, at: at("2027-01-01T06:00"), down_for })
+    plan.crashes.push(outage(name, at("2027-01-01T06:00"), 999h))
   }
 
   history = run(plan, 1, true)
@@ -204,22 +208,21 @@ test "each peer that is down delays a move by at most one wait for an answer" (s
   plan.network.report_delay = Span { length: 1h * rng.below(9) }
 
   // The crowd comes at once, so that the forecast never dips to where no move is wanted.
-  at_once = Span { length: 0s }
-  plan.files[0].release = Release { at: at("2027-01-01T12:00"), downloads: 100, half_life: at_once }
+  plan.files[0].release = all_at_once(at("2027-01-01T12:00"), 100)
   due = run(plan, seed, true).moves[0].began
 
-  outage = Crash { mirror: "large", at: at("2027-01-01T02:00"), down_for: Span { length: 999h } }
+  went_down = at("2027-01-01T02:00")
   down = rng.between(1, 9)
   for index in 0..down {
     allowance = Quantity { bytes: 1_000_000_000_000 * rng.between(3, 20) }
     plan.mirrors.push(Donor { name: "down {index}", allowance, reset_day: 20 })
-    plan.crashes.push(Crash { ..outage, mirror: "down {index}" })
+    plan.crashes.push(outage("down {index}", went_down, 999h))
   }
 
   var latest = due + 15m * down
   if rng.chance(0.5) {
     back = due + 1m * rng.below(300)
-    plan.crashes.push(Crash { ..outage, down_for: Span { length: back - outage.at } })
+    plan.crashes.push(outage("large", went_down, back - went_down))
     latest = back + 30m + 15m * down  // It may have just been given up, and so have to rest.
   }
 
@@ -243,8 +246,8 @@ test "when confirmations are lost and two peers get a file, one copy is shown as
 }
 
 test "overlapping crashes keep a mirror down until the last is over" {
-  long = Crash { mirror: "small", at: at("2027-01-01T10:00"), down_for: Span { length: 999h } }
-  short = Crash { ..long, at: at("2027-01-01T11:00"), down_for: Span { length: 1m } }
+  long = outage("small", at("2027-01-01T10:00"), 999h)
+  short = outage("small", at("2027-01-01T11:00"), 1m)
   history = run(small_and_large([long, short]), 1, true)
   expect history.turned_away() == 100 and reasons(history.spells) == [Reason.down]
 }
@@ -421,8 +424,7 @@ test "a lossy link breaks copies, which cost the ledger and the meter just what 
 
 test "a copy fails if its receiver is down at the first byte or at the last" {
   (offset, sent) = each((-1us, 0), (50s, 1_000_000_000))
-  began = run(small_and_large(), 1, true).moves[0].began
-  crash = Crash { mirror: "large", at: began + offset, down_for: Span { length: 1h } }
+  crash = outage("large", first_copy_begins() + offset, 1h)
   history = audited_run(small_and_large([crash]), 1)
   expect history.moves[0].outcome == :broken(sent, :receiver_down)
 }
@@ -523,8 +525,8 @@ test "each file gets its own requests, at its own pace" {
 }
 
 test "two outages with downloads between them are two spells" {
-  first = Crash { mirror: "small", at: at("2027-01-01T12:00"), down_for: Span { length: 1h } }
-  second = Crash { ..first, at: at("2027-01-01T14:00") }
+  first = outage("small", at("2027-01-01T12:00"), 1h)
+  second = outage("small", at("2027-01-01T14:00"), 1h)
   spells = run(small_and_large([first, second]), 1, false).spells
   expect reasons(spells) == [Reason.down, :down, :exhausted]
 }
@@ -541,14 +543,14 @@ test "a month pays for a crash's transfers only if they were still open when it 
     name: "{downloads}",
     size: Quantity { bytes: 1_000_000_000 },
     mirrors: ["large"],
-    release: Release { at: when, downloads, half_life: Span { length: 0s } },
+    release: all_at_once(when, downloads),
   })
 
   went_down = reset + each(-1us, 0s, 1us, -1s * rng.between(1, 299), 1s * rng.between(1, 699))
   var when = went_down
   for _ in 0..rng.between(1, 3) {
-    down_for = Span { length: pick(edit rng, [0s, 1m, 10m, 24h]) }
-    plan.crashes.push(Crash { mirror: "large", at: when, down_for })
+    down_for = pick(edit rng, [0s, 1m, 10m, 24h])
+    plan.crashes.push(outage("large", when, down_for))
     when += 1m * rng.below(10)
   }
 
@@ -566,10 +568,8 @@ test "however late reports are, a peer with room gets a file at the next tick" (
   plan.mirrors[1].reset_day = 2
   plan.mirrors[1].used = plan.mirrors[1].allowance
   rush = at("2027-01-02T00:00") + 1m * rng.below(pick(edit rng, [10, 2000]))
-  plan.files[0].release = Release { at: rush, downloads: 100, half_life: Span { length: 0s } }
-  if rng.chance(0.5) {
-    plan.crashes.push(Crash { mirror: "small", at: rush - 2m, down_for: Span { length: 1m } })
-  }
+  plan.files[0].release = all_at_once(rush, 100)
+  if rng.chance(0.5) { plan.crashes.push(outage("small", rush - 2m, 1m)) }
 
   expect run(plan, seed, true).moves.first() is some(move) and move.began <= rush + 5m + 4s
 }
@@ -577,10 +577,9 @@ test "however late reports are, a peer with room gets a file at the next tick" (
 // The index's month of downloads would easily fit, so only the reserve can make it move.
 test "quiet releases move a busy file if they would shut it out, and only then" (seed: u32) {
   var rng = random.new(seed), plan = small_and_large()
-  at_once = Span { length: 0s }
   plan.days = 3
   plan.files[0].size = Quantity { bytes: 1000 }
-  plan.files[0].release = Release { at: at("2027-01-01T01:00"), downloads: 100, half_life: at_once }
+  plan.files[0].release = all_at_once(at("2027-01-01T01:00"), 100)
   plan.files[0].per_day = 100.0
 
   // They land during the index's own first day or after it, and each of them fits by itself.
@@ -588,7 +587,7 @@ test "quiet releases move a busy file if they would shut it out, and only then" 
   var released = 0
   for index in 0..rng.between(1, 8) {
     size = Quantity { bytes: 1_000_000_000 * rng.between(1, 12) }
-    release = Release { at: lands, downloads: 0, half_life: at_once }
+    release = all_at_once(lands, 0)
     plan.files.push(File { name: "quiet {index}", size, mirrors: ["small"], release })
     released += size.bytes
   }
@@ -608,7 +607,7 @@ test "however often a copy breaks, the reserve moves the file, and no byte is se
   seed: u32,
 ) {
   var rng = random.new(seed), plan = small_and_large()
-  rush = Release { at: at("2027-01-01T12:01"), downloads: 100, half_life: Span { length: 0s } }
+  rush = all_at_once(at("2027-01-01T12:01"), 100)
   plan.days = 3
   plan.files[0].release = rush
   plan.network.loss_percent = pick(edit rng, [0, 10, 30])
@@ -617,9 +616,9 @@ test "however often a copy breaks, the reserve moves the file, and no byte is se
 
   // Copies start on the sender's ticks, and a whole one takes 50 seconds.
   for tick in 1..=rng.between(1, 6) {
-    down_for = Span { length: pick(edit rng, [0s, 1m, 2h]) }
+    down_for = pick(edit rng, [0s, 1m, 2h])
     offset = pick(edit rng, [0s, 1s, 10s, 1s * rng.below(50), 50s])
-    plan.crashes.push(Crash { mirror: "large", at: rush.at - 1m + 5m * tick + offset, down_for })
+    plan.crashes.push(outage("large", rush.at - 1m + 5m * tick + offset, down_for))
   }
 
   history = audited_run(plan, seed)
@@ -633,17 +632,14 @@ test "however often a copy breaks, the reserve moves the file, and no byte is se
 }
 
 test "a receiver that crashed after the last byte is sent nothing more, and then confirms" {
-  began = run(small_and_large(), 1, true).moves[0].began
-  crash = Crash { mirror: "large", at: began + 50s, down_for: Span { length: 1m } }
+  crash = outage("large", first_copy_begins() + 50s, 1m)
   history = audited_run(small_and_large([crash]), 1)
   expect history.moves.map(move => move.deal.cost) == [1_000_000_000, 0]
   expect history.moves[1].outcome is :moved(_) and history.tallies[0].holders == [MirrorId(1)]
 }
 
 test "the rest of a copy is surplus if its receiver has deleted the start meanwhile" {
-  began = run(small_and_large(), 1, true).moves[0].began
-  plan =
-    small_and_large([Crash { mirror: "large", at: began + 10s, down_for: Span { length: 1m } }])
+  plan = small_and_large([outage("large", first_copy_begins() + 10s, 1m)])
   var world = World.new(plan, 1, true)
   run_until_copies_start(edit world, 2)
 
@@ -665,16 +661,16 @@ test "the rest of a copy is surplus if its receiver has deleted the start meanwh
   expect history.moves[1].outcome == :surplus and history.tallies[0].holders == [MirrorId(0)]
 }
 
-// The crowd leaves the sender `left`. Its crash attempts 1 GB of that, with 600 MB still to send.
+// The crowd leaves the sender `left` bytes. It crashes with 600 MB of its copy still to send, and
+// is charged for the whole 1 GB. So it needs 1.6 GB to make a second attempt.
 test "after its own crash a sender resumes at once if the rest fits, and is stranded if not" {
   (left, attempts) = each((1_600_000_000, 2), (1_599_999_999, 1), (1_000_000_000, 1))
   began = at("2027-01-01T12:05")
-  var plan =
-    small_and_large([Crash { mirror: "small", at: began + 20s, down_for: Span { length: 1m } }])
+  var plan = small_and_large([outage("small", began + 20s, 1m)])
   plan.network = Network { latency: Span { length: 0s }, report_delay: Span { length: 999h } }
   plan.mirrors[0].allowance.bytes = 29_000_000_000 + left
   plan.network.download_speed.bytes = 1_000_000_000
-  plan.files[0].release = Release { at: began - 4m, downloads: 100, half_life: Span { length: 0s } }
+  plan.files[0].release = all_at_once(began - 4m, 100)
   moves = audited_run(plan, 1).moves.map(move => (move.began, Int(move.deal.cost)))
   expect moves == [(began, 1_000_000_000), (began + 5m, 600_000_000)][..attempts]
 }
@@ -686,14 +682,10 @@ test "of two holders' copies that reach one mirror, the later is surplus and goe
   plan.mirrors[2].allowance = plan.mirrors[0].allowance
   plan.mirrors[3].allowance.bytes = 4_000_000_000_000
   plan.network.copy_speed.bytes = 1_000_000
-  plan.files[0].release = Release {
-    at: at("2027-01-01T12:04"),
-    downloads: 40,
-    half_life: Span { length: 0s },
-  }
+  plan.files[0].release = all_at_once(at("2027-01-01T12:04"), 40)
 
   began = run(plan, 1, true).moves[0].began
-  plan.crashes.push(Crash { mirror: "large", at: began - 1us, down_for: Span { length: 0s } })
+  plan.crashes.push(outage("large", began - 1us, 0s))
 
   history = audited_run(plan, 1)
   expect history.moves.map(move => (Int(move.from), Int(move.to))) == [(0, 1), (2, 1), (2, 3)]
@@ -738,11 +730,9 @@ fn contested_scenario(seed: Int) -> Scenario {
   // Crashes that come only as the first offers are answered leave the copies unbroken.
   (crashes, period) = pick(edit rng, [(0, 2h), (10, 2h), (60, 2h), (3, 15m), (6, 15m)])
   for _ in 0..crashes {
-    plan.crashes.push(Crash {
-      mirror: plan.mirrors[rng.below(plan.mirrors.size)].name,
-      at: at("2027-01-01T12:00") + 1s * rng.below(period.seconds()),
-      down_for: Span { length: pick(edit rng, [0s, 0s, 1s, 1m, 10m]) },
-    })
+    victim = plan.mirrors[rng.below(plan.mirrors.size)].name
+    when = at("2027-01-01T12:00") + 1s * rng.below(period.seconds())
+    plan.crashes.push(outage(victim, when, pick(edit rng, [0s, 0s, 1s, 1m, 10m])))
   }
 
   plan
@@ -807,7 +797,7 @@ test "a change comes before the requests of its moment" {
 test "a mirror that was down restarts with the latest change, in whatever order they're listed" {
   var plan = three_at_once(1h)
   down = plan.ends() - 5h
-  plan.crashes.push(Crash { mirror: "small", at: down, down_for: Span { length: 3h } })
+  plan.crashes.push(outage("small", down, 3h))
   plan.allowance_changes = [change_small(down + each(1h, 3h), 2), change_small(down, 0)]
   expect run(plan, 1, false).tallies[0].served == 2
 }
@@ -816,9 +806,9 @@ test "a change after a reset doesn't move a crash's charge into the new month" {
   var plan = three_at_once(24h + 1m)
   reset = plan.ends() - 24h
   plan.mirrors[0].reset_day = 5
-  plan.crashes.push(Crash { mirror: "small", at: reset - 1s, down_for: Span { length: 1h } })
+  plan.crashes.push(outage("small", reset - 1s, 1h))
   plan.allowance_changes = [change_small(reset + 1m, 5)]
-  crowd = Release { at: reset + 2h, downloads: 9, half_life: Span { length: 0s } }
+  crowd = all_at_once(reset + 2h, 9)
   plan.files.push(File { ..plan.files[0], name: "later", release: crowd })
   tallies = run(plan, 1, false).tallies
   expect tallies[0].cut_off == 3 and tallies[1].served == 5
@@ -911,7 +901,7 @@ test "a file begins with a forecast of its share of per_day, unless it's a relea
   var rng = random.new(seed), plan = fleet_of(7, [0])
   tenths = rng.below(pick(edit rng, [10, 1000, 10_000_000_000]))
   is_release = each(false, true)
-  release = Release { at: plan.begins(), downloads: 0, half_life: Span { length: 0s } }
+  release = all_at_once(plan.begins(), 0)
   plan.files[0].release = if is_release { release } else { none }
   plan.files[0].per_day = F64(tenths) / 10.0
   sharers = rng.between(1, 7)
@@ -940,8 +930,8 @@ test "a popular file is never stranded beside a peer with room, however soon it'
 
   // Its first tick is then not the run's first event.
   if rng.chance(0.5) { plan.mirrors.reverse() }
-  down_for = Span { length: pick(edit rng, [0s, 3h]) }
-  plan.crashes.push(Crash { mirror: "large", at: plan.begins(), down_for })
+  down_for = pick(edit rng, [0s, 3h])
+  plan.crashes.push(outage("large", plan.begins(), down_for))
   expect run(plan, seed, true).tallies[0].holders == [plan.mirror_named("large")]
 }
 
