@@ -55,7 +55,7 @@ test "a restart doesn't bring back promised bytes, but the next month does" {
   mirror.restart(new_year, new_year + 1h)
   expect mirror.crowd(50, new_year + 1h) == 4
   mirror.restart(new_year + 1h, new_year + 2h)
-  expect mirror.crowd(50, at("2027-01-21T00:00")) == 10
+  expect mirror.crowd(50, reset) == 10
 }
 
 test "a download that ends after the reset is charged to the new month" {
@@ -68,21 +68,25 @@ test "a download that ends after the reset is charged to the new month" {
 // A file of 10 bytes, with about 2,000 bytes of downloads to come before January 21.
 fn popular() -> Load { Load { size: 10, demand: steady_demand(10) } }
 
+// The first copy of a popular file that started on Ann.
+fn parcel_of(file: FileId, size: Amount = 10) -> Parcel {
+  Parcel { file, load: Load { ..popular(), size }, origin: ann, generation: 1 }
+}
+
+// Receives every byte of a copy. The answer is lost.
+fn Mirror.take_whole(edit self, from: MirrorId, parcel: Parcel, now: Moment = new_year) {
+  _ = @receive(from, :delivery(parcel, parcel.load.size), now)
+}
+
 fn offer_of(file: FileId) -> Message {
-  outlook = Outlook { room: 1000, reserve: 10, forecast: 2000, resets: at("2027-01-21T00:00") }
+  outlook = Outlook { room: 1000, reserve: 10, forecast: 2000, resets: reset }
   :offer(Offer { file, origin: ann, load: popular(), copy_speed: 1, outlook })
 }
 
 test "a mirror reports to each peer once an hour" {
   var mirror = publisher(100, [bob])
-  handed = Parcel {
-    file: archive,
-    load: Load { size: 10, demand: Demand.new(new_year) },
-    origin: bob,
-    generation: 1,
-  }
-
-  _ = mirror.receive(bob, :delivery(handed, 10), new_year)
+  unwanted = Load { size: 10, demand: Demand.new(new_year) }
+  mirror.take_whole(bob, Parcel { ..parcel_of(archive), load: unwanted, origin: bob })
   [:send(to, :report(report))] = mirror.tick(new_year) else panic("no report")
   expect to == bob and report.usage.outlook.spare() == 90 and report.titles.keys() == [archive]
   expect mirror.tick(new_year + 55m).is_empty()
@@ -101,7 +105,7 @@ test "two senders aren't given the same spare bytes, until the first goes quiet"
 
 test "only a complete copy is stored and confirmed" {
   var mirror = new_mirror(bob, 3000, [ann])
-  parcel = Parcel { file: iso, load: popular(), origin: ann, generation: 1 }
+  parcel = parcel_of(iso)
   expect mirror.receive(ann, :delivery(parcel, 9), new_year).is_empty()
   expect mirror.receive(ann, :ask(iso, ann), new_year).is_empty()
   expect mirror.request(iso, new_year) == :not_here
@@ -114,8 +118,7 @@ test "only a complete copy is stored and confirmed" {
 
 test "a report makes up for a lost confirmation" {
   var sender = publisher(100, [bob]), receiver = new_mirror(bob, 3000, [ann])
-  parcel = Parcel { file: iso, load: popular(), origin: ann, generation: 1 }
-  _ = receiver.receive(ann, :delivery(parcel, 10), new_year)
+  receiver.take_whole(ann, parcel_of(iso))
   [:send(_, report)] = receiver.tick(new_year) else panic("no report")
   expect sender.receive(bob, report, new_year + 6h) is [:let_go(_, _)]
   expect sender.request(iso, new_year + 6h) == :not_here
@@ -209,7 +212,7 @@ test "a sender keeps the file if its peer never confirms, or if it crashes" {
 
 // A peer with this much left, and nothing to spend it on before January 21.
 fn idle_usage(room: Amount, made: Moment) -> Usage {
-  Usage { outlook: Outlook { room, reserve: 0, forecast: 0, resets: at("2027-01-21T00:00") }, made }
+  Usage { outlook: Outlook { room, reserve: 0, forecast: 0, resets: reset }, made }
 }
 
 fn report_of(usage: Usage) -> Message { :report(Report { usage }) }
@@ -298,11 +301,7 @@ test "a file that has stopped being busy since it was offered stays" {
 // Ann, who has just been sent this many popular files. Each has 1,960 bytes of downloads to come.
 fn holder_of(files: Int, allowance: Amount) -> Mirror {
   var mirror = new_mirror(ann, allowance, [bob])
-  for file in 0..files {
-    parcel = Parcel { file: FileId(file), load: popular(), origin: ann, generation: 1 }
-    _ = mirror.receive(bob, :delivery(parcel, 10), new_year)
-  }
-
+  for file in 0..files { mirror.take_whole(bob, parcel_of(FileId(file))) }
   _ = mirror.receive(bob, report_of(idle_usage(100_000, new_year)), new_year)
   mirror
 }
@@ -345,8 +344,7 @@ test "a second move is credited only with the shortfall that the first leaves" {
 test "a file isn't offered if its copy would take until the reset" {
   (size, offers) = each((86_400, 1), (20 * 86_400, 0))  // Ann sends a byte a second.
   var mirror = new_mirror(ann, 2 * size, [bob])
-  parcel = Parcel { file: iso, load: Load { ..popular(), size }, origin: ann, generation: 1 }
-  _ = mirror.receive(bob, :delivery(parcel, size), new_year)
+  mirror.take_whole(bob, parcel_of(iso, size))
   _ = mirror.receive(bob, report_of(idle_usage(1000 * size, new_year)), new_year)
   expect mirror.offers(new_year).size == offers
 }
@@ -433,15 +431,10 @@ fn offer_of_size(size: Amount) -> Message {
 
 test "a file that's coming is counted for as long as its copy takes, and once when it's here" {
   var mirror = new_mirror(bob, 3_000_000, [ann])
-  load = Load { ..popular(), size: 7200 }
-  _ = mirror.receive(ann, offer_of_size(load.size), new_year)
+  _ = mirror.receive(ann, offer_of_size(7200), new_year)
   _ = mirror.tick(new_year + 2h)
   expect mirror.usage(new_year + 2h).outlook.reserve == 7200
-  _ = mirror.receive(
-    ann,
-    :delivery(Parcel { file: iso, load, origin: ann, generation: 1 }, 7200),
-    new_year + 2h,
-  )
+  mirror.take_whole(ann, parcel_of(iso, 7200), new_year + 2h)
   expect mirror.usage(new_year + 2h).outlook.reserve == 7200
 }
 
@@ -451,10 +444,7 @@ test "an offer is declined if its copy would take until the sender's reset" {
   expect mirror.receive(ann, offer_of_size(size), new_year) is [:send(_, :decline(_, _))]
 
   // With half of it here, the rest takes half as long.
-  mirror.keep_part(
-    Parcel { file: iso, load: Load { ..popular(), size }, origin: ann, generation: 1 },
-    size / 2,
-  )
+  mirror.keep_part(parcel_of(iso, size), size / 2)
   expect mirror.receive(ann, offer_of_size(size), new_year) is [:send(_, :accept(_, _))]
 }
 
@@ -463,8 +453,7 @@ test "the file that gains most after its copy is offered first" {
   (allowance, best) = each((100, archive), (5780, iso))
   var mirror = holder_of(0, allowance)
   for (file, size) in each([(iso, 10), (archive, 20)], [(archive, 20), (iso, 10)]) {
-    parcel = Parcel { file, load: Load { ..popular(), size }, origin: ann, generation: 1 }
-    _ = mirror.receive(bob, :delivery(parcel, size), new_year)
+    mirror.take_whole(bob, parcel_of(file, size))
   }
 
   expect mirror.offers(new_year) == [best]
@@ -474,7 +463,7 @@ test "of two peers that can carry a file, the one with more to spare is offered 
   (room, best) = each((50_000, bob), (200_000, cat))
   var mirror = holder_of(1, 100)
   _ = mirror.receive(cat, report_of(idle_usage(room, new_year)), new_year)
-  expect mirror.tick(new_year).last() is some(:send(to, :offer(_))) and to == best
+  expect mirror.asks(new_year) == best
 }
 
 test "a richer peer that timed out comes first again once it makes a new report" {
@@ -484,7 +473,7 @@ test "a richer peer that timed out comes first again once it makes a new report"
   for minutes in [0, 15, 30] { _ = mirror.tick(new_year + 1m * minutes) }  // Both time out.
   _ = mirror.receive(bob, report_of(idle_usage(100_000, new_year + 1h)), new_year + 1h)
   _ = mirror.receive(cat, report_of(idle_usage(200_000, made)), new_year + 1h)
-  expect mirror.tick(new_year + 1h).last() is some(:send(to, :offer(_))) and to == best
+  expect mirror.asks(new_year + 1h) == best
 }
 
 test "a file that the mirror can't afford to copy isn't offered" {
@@ -550,14 +539,8 @@ test "a file that the reserve shuts out counts its downloads until the first rel
 test "that relief stops at the reset, and at the whole downloads that the peer can afford" {
   settings = Settings { id: ann, peers: [bob], copy_speed: 1 }
   var mirror = Mirror.new(settings, Ledger.new(10_000, 2, 0, new_year))
-  parcel = Parcel {
-    file: iso,
-    load: Load { size: 10, demand: steady_demand(240) },
-    origin: ann,
-    generation: 1,
-  }
-
-  _ = mirror.receive(bob, :delivery(parcel, 10), new_year)
+  parcel = Parcel { ..parcel_of(iso), load: Load { size: 10, demand: steady_demand(240) } }
+  mirror.take_whole(bob, parcel)
   noon = new_year + 12h
   mirror.publish(archive, 9990, noon)
   expect mirror.offers(noon) == [iso]
@@ -584,7 +567,7 @@ test "a reserve with no release in its first day adds nothing to a relief" {
 }
 
 fn piece(offset: Amount, received: Amount) -> Message {
-  :delivery(Parcel { file: iso, load: popular(), origin: ann, generation: 1, offset }, received)
+  :delivery(Parcel { ..parcel_of(iso), offset }, received)
 }
 
 test "a part outlasts a crash, and is neither served nor confirmed until the rest has come" {
@@ -662,7 +645,7 @@ test "a sender that crashed in a copy asks its receiver once how far it got" {
 test "a mirror with another holder's copy confirms nothing, and says so" {
   var mirror = holder_of(1, 100_000)
   :offer(offer) = offer_of(iso) else panic("it's an offer")
-  parcel = Parcel { file: iso, load: popular(), origin: cat, generation: 9 }
+  parcel = Parcel { ..parcel_of(iso), origin: cat, generation: 9 }
   message = each(
     Message.delivery(parcel, 10),
     Message.ask(iso, cat),
@@ -742,10 +725,9 @@ test "a peer's newest word says whether it has another holder's copy, until a cr
 test "a new holder goes by the scenario, and by what it heard before the file came" {
   var mirror = one_of_four(cat, 100, [ann, bob])
   var holder = one_of_four(dan, 100_000, [ann, bob])
-  parcel = Parcel { file: iso, load: popular(), origin: ann, generation: 1 }
-  _ = holder.receive(ann, :delivery(parcel, 10), new_year)
+  holder.take_whole(ann, parcel_of(iso))
   _ = mirror.receive(dan, last_message(holder.tick(new_year)), new_year)
-  _ = mirror.receive(bob, :delivery(Parcel { ..parcel, origin: bob }, 10), new_year)
+  mirror.take_whole(bob, Parcel { ..parcel_of(iso), origin: bob })
   expect mirror.asks(new_year) == bob
 }
 
@@ -763,7 +745,7 @@ test "a sender whose copy is surplus keeps the file, and offers it elsewhere at 
   [:start_copy(shipment)] = sender.receive(cat, answer, new_year) else panic("no copy started")
 
   done = new_year + 10s
-  _ = receiver.receive(bob, :delivery(Parcel { ..shipment.parcel, origin: bob }, 10), done)
+  receiver.take_whole(bob, Parcel { ..shipment.parcel, origin: bob }, done)
   sender.end_transfer(shipment.ticket, 10, done)
   refusal = last_message(receiver.receive(ann, :delivery(shipment.parcel, 10), done))
   expect sender.receive(cat, refusal, done).is_empty()
@@ -782,7 +764,7 @@ test "a peer declines a second holder until the first one's copy breaks or is ov
   expect mirror.usage(new_year).outlook.reserve == 10
 
   // The end of an earlier copy of Bob's says nothing about Ann's.
-  parcel = Parcel { file: iso, load: popular(), origin: bob, generation: 1 }
+  parcel = Parcel { ..parcel_of(iso), origin: bob }
   _ = mirror.receive(bob, :delivery(parcel, 2), new_year)
   expect not mirror.accepts_from(bob, new_year) and mirror.accepts_from(ann, new_year)
 
@@ -896,7 +878,7 @@ test "a file whose other copy breaks doesn't wait for the others that are declin
   for look in 0..breaks { _ = sender.trade_with(edit receiver, new_year + 5m * look) }
 
   file = FileId(rng.below(contested))
-  parcel = Parcel { file, load: sender.shelf.files[file].load, origin: bob, generation: 1 }
+  parcel = Parcel { ..parcel_of(file), load: sender.shelf.files[file].load, origin: bob }
   _ = receiver.receive(bob, :delivery(parcel, 0), new_year + 5m * breaks)
 
   // That's its own rest, a look for each of the others, and half an hour for those that gain more.
@@ -953,8 +935,7 @@ test "a file that has left and come back is no retry" {
 
   title = Title { origin: ann, generation: 1, holder: dan }
   expect mirror.receive(dan, :stored(iso, title), new_year) is [:let_go(_, _)]
-  parcel = Parcel { file: iso, load: popular(), origin: ann, generation: 2 }
-  _ = mirror.receive(dan, :delivery(parcel, 10), new_year)
+  mirror.take_whole(dan, Parcel { ..parcel_of(iso), generation: 2 })
   expect mirror.asks(new_year + each(5m, 30m)) == cat
 }
 
