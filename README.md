@@ -169,6 +169,19 @@ They're in src/mirror.stet and src/mirror/, which know nothing of the simulation
   sent. If that leaves less than the rest of the copy, the file stays until its mirror's reset.
 - **So can a cut.** One that leaves less than a copy takes the reserve too, and the file can be
   neither served nor moved until a reset or a raise gives its mirror enough.
+- **A release that lands on a spent mirror is lost until the reset.** A mirror with less left than
+  one copy can neither serve the file nor send it away, however much its peers have to spare.
+- **A rush just before a reset can use up both months.** A download that's still going at the reset
+  counts in full against each. The mirror may then refuse downloads for a month in which it has sent
+  very little.
+- **A batch of releases can shut a mirror that has sent nothing,** since it reserves a copy of each
+  for a day. If each is asked for just twice, that counts as a trend, and the mirror can spend
+  nearly all its allowance on copies.
+- **A forecast that runs high can send a file to an almost spent mirror.** Its holder expects to run
+  out, and hands it to a peer that soon turns its downloads away, though the holder could have
+  served them.
+- **Each peer that's down can delay a move by 15 minutes,** which is how long a sender waits for an
+  answer. Twenty such peers can cost most of a rush.
 - **Many seldom wanted files can exhaust a mirror without moving,** since only busy files move.
 - **A holder ignores what the others have left.** It may pay to move its copy, though another
   holder could have served every request.
