@@ -32,7 +32,8 @@ These add to what SPEC.md and README.md say.
 ### Allowances
 - Only downloads and copies to peers count against an allowance. Receiving a copy is free, and so
   are reports and the other small messages.
-- A reset is at midnight UTC. A month too short for the reset day resets on its last day.
+- A reset is at midnight UTC, which belongs to the new month for a crash too. A month too short for
+  the reset day resets on its last day.
 - A transfer that's still sending at a reset counts against both months in the ledger. One that a
   crash cuts off is charged in full to the month in which the mirror went down, and to no later one.
   So a mirror may refuse downloads while the meter shows bytes left.
@@ -51,12 +52,13 @@ These add to what SPEC.md and README.md say.
 
 ### Weighing a move
 - Relief counts a peer's spare bytes of this month in full, even if they expire before the copy is
-  done. A peer that's short next month may send the file straight back.
+  done, but leaves the peer room for one whole copy onward. A peer that's short next month may send
+  the file straight back.
 - While the reserve alone makes a mirror refuse a busy file, and the mirror has releases in their
   first day, that file's relief is at least its downloads expected from the end of the copy until
   the first of those days ends, or the reset if that's sooner. The file's own release counts as one,
   and so does one that's on every mirror or too large to reserve for. It's still limited to the
-  whole downloads that the peer can afford, beside one whole copy onward.
+  whole downloads that the peer can afford.
 - A file goes at once to a peer that can carry it until that peer's reset. Otherwise it waits until
   it's about 2 hours from using up its share, or that share can't pay for one more download, and
   goes only to a peer with over twice as much.
@@ -67,7 +69,7 @@ These add to what SPEC.md and README.md say.
   minutes. If it declined because it's expecting the file from another holder, only that file rests,
   and only for that peer. Offering it there again is a retry, until the peer accepts or declines it
   for another reason, or the sender crashes or gives the file up.
-- Each look makes one new offer. These decide whose turn it is, each settling the ties of the last:
+- A look makes at most one new offer. These choose it, each settling the ties of the one before:
   1. Retries come behind every other offer, even one to a peer that was silent.
   2. Peers whose reports show room come first, then those with no report on their present month,
      and last those that were silent, the longest ago first. A peer counts as silent until a report
@@ -106,7 +108,8 @@ These add to what SPEC.md and README.md say.
   on from it is still there when the run ends. Of two that reach one mirror, the first to be
   complete gave it the file. Any other whose sender has let go is listed as deleted. So is one that
   its receiver dropped for another holder's, and the rest of a copy whose receiver got the file from
-  another mirror and gave it up meanwhile.
+  another mirror and gave it up meanwhile. While its sender keeps the file, a copy is listed as
+  deleted if its receiver let go without handing it on, though only one is for each such deletion.
 - After a cut, "Allowances" goes by the meter for what was sent and promised, and the change's own
   row shows what the donor asked for.
 - "Why" gives the holders' reasons in the scenario's order. A new row begins when that changes, or

@@ -1,22 +1,44 @@
 # Mirrors with monthly allowances
 
-Simulates download mirrors whose donated transfer allowances reset on different days. Each mirror
-forecasts its spending, hands busy files to peers with more to spare, and reserves enough to send
-them. The network delays usage reports, loses messages and breaks copies, and mirrors crash.
+Volunteers who mirror an open source project's downloads often have a cap on what their servers may
+send in a month, and a new release can use one up in an afternoon. This command simulates mirrors
+that help each other. Each one forecasts its spending, hands busy files to peers with more to spare,
+and reserves enough to send them. Their allowances reset on different days, the network delays
+reports, loses messages and breaks copies, and mirrors crash.
+
+It's for someone who looks after such mirrors, or is designing rules for them, and wants to know
+whether the donated allowances would last through a release. You describe the mirrors and the files,
+and it reports each allowance, each handover and every download that was turned away. It serves no
+real files and uses no network.
 
 ## Running it
 
-    stet release -o out/mirrors    # builds it
+A run starts from a *scenario*. In this one, examples/two-mirrors.json, a release lands on a small
+mirror while its only peer is down:
 
-    out/mirrors                    # five mirrors and a release day: examples/release-day.json
-    out/mirrors --no-handovers     # the same requests, with every file left where it starts
-    out/mirrors --seed 7 --report-delay 12h --loss 40 --crashes 20
-    out/mirrors --crashes 20 --mirrors-per-file 2
+    {
+      "start": "2027-01-01",
+      "days": 5,
+      "mirrors": [
+        { "name": "small", "allowance": "30GB", "reset_day": 1 },
+        { "name": "large", "allowance": "500GB", "reset_day": 4, "used": "100GB" }
+      ],
+      "files": [
+        {
+          "name": "new.iso", "size": "1GB", "mirror": "small",
+          "release": { "at": "2027-01-01T12:00:00Z", "downloads": 100, "half_life": "6h" }
+        }
+      ],
+      "crashes": [{ "mirror": "large", "at": "2027-01-01T11:00:00Z", "down_for": "6h" }]
+    }
+
+Build the command and run the scenario, from the top of the project:
+
+    stet release -o out/mirrors
     out/mirrors examples/two-mirrors.json
 
-The same options always give the same run. It exits with 2 for a bad option or scenario, and with 3
-if the report couldn't be written. In the last example, a release lands on a small mirror while its
-only peer is down. It stops serving with just enough left for one copy:
+The report shows that the small mirror stops serving with just enough left for one copy, and hands
+the file over once its peer is back:
 
     2 mirrors and 1 file, for 5 days from 2027-01-01.
     Usage reports are 1h late, and 0% of messages and copies are lost.
@@ -49,11 +71,38 @@ only peer is down. It stops serving with just enough left for one copy:
 
 The allowances come from a meter of the bytes that really left, which the mirrors can't see.
 *Earlier* is what the month had used before the run, and a dot is a day outside the run. A download
-is *cut off* if its mirror crashes, and *under way* if the run ends first. A copy counts as *moved*
-only if it led to a mirror that the file ends up on.
+is *cut off* if its mirror crashes, and *under way* if the run ends first. A file *ends up on* its
+*holders*, which are the mirrors, up or down, that have all of it. A copy counts as *moved* only if
+it led to one of those. A complete copy that turns out to be one too many is *surplus*, and once
+it's gone the report lists it as "copied, then deleted as a second copy".
+
+With no scenario, the command runs examples/release-day.json, which has five mirrors. Options change
+the conditions of any run, and `--help` lists them:
+
+    out/mirrors                    # five mirrors and a release day
+    out/mirrors --no-handovers     # the same requests, with every file left where it starts
+    out/mirrors --seed 7 --report-delay 12h --loss 40 --crashes 20
+
+The same options always give the same run. The command exits with 2 for a bad option or scenario,
+and with 3 if the report couldn't be written.
 
 A run of 40 mirrors and 2,000 files for 90 days takes about half a minute and 30 MB, even if the
-mirrors are short of allowance or each has every file. slow/fleets.sh times those.
+mirrors are short of allowance or each has every file. The script slow/fleets.sh times those.
+
+## Writing a scenario
+
+A scenario is a JSON file like those in examples/. Sizes are like `"1.5GB"`, up to 1 PB, and lengths
+of time are like `"90m"` or `"2d"`. Dates and billing months are in UTC.
+
+| Field | Meaning |
+|-|-|
+| `start`, `days` | These give the first date, and how long to run. |
+| `mirrors` | Each has a `name`, an `allowance`, a `reset_day` from 1 to 31, and optionally what it has already `used`. |
+| `files` | Each has a `name`, a `size`, its first `mirror` or a list of distinct `mirrors`, and optionally an average of downloads `per_day` and a `release`. |
+| `release` | The file appears `at` this time, and draws a rush of `downloads`, half of them in each `half_life`. |
+| `crashes` | These are optional. Each has a `mirror`, a time `at`, and how long it's `down_for`. |
+| `allowance_changes` | These are optional, and may be in any order. Each has a `mirror`, a time `at` within the run, and its new `allowance`. A mirror can't have two at the same moment. |
+| `network` | This is optional, and may set the most `latency` of a message (2s), the extra `report_delay` (1h), `loss_percent` (0), and each transfer's `download_speed` (5MB) and `copy_speed` (20MB) a second. |
 
 ## Several mirrors for one file
 
@@ -75,7 +124,7 @@ the other. This is part of the report:
       file       size  requested  served  turned away  cut off  under way  ends up on
       new.iso  1.0 GB        100     100            0        0          0  medium, large
 
-Requests take turns among the file's *holders*, and go on to the next if one is down or refuses. If
+Requests take turns among the file's holders, and go on to the next if one is down or refuses. If
 none can serve a download, "why" gives each one's reason, as in `a was down; c had too little
 allowance left`.
 
@@ -117,48 +166,36 @@ January would show an allowance of 100.0 GB, with 0 B left, and small would serv
 February. Transfers that have started still finish, so any bytes that they have yet to send as the
 month or the run ends are in its allowance too, and show as left.
 
-## Scenarios
-
-A scenario is a JSON file like those in examples/. Sizes are like `"1.5GB"`, up to 1 PB, and lengths
-of time are like `"90m"` or `"2d"`. Dates and billing months are in UTC.
-
-| Field | Meaning |
-|-|-|
-| `start`, `days` | The first date, and how long to run. |
-| `mirrors` | Each has a `name`, an `allowance`, a `reset_day` from 1 to 31, and optionally what it has already `used`. |
-| `files` | Each has a `name`, a `size`, its first `mirror` or a list of distinct `mirrors`, and optionally an average of downloads `per_day` and a `release`. |
-| `release` | The file appears `at` this time, and draws a rush of `downloads`, half of them in each `half_life`. |
-| `crashes` | Optional. Each has a `mirror`, a time `at`, and how long it's `down_for`. |
-| `allowance_changes` | Optional, in any order. Each has a `mirror`, a time `at` within the run, and its new `allowance`. A mirror can't have two at the same moment. |
-| `network` | Optional: the most `latency` of a message (2s), the extra `report_delay` (1h), `loss_percent` (0), and each transfer's `download_speed` (5MB) and `copy_speed` (20MB) a second. |
-
 ## The rules that a mirror follows
 
-They're in src/mirror.stet and src/mirror/, which know nothing of the simulation.
+The rules are in src/mirror.stet and src/mirror/, which know nothing of the simulation. NOTES.md has
+their finer points.
 
-- **Promise first.** A download or a copy is entered in the ledger, in full, before it starts.
+- **Promise first.** A download or a copy is entered in the mirror's *ledger*, in full, before it
+  starts. So a mirror always knows what it has left, however late its peers hear of it.
 - **Forecast.** A file's pace over the last few days is expected to go on, and a surge in the last
   hour to fade. A file that's there from the start begins with a history of its `per_day`, shared
   equally among its first mirrors, which fades like any other. A release begins with none. Every
   hour a mirror reports its forecast, and what it has left, to its peers.
 - **Reserve.** It keeps back one copy's worth of each busy file, or the rest of a broken copy if a
-  whole one no longer fits.
+  whole one no longer fits. A file is *busy* if it's in demand, or has just been released.
 - **Trade.** A mirror that expects to run out offers the busy file whose move would gain most. The
   *relief* is the bytes of that file's downloads that won't fit in its allowance, or that its
   reserve for new releases shuts out, and that the peer can afford this month. The *cost* is the
   bytes that the copy has to send. Reports are late, so the peer weighs the offer with its own fresh
   figures, and the sender does so again before it copies. A peer with no report on its present month
-  is asked too, after those whose reports show room.
-- **Resume.** A receiver keeps the bytes of a broken copy, and a later one sends only the rest.
+  is asked too.
+- **Resume.** A receiver keeps the bytes of a broken copy, as a *part* of the file, and a later copy
+  sends only the rest.
 - **Keep until confirmed.** Each copy gives its receiver a higher *title* to the file, and a mirror
   deletes a file only on hearing of a higher title. So an old confirmation can't lose a file that
   has since come back.
 - **One copy each.** Each holder forecasts, reserves and trades for its own copy. A title names the
   first mirror that its copy comes from, its *origin*, and is higher only than titles of that
-  origin. A mirror holds one copy of a file at most. So it declines another holder's, and drops one that
-  arrives all the same without confirming it. If it declines because another holder's copy is on its
-  way, only that file waits, and the sender goes on to its others. A file that starts on every
-  mirror stays there, with no reserve.
+  origin. A mirror holds one copy of a file at most. So it declines another holder's, and drops one
+  that arrives all the same without confirming it. If it declines because another holder's copy is
+  on its way, only that file waits, and the sender goes on to its others. A file that starts on
+  every mirror stays there, with no reserve.
 
 ## Where it falls short
 
@@ -188,18 +225,17 @@ They're in src/mirror.stet and src/mirror/, which know nothing of the simulation
 - **A retry can wait for as long as three other peers are down.** Once a peer has declined a file
   for another holder's copy, every other offer comes first, even one to a peer that was silent.
 
-## What's proved, and what's tested
+Forecasts are estimates: a release's starts low, and runs high for a few days after its rush. So a
+move can turn out not to have been needed, and a peer can decline for days a file that it could have
+carried.
 
-The rules are numbered as in NOTES.md. The proofs cover steps that finish, since a panic stops the
-run. They take some things as given, which are only tested:
-- The reset dates and the forecasts.
-- Which files count as new releases, and which as starting on every mirror.
-- What a mirror is told of its allowance, a file's size and first mirrors, the bytes that a transfer
-  sent, and when it went down.
-- What a mirror has noted of its peers' files and parts, and how long it goes on expecting a file
-  that it has accepted.
+## What's proved
 
-Proved of one mirror, for any requests, messages, restarts and changes of allowance:
+`stet prove` checks the statements below for every input. They cover steps that finish, since a
+panic stops the run, and they rely on some things that the next section lists as only tested. The
+rules are numbered as in NOTES.md.
+
+These hold of one mirror, for any requests, messages, restarts and changes of allowance:
 - **Rule 1: it keeps within its allowance.** Every download and copy is promised in full before it
   starts, and nothing else is. Bytes are promised only if the month's total then fits in what the
   donor wants to give. A promise stands until its transfer ends, or until a restart charges all of
@@ -227,46 +263,56 @@ Proved of one mirror, for any requests, messages, restarts and changes of allowa
   reserved for or copied.
 - **Part of rule 7.** If it's offered a file with several first mirrors while expecting it from
   another holder, it gives that as its reason. A sender that gets that answer doesn't rest the peer.
-  That it then offers its other files, and retries last, is only tested.
 
-Proved of the mirrors together:
+This holds of the mirrors together:
 - **Rule 3.** No mirror's step loses the last copy handed down from a first mirror, provided that
   every confirmation came from a real copy. While there's a copy from each first mirror, the file
   is on at least as many mirrors as it started on.
 
-Proved of the simulation:
+These hold of the simulation:
 - **The meter misses nothing.** Whatever a transfer has sent goes on its mirror's meter, once,
   whether it finishes, breaks, is cut off or is still going at the end. The months add up to what's
-  on the meter. A transfer's size, speed and purpose, and which day and month each byte falls in,
-  are only tested.
+  on the meter.
 - **Rule 5.** A download is turned away only if every holder is down, or has too little left beside
-  its reserve. The order in which they're tried is only tested, and so is when a mirror is down.
-- **Rule 6.** Each file's count of requests is the sum of those served, cut off, turned away and
-  still under way. That every request reaches that count, and that a download is rightly counted as
-  served or cut off, are only tested.
+  its reserve.
+- **Part of rule 6.** Each file's count of requests is the sum of those served, cut off, turned away
+  and still under way.
 
-Checked during every run, which panics otherwise: no transfer is charged more than was promised, no
-two open transfers share a promise, and each request finds the holder whose turn it is.
+## What's only tested
 
-Also only tested:
-- That the bytes really sent stay within each allowance, and that no file is on too few mirrors over
-  a whole run. Three mirrors are tested together while any message may be lost, or replayed weeks
-  later. Runs of generated scenarios are audited as they go: every file has enough holders, every
-  transfer has its promise, and no ledger counts less than its meter. In a first month without
-  crashes, the two agree to the byte.
-- That a change reaches its mirror at the right moment and makes no difference before it, and which
-  allowance the report shows for each month.
-- That worthwhile moves do happen, even when some peers are down or haven't reported, which file and
-  peer are chosen, how long a mirror waits, and that surplus copies are deleted in the end.
-- That a broken copy does resume with no byte sent twice, and that a receiver that crashes is left
-  with the bytes that had reached it.
-- Reading scenarios, topping up first mirrors, generating requests, the simulated network, and that
-  each mirror does its rounds every 5 minutes.
-- Rule 8, and which copies are listed as moved. Runs that lose nearly every confirmation are checked
-  against the files that each mirror really gained and deleted.
-- That every copy and its outcome are listed, the rows and reasons under "Downloads turned away",
-  and that the report prints each figure in its place.
+`stet test --scripts` runs the tests. The proofs take these things as given:
+- The reset dates and the forecasts are right.
+- The right files count as new releases, and as starting on every mirror.
+- A mirror is told the truth about its allowance, a file's size and first mirrors, the bytes that a
+  transfer sent, and when it went down.
+- A mirror has rightly noted its peers' files and parts, and goes on expecting a file that it has
+  accepted for the right time.
+- Each transfer has the right size, speed and purpose, and each mirror is down at the right times.
 
-Forecasts are estimates: a release's starts low, and runs high for a few days after its rush. So a
-move can turn out not to have been needed, and a peer can decline for days a file that it could have
-carried.
+No proof covers these:
+- **Rules 1 and 3 hold over a whole run.** The bytes really sent stay within each allowance, and no
+  file is on too few mirrors. Three mirrors are tested together while any message may be lost, or
+  replayed weeks later. Runs of generated scenarios are audited as they go: every file has enough
+  holders, every transfer has its promise, and no ledger counts less than its meter. In a first
+  month without crashes, the two agree to the byte.
+- **Worthwhile moves do happen,** even when some peers are down or haven't reported. The right file
+  and peer are chosen, a mirror waits as long as it should, and surplus copies are deleted in the
+  end.
+- **The rest of rule 7 holds.** A sender whose file was declined for another holder's copy goes on
+  to offer its other files, and retries last.
+- **A broken copy resumes** with no byte sent twice, and a receiver that crashes is left with the
+  bytes that had reached it.
+- **A change of allowance** reaches its mirror at the right moment, and makes no difference before
+  it. The report shows the right allowance for each month.
+- **The rest of rule 6 holds.** Every request is counted, and rightly as served or cut off. Every
+  copy and its outcome are listed, and so are the rows and reasons under "Downloads turned away".
+  Each byte falls in the right day and month, and the report prints each figure in its place.
+- **Rule 8 holds,** and the right copies are listed as moved. Runs that lose nearly every
+  confirmation are checked against the files that each mirror really gained and deleted.
+- **The simulation follows its scenario.** It reads the file, tops up first mirrors, generates
+  requests, tries the holders in order, and delays and loses messages as described. Each mirror does
+  its rounds every 5 minutes.
+
+Three more things are checked during every run, which panics otherwise. No transfer is charged more
+than was promised, no two open transfers share a promise, and each request finds the holder whose
+turn it is.
