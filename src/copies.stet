@@ -77,7 +77,7 @@ pub fn CopyLog.size(self) -> Int { @attempts.size }
 // Every copy, with the outcome that it has if the run ends now.
 pub fn CopyLog.moves(self) -> List<Move> {
   leading = @rows_leading_to_holders()
-  List.filled_by(@attempts.size, row => {
+  List.filled_by(@size(), row => {
     attempt = @attempts[row]
     Attempt { file, origin, from, to, began, deal, .. } = attempt
     Move { file, origin, from, to, began, deal, outcome: attempt.outcome(leading.has(row)) }
@@ -119,7 +119,7 @@ pub fn CopyLog.note_start(
   deal: Deal,
   now: Moment,
 ) -> Row {
-  row = @attempts.size
+  row = @size()
   source = @source_of(file, origin, from)
   @attempts.push(Attempt { file, origin, from, to, began: now, deal, source })
   @by_origin.get_or_insert((file, origin), []).push(row)
