@@ -151,6 +151,14 @@ test "a peer with no report on its month is asked after one with room, and befor
   expect mirror.asks(new_year + 3h) == cat
 }
 
+test "of two peers that fell silent together, one with no report counts as having more to spare" {
+  var mirror = publisher(100, [bob, cat])
+  _ = mirror.crowd(50, new_year)
+  _ = mirror.receive(bob, report_of(idle_usage(units.max_amount, new_year - 1h)), new_year)
+  for peer in [bob, cat] { mirror.memory.timed_out[peer] = new_year - 30m }
+  expect mirror.asks(new_year) == cat
+}
+
 test "a peer that is asked without a report isn't asked again once it has shown no room" {
   var mirror = publisher(100, [bob, cat])
   _ = mirror.crowd(50, new_year)
